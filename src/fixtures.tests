@@ -1,0 +1,23 @@
+// A small lab that several modules' tests share.
+import ./recipe { Gap, InstrumentId, Slot, Step }
+
+pub const mixer = InstrumentId(0)
+pub const oven = InstrumentId(1)
+pub const spare_oven = InstrumentId(2)
+
+// Mix for 5 minutes, wait 10 to 30, heat for 20, reach a stable point, and mix for 5 more.
+pub fn mix_heat_mix() -> List<Step> {
+  mix = Step { action: "mix", minutes: 5, gap_before: Gap {}, capable: [mixer] }
+  heat = Step {
+    action: "heat",
+    minutes: 20,
+    gap_before: Gap { min: 10, max: 30 },
+    capable: [oven, spare_oven],
+  }
+
+  [mix, heat, mix]
+}
+
+pub fn slot(instrument: InstrumentId, start: Int, end: Int) -> Slot {
+  Slot { instrument, start, end }
+}
