@@ -1,0 +1,69 @@
+// The time that one instrument has promised to samples. Only that instrument changes it.
+import ./recipe { Minute, SampleId, Slot }
+
+pub data Booking { sample: SampleId, slot: Slot }
+
+// All the slots that a sample wants from one instrument. A request replaces the earlier revisions,
+// so leaving a slot out gives it back, and it does no harm if a request is repeated or overtaken.
+pub data Request { sample: SampleId, revision: Int, slots: List<Slot> }
+
+pub type Verdict = granted | refused | outdated
+
+pub type Calendar {
+  pub readonly bookings: List<Booking> = [],
+  // These outlive the bookings, so that a late request can't bring back what was given up.
+  revisions: Map<SampleId, Int> = Map(),
+}
+  // No time is promised to two samples. One sample's old and new slots may overlap during a rescue.
+  claim every a in @bookings {
+    every b in @bookings {
+      if a.sample != b.sample and a.slot.instrument == b.slot.instrument {
+        a.slot.end <= b.slot.start or b.slot.end <= a.slot.start
+      }
+    }
+  }
+
+pub fn Calendar.new() -> Calendar { Calendar {} }
+
+pub fn Calendar.holds(self, sample: SampleId, slot: Slot) -> Bool {
+  @bookings.has(Booking { sample, slot })
+}
+
+// The latest revision of this sample's requests that has arrived.
+pub fn Calendar.revision(self, sample: SampleId) -> Int { @revisions.get(sample) else 0 }
+
+fn Calendar.is_free_for(self, sample: SampleId, slot: Slot) -> Bool {
+  @bookings.all(booking => booking.sample == sample or not booking.slot.overlaps(slot))
+}
+
+// Grants all of a request's slots or none of them.
+pub fn Calendar.reserve(edit self, request: Request) -> Verdict {
+  claim (result == :outdated) == (request.revision < (old self).revision(request.sample))
+  claim if result == :granted {
+    every slot in request.slots { @holds(request.sample, slot) }
+  }
+
+  claim if result != :granted { @bookings == old @bookings }
+
+  // One sample's request never costs another sample its slot.
+  claim every booking in old @bookings {
+    if booking.sample != request.sample { @bookings.has(booking) }
+  }
+
+  sample = request.sample
+  if request.revision < @revision(sample) { return :outdated }
+  @revisions[sample] = request.revision
+  if not request.slots.all(slot => @is_free_for(sample, slot)) { return :refused }
+
+  others = @bookings.filter(booking => booking.sample != sample)
+  @bookings = others + request.slots.map(slot => Booking { sample, slot })
+  :granted
+}
+
+pub fn Calendar.forget_past(edit self, now: Minute) {
+  claim every booking in old @bookings {
+    if booking.slot.end > now { @bookings.has(booking) }
+  }
+
+  @bookings.retain(booking => booking.slot.end > now)
+}
