@@ -1,0 +1,118 @@
+// The card that travels with a sample, and says what was done to it and where it goes next.
+//
+// There's one card for each sample, and it's never sent over the network. So only the instrument
+// that has the sample can book for it, and no lost or repeated message can start a step.
+import ./calendar { Request }
+import ./recipe { InstrumentId, Minute, SampleId, Slot, Step }
+import ./recipe { all_fit, check_route, is_route, is_stable_after }
+
+pub type State = resting | running | finished
+
+pub unique type Card {
+  pub readonly sample: SampleId,
+  pub readonly steps: List<Step>,
+  pub readonly arrived: Minute,
+  pub readonly state: State = :resting,
+  pub readonly begun: List<Slot> = [],     // A slot for each step that has or may have happened.
+  pub readonly route: List<Slot> = [],     // Confirmed slots for the steps that come next.
+  pub readonly proposal: List<Slot> = [],  // Slots that replace the route once all are granted.
+  pub readonly revision: Int = 0,
+  // The instruments that have yet to grant the latest change to their slots.
+  pub readonly unanswered: List<InstrumentId> = [],
+}
+  // What has been done and what is booked both keep to the recipe, and a booking is never partial.
+  claim all_fit(@steps, 0, @arrived, @begun)
+  claim @route.is_empty() or is_route(@steps, @begun.size, last_end(@arrived, @begun), @route)
+  claim @proposal.is_empty() or is_route(@steps, @begun.size, last_end(@arrived, @begun), @proposal)
+
+  // The record of begun steps only grows, so no step's turn comes twice.
+  claim every method {
+    @begun.size >= (old @begun).size and @begun[..(old @begun).size] == old @begun
+  }
+
+fn last_end(arrived: Minute, begun: [Slot]) -> Minute { begun.last()?.end else arrived }
+
+pub fn Card.new(sample: SampleId, take steps: List<Step>, arrived: Minute) -> Card {
+  Card { sample, steps, arrived }
+}
+
+// The time that the next step's gap is measured from. It's in the future while a step is running.
+pub fn Card.ready(self) -> Minute { last_end(@arrived, @begun) }
+
+pub fn Card.is_stable(self) -> Bool { is_stable_after(@steps, @begun.size) }
+
+pub fn Card.is_in_progress(self) -> Bool { @state is :resting | :running }
+
+pub fn Card.has_steps_to_begin(self) -> Bool { @is_in_progress() and @begun.size < @steps.size }
+
+pub fn Card.running_slot(self) -> Slot? {
+  if @state == :running { @begun.last() } else { none }
+}
+
+// Every slot that the sample needs kept. The running one counts, or a request would give it away.
+pub fn Card.wanted(self) -> List<Slot> {
+  var slots = @route + @proposal
+  if @running_slot() is some(slot) { slots.push(slot) }
+  slots
+}
+
+pub fn Card.request_for(self, instrument: InstrumentId) -> Request {
+  slots = @wanted().filter(slot => slot.instrument == instrument)
+  Request { sample: @sample, revision: @revision, slots }
+}
+
+// Starts a new revision, which the instruments of these added or dropped slots have to hear of.
+fn Card.revise(edit self, changed: [Slot]) {
+  if changed.is_empty() { return }
+  @revision += 1
+  for slot in changed { @unanswered.push_unique(slot.instrument) }
+}
+
+// Starts to ask for slots. Any route that's already confirmed stands until they're all granted.
+pub fn Card.propose(edit self, slots: [Slot]) {
+  require @has_steps_to_begin() and @proposal.is_empty()
+  require check_route(@steps, @begun.size, @ready(), slots)
+
+  @proposal = copy slots
+  @revise(slots)
+}
+
+pub fn Card.drop_proposal(edit self) { @revise(replace(edit @proposal, [])) }
+
+// Returns whether this was the last grant that the proposal needed, so that it's now the route.
+pub fn Card.record_grant(edit self, instrument: InstrumentId, revision: Int) -> Bool {
+  claim @route == if result { old @proposal } else { old @route }
+
+  if revision != @revision { return false }
+  @unanswered.retain(other => other != instrument)
+  if @proposal.is_empty() { return false }
+  if @proposal.any(slot => @unanswered.has(slot.instrument)) { return false }
+
+  replaced = replace(edit @route, replace(edit @proposal, []))
+  @revise(replaced)
+  true
+}
+
+// The confirmed slot that the sample is to be carried to now.
+pub fn Card.slot_due(self, now: Minute) -> Slot? {
+  slot = try @route.first()
+  if @state == :resting and slot.start == now { slot } else { none }
+}
+
+// Records the step before it's done, so that it counts as begun whatever happens next.
+pub fn Card.begin_step(edit self, now: Minute) {
+  require @slot_due(now) is not none
+
+  // The step takes its confirmed slot, and the rest of the way to a stable point is confirmed too.
+  claim @begun == old @begun + [(old @route)[0]] and @route == (old @route)[1..]
+  claim is_stable_after(@steps, @begun.size + @route.size)
+
+  @drop_proposal()  // It included this step.
+  @begun.push(@route.remove(0))
+  @state = :running
+}
+
+pub fn Card.end_step_if_due(edit self, now: Minute) {
+  if @state != :running or now < @ready() { return }
+  @state = if @begun.size == @steps.size { :finished } else { :resting }
+}

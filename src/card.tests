@@ -1,0 +1,79 @@
+import ./fixtures { mix_heat_mix, mixer, oven, slot, spare_oven }
+
+const first_chain = [slot(mixer, 0, 5), slot(oven, 15, 35)]
+
+fn Card.grant_all(edit self) {
+  while @unanswered.first() is some(instrument) { _ = @record_grant(instrument, @revision) }
+}
+
+fn proposing_card() -> Card {
+  var card = Card.new(SampleId(0), mix_heat_mix(), 0)
+  card.propose(first_chain)
+  card
+}
+
+// A card whose first step is running.
+fn mixing_card() -> Card {
+  var card = proposing_card()
+  card.grant_all()
+  card.begin_step(0)
+  card
+}
+
+test "a sample can't start until every instrument in its chain has granted" {
+  var card = proposing_card()
+  for _ in 0..2 { expect not card.record_grant(mixer, card.revision) }
+  expect card.slot_due(0) is none
+  expect card.record_grant(oven, card.revision)
+  expect card.slot_due(0) == slot(mixer, 0, 5) and card.slot_due(1) is none
+}
+
+test "a grant for an earlier proposal confirms nothing" {
+  var card = proposing_card()
+  earlier = card.revision
+  card.drop_proposal()
+  card.propose(first_chain)
+  expect not card.record_grant(mixer, earlier) and not card.record_grant(oven, earlier)
+  expect card.route.is_empty()
+}
+
+test "a dropped proposal is given back to each instrument" {
+  var card = proposing_card()
+  _ = card.record_grant(mixer, card.revision)
+  card.drop_proposal()
+  expect card.unanswered == [oven, mixer] and card.request_for(mixer).slots.is_empty()
+}
+
+test "the old route is kept until its replacement is confirmed, and the running slot throughout" {
+  var card = mixing_card()
+  card.propose([slot(spare_oven, 20, 40)])
+  expect card.request_for(oven).slots == [slot(oven, 15, 35)]
+  expect card.record_grant(spare_oven, card.revision)
+  expect card.route == [slot(spare_oven, 20, 40)]
+  expect card.unanswered == [oven] and card.request_for(oven).slots.is_empty()
+  expect card.request_for(mixer).slots == [slot(mixer, 0, 5)]
+}
+
+test "beginning a step drops a proposal that would have done it elsewhere" {
+  var card = mixing_card()
+  card.end_step_if_due(5)
+  card.propose([slot(spare_oven, 20, 40)])
+  asked = card.revision
+  card.begin_step(15)
+  expect not card.record_grant(spare_oven, asked)
+  expect card.route.is_empty() and card.begun == first_chain
+}
+
+test "a sample finishes when its last step ends" {
+  var card = mixing_card()
+  card.end_step_if_due(5)
+  card.begin_step(15)
+  card.propose([slot(mixer, 35, 40)])
+  card.grant_all()
+  card.end_step_if_due(35)
+  card.begin_step(35)
+  card.end_step_if_due(39)
+  expect card.state == :running
+  card.end_step_if_due(40)
+  expect card.state == :finished
+}
