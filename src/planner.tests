@@ -1,0 +1,89 @@
+import random
+import ./fixtures { mix_heat_mix, mixer, oven, slot, spare_oven }
+import ./recipe { Gap, check_route }
+
+const any_time = Window { first: 0, last: forever }
+
+fn plan_mix_and_heat(instruments: [InstrumentId], taken: [Slot], start: Window = any_time) -> Plan {
+  plan(mix_heat_mix()[..2], start, Availability { instruments, taken })
+}
+
+test "an empty lab gives the earliest slots and the shortest gap" {
+  expect plan_mix_and_heat([mixer, oven, spare_oven], [])
+    == :found([slot(mixer, 0, 5), slot(oven, 15, 35)])
+}
+
+test "the first step waits when the second couldn't follow it in time" {
+  taken = [slot(oven, 0, 100), slot(mixer, 80, 200)]
+  expect plan_mix_and_heat([mixer, oven], taken)
+    == :found([slot(mixer, 75, 80), slot(oven, 100, 120)])
+}
+
+test "a plan that fails names the step that has no slot" {
+  now = Window { first: 0, last: 0 }
+  expect plan_mix_and_heat([oven], []) == :blocked(0)
+  expect plan_mix_and_heat([mixer], []) == :blocked(1)
+  expect plan_mix_and_heat([mixer, oven], [slot(oven, 0, 36)], now) == :blocked(1)
+  expect plan_mix_and_heat([mixer, oven], [slot(oven, 0, 35)], now) is :found(_)
+}
+
+fn is_open(availability: Availability, wanted: Slot) -> Bool {
+  availability.instruments.has(wanted.instrument) and availability.taken.all(other => {
+    other.instrument != wanted.instrument or other.end <= wanted.start or wanted.end <= other.start
+  })
+}
+
+// Tries every start on every instrument, and returns the soonest that the chain can end.
+fn soonest_end(chain: [Step], first: Int, last: Int, availability: Availability) -> Int? {
+  step = chain[0]
+  var ends = List<Int>()
+  for start in first..=last {
+    end = start + step.minutes
+    if not step.capable.any(id => is_open(availability, slot(id, start, end))) { continue }
+    if chain.size == 1 { return end }
+    gap = chain[1].gap_before
+    max_gap = gap.max else panic("the chain has no stable point")
+    if soonest_end(chain[1..], end + gap.min, end + max_gap, availability) is some(chain_end) {
+      ends.push(chain_end)
+    }
+  }
+
+  ends.min()
+}
+
+fn random_step(edit rng: random.Rng) -> Step {
+  min = rng.below(4)
+  Step {
+    action: "any",
+    minutes: 1 + rng.below(4),
+    gap_before: Gap { min, max: min + rng.below(4) },
+    capable: rng.sample([mixer, oven, spare_oven], 1 + rng.below(2)),
+  }
+}
+
+fn random_slot(edit rng: random.Rng) -> Slot {
+  start = rng.below(30)
+  slot(InstrumentId(rng.below(3)), start, start + 1 + rng.below(8))
+}
+
+test "the planner agrees with a search of every start time" (seed: u64) {
+  var rng = random.new(seed)
+  for _ in 0..50 {
+    chain = List.filled_by(1 + rng.below(4), _ => random_step(edit rng))
+    availability = Availability {
+      instruments: rng.sample([mixer, oven, spare_oven], 2 + rng.below(2)),
+      taken: List.filled_by(rng.below(12), _ => random_slot(edit rng)),
+    }
+
+    gap = chain[0].gap_before
+    start = Window { first: gap.min, last: gap.max else 0 }
+    expected = soonest_end(chain, start.first, start.last, availability)
+    match plan(chain, start, availability) {
+      :blocked(_) => expect expected is none
+      :found(slots) => {
+        expect slots.last()?.end == expected and check_route(chain, 0, 0, slots)
+        expect slots.all(chosen => is_open(availability, chosen))
+      }
+    }
+  }
+}
