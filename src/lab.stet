@@ -1,0 +1,193 @@
+// Reads a lab file, which lists the instruments, recipes, samples and faults of one run.
+import ./network { Conditions, Delay, Outage, Percent }
+import ./recipe { Gap, InstrumentId, Minute, Minutes, Step }
+
+pub data InstrumentSpec { name: Text, actions: List<Text> }
+pub data SampleSpec { name: Text, recipe: Text, steps: List<Step>, arrives: Minute }
+
+// An InstrumentId or a SampleId is a position in these lists.
+pub data Lab {
+  instruments: List<InstrumentSpec> = [],
+  samples: List<SampleSpec> = [],
+  network: Conditions = Conditions {},
+  breakdowns: List<Outage> = [],
+}
+
+pub fn Lab.name_of(self, instrument: InstrumentId) -> Str { @instruments[Int(instrument)].name }
+
+pub data InvalidLab { line: Int, problem: Text }
+
+// What's wrong with a line, before its number is known.
+data Problem { text: Text }
+
+fn problem(text: Str) -> Problem { Problem { text } }
+
+// A recipe whose lines are still being read. `gap` is one that no step has followed yet.
+data Draft { name: Text, line: Int, steps: List<Step> = [], gap: Gap? = none }
+
+type Reader {
+  lab: Lab = Lab {},
+  recipes: Map<Text, List<Step>> = Map(),
+  draft: Draft? = none,
+  declared: Set<Text> = Set(),
+}
+
+pub fn parse(text: Str) -> Lab {
+  lines = text.trim_prefix("\u{feff}").lines().map(line => line.cut('#').0.words().list())
+  var reader = Reader {}
+
+  // The instruments are read first, so that a step finds them wherever they're listed.
+  for index, words in lines {
+    reader.read_instrument(words) catch e { fail InvalidLab { line: index + 1, problem: e.text } }
+  }
+
+  for index, words in lines {
+    if words is [] | ["instrument", ..] { continue }
+    if words is not ["step" | "wait" | "stable", ..] { reader.end_recipe() }
+    reader.read_line(words, index + 1) catch e {
+      fail InvalidLab { line: index + 1, problem: e.text }
+    }
+  }
+
+  reader.end_recipe()
+  reader.lab
+}
+
+fn Reader.read_instrument(edit self, words: [Str]) {
+  // Names are printed, so no line may hold a character that could drive the terminal.
+  if words.any(word => word.chars.any(c => c.is_unsafe_to_print())) {
+    fail problem("the line has a control character")
+  }
+
+  if words is not ["instrument", ..] { return }
+  ["instrument", name, "can", _, ..] = words else fail usage("instrument")
+  @declare("instrument {name}")
+  @lab.instruments.push(InstrumentSpec { name, actions: words[3..].map(action => "{action}") })
+}
+
+fn Reader.read_line(edit self, words: [Str], line: Int) {
+  match words {
+    ["recipe", name] => {
+      @declare("recipe {name}")
+      @draft = Draft { name, line }
+    }
+    ["step", action, length] => @add_step(action, minutes(length))
+    ["wait", low, "to", high] => @add_gap(Gap { min: minutes(low), max: minutes(high) })
+    ["stable"] => @add_gap(Gap {})
+    ["stable", "at", "least", low] => @add_gap(Gap { min: minutes(low) })
+    ["sample", name, recipe] => @add_sample(name, recipe, 0)
+    ["sample", name, recipe, "at", time] => @add_sample(name, recipe, minutes(time))
+    ["network", "loses", share] => {
+      @declare("network loses")
+      @lab.network.loss = percent(share)
+    }
+    ["network", "repeats", share] => {
+      @declare("network repeats")
+      @lab.network.repeats = percent(share)
+    }
+    ["network", "delays", low, "to", high, "seconds"] => @set_delays(delay(low), delay(high))
+    ["break", ..] => @lab.breakdowns.push(@outage(words))
+    ["cut", ..] => @lab.network.cuts.push(@outage(words))
+    else => fail usage(words[0])
+  }
+}
+
+fn usage(keyword: Str) -> Problem {
+  form = match keyword {
+    "instrument" => "`instrument NAME can ACTION...`"
+    "recipe" => "`recipe NAME`"
+    "step" => "`step ACTION MINUTES`"
+    "wait" => "`wait MIN to MAX`"
+    "stable" => "`stable [at least MINUTES]`"
+    "sample" => "`sample NAME RECIPE [at MINUTE]`"
+    "network" => "`network loses N%`, `network repeats N%` or `network delays MIN to MAX seconds`"
+    "break" | "cut" => "`{keyword} INSTRUMENT at MINUTE [until MINUTE]`"
+    else => "instrument, recipe, step, wait, stable, sample, network, break or cut"
+  }
+
+  problem("expected {form}")
+}
+
+fn Reader.declare(edit self, what: Str) {
+  if @declared.has(what) { fail problem("`{what}` is given twice") }
+  @declared.add(what)
+}
+
+fn Reader.add_step(edit self, action: Str, length: Minutes) {
+  edit draft = @draft else fail problem("a step has to be part of a recipe")
+  if length == 0 { fail problem("a step takes at least one minute") }
+
+  // Neither a limit nor a stable point is a safe guess, so the chemist has to say which.
+  if draft.gap is none and not draft.steps.is_empty() {
+    fail problem("two steps need a `wait` or a `stable` between them")
+  }
+
+  var capable = List<InstrumentId>()
+  for id, instrument in @lab.instruments {
+    if instrument.actions.has(action) { capable.push(InstrumentId(id)) }
+  }
+
+  if capable.is_empty() { fail problem("no instrument can {action}") }
+  gap_before = draft.gap.take() else Gap {}
+  draft.steps.push(Step { action, minutes: length, gap_before, capable })
+}
+
+fn Reader.add_gap(edit self, gap: Gap) {
+  misplaced = problem("a `wait` or a `stable` has to follow a step")
+  edit draft = @draft else fail misplaced
+  if draft.steps.is_empty() or draft.gap is not none { fail misplaced }
+  if gap.max is some(max) and max < gap.min { fail problem("the minimum is above the maximum") }
+  draft.gap = gap
+}
+
+fn Reader.end_recipe(edit self) {
+  draft = @draft.take() else return
+  if draft.steps.is_empty() or draft.gap is not none {
+    fail InvalidLab { line: draft.line, problem: "recipe {draft.name} has to end with a step" }
+  }
+
+  @recipes[draft.name] = draft.steps
+}
+
+fn Reader.add_sample(edit self, name: Str, recipe: Str, arrives: Minute) {
+  @declare("sample {name}")
+  steps = @recipes.get(recipe) else fail problem("there's no recipe {recipe} above this line")
+  @lab.samples.push(SampleSpec { name, recipe, steps, arrives })
+}
+
+fn Reader.set_delays(edit self, min_delay: Delay, max_delay: Delay) {
+  @declare("network delays")
+  if max_delay < min_delay { fail problem("the minimum is above the maximum") }
+  @lab.network = Conditions { ..@lab.network, min_delay, max_delay }
+}
+
+fn Reader.outage(self, words: [Str]) -> Outage {
+  [_, name, "at", start, ..] = words else fail usage(words[0])
+  from = minutes(start)
+  until: Minute? = match words[4..] {
+    [] => none
+    ["until", end] => minutes(end)
+    else => fail usage(words[0])
+  }
+
+  id = @lab.instruments.find_where(instrument => instrument.name == name)
+    else fail problem("there's no instrument {name}")
+  if until is some(end) and end <= from { fail problem("`until` has to be later than `at`") }
+  Outage { instrument: InstrumentId(id), from, until }
+}
+
+fn minutes(word: Str) -> Minutes {
+  if word.parse_digits(10) is some(number) and Minutes.of(number) is some(valid) { return valid }
+  fail problem("expected whole minutes from 0 to 1000000, not `{word}`")
+}
+
+fn delay(word: Str) -> Delay {
+  if word.parse_digits(10) is some(number) and Delay.of(number) is some(valid) { return valid }
+  fail problem("expected whole seconds from 0 to 3600, not `{word}`")
+}
+
+fn percent(word: Str) -> Percent {
+  number = word.strip_suffix("%")?.parse_digits(10)
+  if number is some(digits) and Percent.of(digits) is some(valid) { return valid }
+  fail problem("expected 0% to 100%, not `{word}`")
+}

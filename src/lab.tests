@@ -1,0 +1,78 @@
+import ./fixtures { mix_heat_mix, mixer, oven }
+
+const every_kind_of_line = """
+  instrument mixer can mix  # A comment.
+  instrument oven can heat dry
+
+  recipe paste
+    step mix 5
+    wait 10 to 30
+    step heat 20
+    stable
+    step mix 5
+
+  recipe slow
+    step mix 1
+    stable at least 90
+    step dry 1
+
+  instrument spare can heat
+  sample a paste
+  sample b slow at 7
+  network loses 20%
+  network repeats 5%
+  network delays 2 to 9 seconds
+  break oven at 12
+  cut mixer at 3 until 8
+  """
+
+test "every kind of line is read" {
+  lab = parse(every_kind_of_line)
+  expect lab.instruments.map(instrument => instrument.name) == ["mixer", "oven", "spare"]
+  expect lab.samples[0]
+    == SampleSpec { name: "a", recipe: "paste", steps: mix_heat_mix(), arrives: 0 }
+  expect lab.samples[1].arrives == 7 and lab.samples[1].steps[1].gap_before == Gap { min: 90 }
+  expect lab.breakdowns == [Outage { instrument: oven, from: 12, until: none }]
+  cuts: List<Outage> = [Outage { instrument: mixer, from: 3, until: 8 }]
+  expect lab.network == Conditions { loss: 20, repeats: 5, min_delay: 2, max_delay: 9, cuts }
+}
+
+test "a file from Windows reads the same" {
+  expect parse("\u{feff}" + every_kind_of_line.replace("\n", "\r\n")) == parse(every_kind_of_line)
+}
+
+// What's wrong with these lines, which have `;` between them and follow two valid ones.
+fn complaint(lines: Str) -> Text {
+  _ = parse("instrument m can mix\nrecipe r\n" + lines.replace(";", "\n")) catch e {
+    return "{e.line}: {e.problem}"
+  }
+
+  "none"
+}
+
+test complaint {
+  "step mix 1"                               => "none"
+  ""                                         => "2: recipe r has to end with a step"
+  "step mix 1;wait 1 to 2"                   => "2: recipe r has to end with a step"
+  "step mix 0"                               => "3: a step takes at least one minute"
+  "step fry 1"                               => "3: no instrument can fry"
+  "step mix"                                 => "3: expected `step ACTION MINUTES`"
+  "step mix -1"                              => "3: expected whole minutes from 0 to 1000000, not `-1`"
+  "step mix 1000001"                         => "3: expected whole minutes from 0 to 1000000, not `1000001`"
+  "step mix 1;step mix 1"                    => "4: two steps need a `wait` or a `stable` between them"
+  "stable"                                   => "3: a `wait` or a `stable` has to follow a step"
+  "step mix 1;wait 1 to 2;stable"            => "5: a `wait` or a `stable` has to follow a step"
+  "step mix 1;wait 3 to 2"                   => "4: the minimum is above the maximum"
+  "step mix 1;sample s r;step mix 1"         => "5: a step has to be part of a recipe"
+  "step mix 1;sample s q"                    => "4: there's no recipe q above this line"
+  "step mix 1;sample s r;sample s r"         => "5: `sample s` is given twice"
+  "step mix 1;recipe r"                      => "4: `recipe r` is given twice"
+  "instrument m can heat"                    => "3: `instrument m` is given twice"
+  "instrument n can"                         => "3: expected `instrument NAME can ACTION...`"
+  "step mix 1;break n at 1"                  => "4: there's no instrument n"
+  "step mix 1;cut m at 5 until 5"            => "4: `until` has to be later than `at`"
+  "step mix 1;cut m"                         => "4: expected `cut INSTRUMENT at MINUTE [until MINUTE]`"
+  "step mix 1;network loses 101%"            => "4: expected 0% to 100%, not `101%`"
+  "step mix 1;network delays 2 to 1 seconds" => "4: the minimum is above the maximum"
+  "step mix 1;sample \u{1b}[2J r"            => "4: the line has a control character"
+}
