@@ -39,6 +39,12 @@ pub fn Card.new(sample: SampleId, take steps: List<Step>, arrived: Minute) -> Ca
 // The time that the next step's gap is measured from. It's in the future while a step is running.
 pub fn Card.ready(self) -> Minute { last_end(@arrived, @begun) }
 
+pub fn Card.earliest_start(self) -> Minute {
+  require @has_steps_to_begin()
+
+  @ready() + @steps[@begun.size].gap_before.min
+}
+
 pub fn Card.is_stable(self) -> Bool { is_stable_after(@steps, @begun.size) }
 
 pub fn Card.is_in_progress(self) -> Bool { @state is :resting | :running }

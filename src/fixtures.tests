@@ -1,5 +1,7 @@
 // A small lab that several modules' tests share.
-import ./recipe { Gap, InstrumentId, Slot, Step }
+import ./card { Card }
+import ./recipe { Gap, InstrumentId, SampleId, Slot, Step }
+import ./sample { Sample }
 
 pub const mixer = InstrumentId(0)
 pub const oven = InstrumentId(1)
@@ -21,3 +23,5 @@ pub fn mix_heat_mix() -> List<Step> {
 pub fn slot(instrument: InstrumentId, start: Int, end: Int) -> Slot {
   Slot { instrument, start, end }
 }
+
+pub fn new_sample(id: Int) -> Sample { Sample.new(Card.new(SampleId(id), mix_heat_mix(), 0)) }

@@ -1,0 +1,47 @@
+// What one instrument has heard of the others. It may be out of date, so it only guides planning.
+import ./calendar { Booking }
+import ./network { Delay, Second }
+import ./recipe { InstrumentId }
+
+// How often an instrument sends its bulletin, and repeats requests that have had no answer.
+pub const tick_seconds = 15
+
+// An instrument is given up on after this many bulletins in a row have failed to arrive.
+const missed_bulletins = 8
+
+// A copy of an instrument's calendar, which also shows that it was working when it sent it.
+pub data Bulletin { sent: Second, bookings: Frozen<List<Booking>> }
+
+pub type Peers { max_delay: Delay, latest: Map<InstrumentId, Bulletin> = Map() }
+
+pub fn Peers.new(max_delay: Delay) -> Peers { Peers { max_delay } }
+
+pub fn Peers.round_trip(self) -> Second { 2 * @max_delay }
+
+fn Peers.is_recent(self, time: Second, now: Second) -> Bool {
+  now - time <= @max_delay + missed_bulletins * tick_seconds
+}
+
+pub fn Peers.hear(edit self, peer: InstrumentId, take bulletin: Bulletin) {
+  if @latest.get(peer) is some(known) and known.sent > bulletin.sent { return }
+  @latest[peer] = bulletin
+}
+
+pub fn Peers.is_answering(self, peer: InstrumentId, now: Second) -> Bool {
+  @latest.get(peer) is some(bulletin) and @is_recent(bulletin.sent, now)
+}
+
+// At first a peer is neither answering nor silent, as its bulletins may still be on their way.
+pub fn Peers.is_silent(self, peer: InstrumentId, now: Second) -> Bool {
+  not @is_answering(peer, now) and not @is_recent(0, now)
+}
+
+pub fn Peers.answering(self, now: Second) -> List<InstrumentId> {
+  @latest.keys().filter(peer => @is_answering(peer, now))
+}
+
+pub fn Peers.bookings(self) -> List<Booking> {
+  var bookings = List<Booking>()
+  for _, bulletin in @latest { bookings.extend(bulletin.bookings.value) }
+  bookings
+}

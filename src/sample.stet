@@ -1,0 +1,55 @@
+// A sample: its card, and a journal of what happened to it. The journal decides nothing.
+import ./card { Card }
+import ./network { Second }
+import ./recipe { InstrumentId, Minute, Slot }
+
+// Why an attempt to book came to nothing. A Size is a step's position in the recipe.
+pub type Setback =
+  | no_instrument(Size)        // Every instrument that can do the step is silent.
+  | refused(InstrumentId)      // Another sample got there first.
+  | unconfirmed(InstrumentId)  // Its grant didn't arrive in time.
+
+pub type Event = loaded(InstrumentId) | booked(List<Slot>) | began(Slot) | setback(Setback)
+
+// `step` is the position of the step that was next to begin.
+pub data Entry { at: Minute, step: Size, event: Event }
+
+pub type Sample {
+  pub card: Card,
+  pub retry_at: Second = 0,  // No new proposal is made before this.
+  pub readonly journal: List<Entry> = [],
+  noted: List<Event> = [],  // What `note_once` has written since the last booking.
+}
+
+pub fn Sample.new(take card: Card) -> Sample { Sample { card } }
+
+pub fn Sample.note(edit self, now: Minute, take event: Event) {
+  @journal.push(Entry { at: now, step: @card.begun.size, event })
+}
+
+// Notes something that's likely to be seen again at every attempt.
+pub fn Sample.note_once(edit self, now: Minute, event: Event) {
+  if @noted.has(event) { return }
+  @noted.push(event)
+  @note(now, event)
+}
+
+pub fn Sample.record_grant(edit self, now: Minute, instrument: InstrumentId, revision: Int) {
+  if not @card.record_grant(instrument, revision) { return }
+  @noted.clear()
+  @note(now, :booked(@card.route))
+}
+
+pub fn Sample.give_up_proposal(edit self, now: Minute, setback: Setback) {
+  @card.drop_proposal()
+  @note_once(now, :setback(setback))
+}
+
+// Ends whatever has run out of time, once this minute's steps have begun.
+pub fn Sample.expire(edit self, now: Minute) {
+  if @card.proposal.first() is some(first) and first.start <= now {
+    missing = @card.proposal.first_where(slot => @card.unanswered.has(slot.instrument))
+      else panic("a proposal becomes the route once it has every grant")
+    @give_up_proposal(now, :unconfirmed(missing.instrument))
+  }
+}
