@@ -1,0 +1,134 @@
+// The rules that every instrument follows. They all run the same ones, and none is in charge.
+//
+// An instrument has two jobs. It grants its own time to whoever asks first. And it negotiates for
+// the samples on its rack, until they're carried to another instrument. It learns of the others
+// only from messages, which may be lost, repeated or late.
+import random
+import ./booking
+import ./calendar { Calendar, Request }
+import ./network { Delay, Envelope, Second }
+import ./peers { Bulletin, Peers, tick_seconds }
+import ./recipe { InstrumentId, Minute, SampleId }
+import ./sample { Sample }
+
+pub data Answer { sample: SampleId, revision: Int, is_granted: Bool }
+pub type Message = bulletin(Bulletin) | request(Request) | answer(Answer)
+pub type Outbox = List<Envelope<Message>>
+
+pub type Instrument {
+  pub readonly id: InstrumentId,
+  pub readonly calendar: Calendar,
+  // The samples that are here, including the one being worked on, in order of arrival.
+  pub readonly rack: List<Sample> = [],
+  lab_size: Size,
+  peers: Peers,
+  rng: random.Rng,
+}
+
+pub fn Instrument.new(
+  id: InstrumentId,
+  lab_size: Size,
+  max_delay: Delay,
+  rng: random.Rng,
+) -> Instrument {
+  Instrument { id, calendar: Calendar.new(), lab_size, peers: Peers.new(max_delay), rng }
+}
+
+// Called every `tick_seconds`.
+pub fn Instrument.tick(edit self, now: Second, edit outbox: Outbox) {
+  @calendar.forget_past(now / 60)
+  bulletin = @bulletin(now)
+  for peer in 0..@lab_size { outbox.push(@envelope(InstrumentId(peer), bulletin)) }
+
+  booking.propose_for_rack(edit @rack, @peers, now)
+  for sample in @rack {
+    for peer in sample.card.unanswered {
+      if @peers.is_silent(peer, now) { continue }
+      outbox.push(@envelope(peer, :request(sample.card.request_for(peer))))
+    }
+  }
+}
+
+fn Instrument.bulletin(self, now: Second) -> Message {
+  :bulletin(Bulletin { sent: now, bookings: Frozen.of(@calendar.bookings) })
+}
+
+fn Instrument.envelope(self, to: InstrumentId, take message: Message) -> Envelope<Message> {
+  Envelope { from: @id, to, message }
+}
+
+pub fn Instrument.receive(
+  edit self,
+  now: Second,
+  envelope: Envelope<Message>,
+  edit outbox: Outbox,
+) {
+  match envelope.message {
+    :bulletin(bulletin) => @peers.hear(envelope.from, bulletin)
+    :request(request) => @answer_request(now, envelope.from, request, edit outbox)
+    :answer(answer) => @record_answer(now, envelope.from, answer)
+  }
+}
+
+fn Instrument.answer_request(
+  edit self,
+  now: Second,
+  from: InstrumentId,
+  request: Request,
+  edit outbox: Outbox,
+) {
+  is_granted = match @calendar.reserve(request) {
+    :granted => true
+    :refused => false
+    :outdated => return
+  }
+
+  // A refusal means that the sender planned from an old copy of this calendar.
+  if not is_granted { outbox.push(@envelope(from, @bulletin(now))) }
+  answer = Answer { sample: request.sample, revision: request.revision, is_granted }
+  outbox.push(@envelope(from, :answer(answer)))
+}
+
+fn Instrument.record_answer(edit self, now: Second, from: InstrumentId, answer: Answer) {
+  // If the sample has moved on, the instrument that has it now will ask again.
+  edit sample = @rack.first_where(sample => sample.card.sample == answer.sample) else return
+  if answer.is_granted { return sample.record_grant(now / 60, from, answer.revision) }
+  if answer.revision != sample.card.revision or sample.card.proposal.is_empty() { return }
+
+  sample.give_up_proposal(now / 60, :refused(from))
+
+  // Two samples that each won part of a chain would collide forever if they retried in step.
+  sample.retry_at = now + @rng.below(@peers.round_trip() + 2 * tick_seconds)
+}
+
+pub fn Instrument.put_on_rack(edit self, take sample: Sample) { @rack.push(sample) }
+
+pub fn Instrument.take_from_rack(edit self, is_wanted: fn(Sample) -> Bool) -> List<Sample> {
+  var taken = List<Sample>()
+  for at in reverse 0..@rack.size {
+    if is_wanted(@rack[at]) { taken.push(@rack.remove(at)) }
+  }
+
+  taken.reverse()
+  taken
+}
+
+// Starts work on a sample that has been brought here for the slot on its card.
+pub fn Instrument.begin_step(edit self, now: Minute, take sample: Sample) {
+  slot = sample.card.slot_due(now) else panic("a sample is brought only when its slot is due")
+  if not @calendar.holds(sample.card.sample, slot) { panic("a confirmed slot is never lost") }
+  if @rack.any(other => other.card.state == :running) { panic("two slots never overlap") }
+
+  sample.note(now, :began(slot))
+  sample.card.begin_step(now)
+  @rack.push(sample)
+}
+
+pub fn Instrument.end_step_if_due(edit self, now: Minute) {
+  for edit sample in @rack { sample.card.end_step_if_due(now) }
+}
+
+// Called each minute, once that minute's steps have begun.
+pub fn Instrument.expire(edit self, now: Minute) {
+  for edit sample in @rack { sample.expire(now) }
+}

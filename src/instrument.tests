@@ -1,0 +1,75 @@
+import ./fixtures { mixer, new_sample, oven, slot }
+
+// A mixer and an oven, whose messages a test delivers by hand.
+type Pair { instruments: List<Instrument> }
+
+fn Pair.new() -> Pair {
+  ids = [mixer, oven]
+  var pair = Pair { instruments: ids.map(id => Instrument.new(id, 2, 1, random.new(Int(id)))) }
+  pair.tick(0)
+  pair
+}
+
+// Ticks both at once, and then delivers the messages that get through, and the replies to those.
+fn Pair.tick_with(edit self, now: Second, gets_through: fn(Envelope<Message>) -> Bool) {
+  var outbox: Outbox = []
+  for edit instrument in @instruments { instrument.tick(now, edit outbox) }
+  while not outbox.is_empty() {
+    envelope = outbox.remove(0)
+    if gets_through(envelope) {
+      @instruments[Int(envelope.to)].receive(now, envelope, edit outbox)
+    }
+  }
+}
+
+fn Pair.tick(edit self, now: Second) { @tick_with(now, _ => true) }
+
+fn is_not_oven_answer(envelope: Envelope<Message>) -> Bool {
+  not (envelope.from == oven and envelope.message is :answer(_))
+}
+
+test "an instrument books a chain for a sample on its rack, and begins its own step" {
+  var pair = Pair()
+  pair.instruments[0].put_on_rack(new_sample(0))
+  pair.tick(15)
+  expect pair.instruments[0].rack[0].card.route == [slot(mixer, 2, 7), slot(oven, 17, 37)]
+  expect pair.instruments[1].calendar.holds(SampleId(0), slot(oven, 17, 37))
+
+  for sample in take pair.instruments[0].take_from_rack(_ => true) {
+    pair.instruments[0].begin_step(2, sample)
+  }
+
+  expect pair.instruments[0].rack[0].card.state == :running
+}
+
+test "a request is repeated until its answer arrives" {
+  var pair = Pair()
+  pair.instruments[0].put_on_rack(new_sample(0))
+  pair.tick_with(15, is_not_oven_answer)
+  expect pair.instruments[0].rack[0].card.route.is_empty()
+  pair.tick(30)
+  expect pair.instruments[0].rack[0].card.route.size == 2
+}
+
+test "slots that weren't confirmed in time are never used, and are given back" {
+  var pair = Pair()
+  pair.instruments[0].put_on_rack(new_sample(0))
+  for now in 15..120 by 15 { pair.tick_with(now, is_not_oven_answer) }
+  expect pair.instruments[0].rack[0].card.slot_due(2) is none
+
+  pair.instruments[0].expire(2)
+  pair.tick(120)
+  expect pair.instruments[0].rack[0].journal[0].event == :setback(:unconfirmed(oven))
+  expect pair.instruments[1].calendar.bookings.map(held => held.slot) == [slot(oven, 19, 39)]
+}
+
+test "when two samples each win half of the same chain, one gets it in the end" {
+  var pair = Pair()
+  for id in 0..2 { pair.instruments[id].put_on_rack(new_sample(id)) }
+  pair.tick_with(15, envelope => envelope.from == envelope.to)
+  expect pair.instruments.all(instrument => instrument.calendar.bookings.size == 1)
+
+  for now in 30..300 by 15 { pair.tick(now) }
+  expect pair.instruments.count(instrument => instrument.rack[0].card.route.size == 2) == 1
+  expect pair.instruments.all(instrument => instrument.calendar.bookings.size == 1)
+}
