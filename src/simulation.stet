@@ -1,0 +1,140 @@
+// The world around the instruments: the clock, the network, and a robot that carries samples where
+// their cards say. It makes no bookings, and tells no instrument anything about another.
+import random
+import ./card { Card }
+import ./instrument { Instrument, Message, Outbox }
+import ./lab { Lab }
+import ./network { Network, Second }
+import ./peers { tick_seconds }
+import ./recipe { InstrumentId, Minute, SampleId }
+import ./sample { Sample }
+
+// A run in which some sample can't be booked ends after a day in which nothing was due to happen.
+const quiet_minutes = 24 * 60
+
+pub type Simulation {
+  pub readonly lab: Lab,
+  pub readonly now: Second = 0,
+  pub readonly instruments: List<Instrument>,
+  pub readonly network: Network<Message>,
+  expected: List<SampleId>,    // The samples that have yet to arrive, last first.
+  settled: List<Sample> = [],  // Those that need nothing more from any instrument.
+  pub readonly is_over: Bool = false,
+  next_review: Minute = 0,
+}
+
+pub fn Simulation.new(take lab: Lab, seed: Int) -> Simulation {
+  size = lab.instruments.size
+  instruments = List.filled_by(size, id => {
+    Instrument.new(InstrumentId(id), size, lab.network.max_delay, random.stream(seed, id + 1))
+  })
+
+  ids = List.filled_by(lab.samples.size, id => SampleId(id))
+  expected = ids.sorted_by(id => lab.samples[Int(id)].arrives).reversed()
+  links = network.new<Message>(lab.network, random.stream(seed, 0))
+  Simulation { lab, instruments, network: links, expected }
+}
+
+pub fn run(take lab: Lab, seed: Int) -> Simulation {
+  var simulation = Simulation.new(lab, seed)
+  while not simulation.is_over { simulation.advance() }
+  simulation
+}
+
+// Every sample that has arrived, in the order of the lab file.
+pub fn Simulation.samples(self) -> List<read Sample> {
+  var samples = List<read Sample>()
+  for sample in @settled { samples.push(sample) }
+  for instrument in @instruments {
+    for sample in instrument.rack { samples.push(sample) }
+  }
+
+  samples.sort_by(sample => Int(sample.card.sample))
+  samples
+}
+
+// Runs the lab for one tick.
+pub fn Simulation.advance(edit self) {
+  @deliver_messages()
+  if @now % 60 == 0 { @begin_minute(@now / 60) }
+  if @is_over { return }
+
+  var outbox: Outbox = []
+  for edit instrument in @instruments { instrument.tick(@now, edit outbox) }
+  for envelope in take outbox { @network.send(@now, envelope) }
+  @now += tick_seconds
+}
+
+fn Simulation.deliver_messages(edit self) {
+  while @network.receive(@now) is some((arrival, envelope)) {
+    var replies: Outbox = []
+    @instruments[Int(envelope.to)].receive(arrival, envelope, edit replies)
+    for reply in take replies { @network.send(arrival, reply) }
+  }
+}
+
+// The order matters. A step ends before the next one begins, so that a gap can be zero.
+fn Simulation.begin_minute(edit self, now: Minute) {
+  for edit instrument in @instruments { instrument.end_step_if_due(now) }
+  @load_arrivals(now)
+  @carry_samples(now)
+  for edit instrument in @instruments {
+    instrument.expire(now)
+    @settled.append(instrument.take_from_rack(sample => {
+      not sample.card.is_in_progress() and sample.card.unanswered.is_empty()
+    }))
+  }
+
+  @is_over = @is_all_done() or @has_gone_quiet(now)
+}
+
+// A new sample is put on the rack of the first instrument that can do its first step.
+fn Simulation.load_arrivals(edit self, now: Minute) {
+  while @expected.last() is some(id) and @lab.samples[Int(id)].arrives <= now {
+    _ = @expected.pop()
+    steps = @lab.samples[Int(id)].steps
+    first = steps[0].capable[0]
+    var sample = Sample.new(Card.new(id, steps, now))
+    sample.note(now, :loaded(first))
+    @instruments[Int(first)].put_on_rack(sample)
+  }
+}
+
+fn Simulation.carry_samples(edit self, now: Minute) {
+  for keeper in 0..@instruments.size {
+    due = @instruments[keeper].take_from_rack(sample => sample.card.slot_due(now) is not none)
+    for sample in take due {
+      target = sample.card.route[0].instrument
+      @instruments[Int(target)].begin_step(now, sample)
+    }
+  }
+}
+
+fn Simulation.is_all_done(self) -> Bool {
+  @expected.is_empty() and @instruments.all(instrument => {
+    instrument.rack.all(sample => not sample.card.is_in_progress())
+  })
+}
+
+fn Simulation.has_gone_quiet(edit self, now: Minute) -> Bool {
+  if now < @next_review { return false }
+  @next_review = @last_thing_due() + quiet_minutes
+  now >= @next_review
+}
+
+// The time of the last arrival, fault, repair or step that's known of, whether past or to come.
+fn Simulation.last_thing_due(self) -> Minute {
+  var last = 0
+  for sample in @lab.samples { last = max(last, sample.arrives) }
+  for outage in @lab.breakdowns + @lab.network.cuts {
+    last = max(last, outage.until else outage.from)
+  }
+
+  for sample in @samples() {
+    card = sample.card
+    last = max(last, card.route.last()?.end else card.ready())
+    if card.has_steps_to_begin() { last = max(last, card.earliest_start()) }
+  }
+
+  last
+}
