@@ -1,0 +1,78 @@
+// Words a run's result: how each sample ended, what happened to it on the way, and the totals.
+import ./card { Card }
+import ./lab { Lab }
+import ./recipe { Gap, Slot }
+import ./sample { Entry, Sample, Setback }
+import ./simulation { Simulation }
+
+pub fn describe(ended: Simulation) -> Text {
+  var text = ""
+  for sample in ended.samples() {
+    listed = ended.lab.samples[Int(sample.card.sample)]
+    text.add("{listed.name} ({listed.recipe}): {outcome(sample.card)}\n")
+    for entry in sample.journal {
+      minute = "{entry.at}".pad_start(6)
+      text.add("{minute}  {describe_entry(ended.lab, sample.card, entry)}\n")
+    }
+
+    text.add("\n")
+  }
+
+  text + totals(ended)
+}
+
+fn outcome(card: Card) -> Text {
+  match card.state {
+    :finished => "finished at minute {card.ready()}"
+    :resting => "WAITING at a stable point, as {card.steps[card.begun.size].action} wasn't booked"
+    :running => panic("a run doesn't end during a step")
+  }
+}
+
+fn describe_entry(lab: Lab, card: Card, entry: Entry) -> Text {
+  match entry.event {
+    :loaded(instrument) => "loaded at {lab.name_of(instrument)}"
+    :booked(slots) => "booked {describe_slots(lab, card, entry.step, slots)}"
+    :began(slot) => {
+      began = "ran {describe_slots(lab, card, entry.step, [slot])}"
+      gap = card.steps[entry.step].gap_before
+      if gap == Gap {} { return began }
+      waited = slot.start - card.begun[entry.step - 1].end
+      "{began}, after {waited.with_noun("minute", "minutes")} (limit: {describe_gap(gap)})"
+    }
+    :setback(setback) => "couldn't book: {describe_setback(lab, card, setback)}"
+  }
+}
+
+fn describe_slots(lab: Lab, card: Card, first_step: Size, slots: [Slot]) -> Text {
+  var parts = List<Text>()
+  for i, slot in slots {
+    action = card.steps[first_step + i].action
+    parts.push("{action} on {lab.name_of(slot.instrument)} {slot.start}-{slot.end}")
+  }
+
+  parts.join(", ")
+}
+
+fn describe_gap(gap: Gap) -> Text {
+  if gap.max is some(max) { "{gap.min} to {max}" } else { "at least {gap.min}" }
+}
+
+fn describe_setback(lab: Lab, card: Card, setback: Setback) -> Text {
+  match setback {
+    :no_instrument(step) => "no instrument that can {card.steps[step].action} is answering"
+    :refused(instrument) => "{lab.name_of(instrument)} had promised the time to another sample"
+    :unconfirmed(instrument) => "{lab.name_of(instrument)} didn't confirm in time"
+  }
+}
+
+fn totals(ended: Simulation) -> Text {
+  states = ended.samples().map(sample => sample.card.state)
+  finished = states.count(state => state == :finished)
+  waiting = states.count(state => state == :resting)
+  """
+    At minute {ended.now / 60}: {finished} finished, {waiting} waiting.
+    The network lost {ended.network.lost} of {ended.network.sent} messages.
+
+    """
+}
