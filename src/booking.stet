@@ -34,7 +34,7 @@ pub fn propose_for_rack(edit rack: [Sample], peers: Peers, now: Second) {
   for sample in rack { round.add(sample.card, sample.card.wanted()) }
 
   for edit sample in rack {
-    if may_propose(sample, now) and sample.card.route.is_empty() {
+    if may_propose(sample, now) and sample.card.is_stable() and sample.card.route.is_empty() {
       round.propose_departure(edit sample)
     }
   }

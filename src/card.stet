@@ -6,7 +6,12 @@ import ./calendar { Request }
 import ./recipe { InstrumentId, Minute, SampleId, Slot, Step }
 import ./recipe { all_fit, check_route, is_route, is_stable_after }
 
-pub type State = resting | running | finished
+pub type State =
+  | resting
+  | running
+  | finished
+  | spoiled   // Its next step didn't begin within the maximum gap.
+  | in_doubt  // The instrument broke down during its last step, which may or may not have worked.
 
 pub unique type Card {
   pub readonly sample: SampleId,
@@ -24,6 +29,12 @@ pub unique type Card {
   claim all_fit(@steps, 0, @arrived, @begun)
   claim @route.is_empty() or is_route(@steps, @begun.size, last_end(@arrived, @begun), @route)
   claim @proposal.is_empty() or is_route(@steps, @begun.size, last_end(@arrived, @begun), @proposal)
+
+  // A sample that's finished, spoiled or in doubt has no slots, and stays as it is.
+  claim @state is :resting | :running or (@route.is_empty() and @proposal.is_empty())
+  claim every method {
+    old @state is :resting | :running or (@state == old @state and @begun == old @begun)
+  }
 
   // The record of begun steps only grows, so no step's turn comes twice.
   claim every method {
@@ -43,6 +54,12 @@ pub fn Card.earliest_start(self) -> Minute {
   require @has_steps_to_begin()
 
   @ready() + @steps[@begun.size].gap_before.min
+}
+
+// The last minute at which the next step may begin. A stable sample has none.
+pub fn Card.deadline(self) -> Minute? {
+  step = try @steps.get(@begun.size)
+  @ready() + try step.gap_before.max
 }
 
 pub fn Card.is_stable(self) -> Bool { is_stable_after(@steps, @begun.size) }
@@ -85,6 +102,8 @@ pub fn Card.propose(edit self, slots: [Slot]) {
 
 pub fn Card.drop_proposal(edit self) { @revise(replace(edit @proposal, [])) }
 
+pub fn Card.drop_route(edit self) { @revise(replace(edit @route, [])) }
+
 // Returns whether this was the last grant that the proposal needed, so that it's now the route.
 pub fn Card.record_grant(edit self, instrument: InstrumentId, revision: Int) -> Bool {
   claim @route == if result { old @proposal } else { old @route }
@@ -121,4 +140,32 @@ pub fn Card.begin_step(edit self, now: Minute) {
 pub fn Card.end_step_if_due(edit self, now: Minute) {
   if @state != :running or now < @ready() { return }
   @state = if @begun.size == @steps.size { :finished } else { :resting }
+}
+
+// Nobody can tell how far the running step got, so neither repeating it nor going on is safe.
+pub fn Card.interrupt(edit self) {
+  require @state == :running
+  claim @state == :in_doubt
+
+  @revise([@begun[@begun.size - 1]])
+  @drop_proposal()
+  @drop_route()
+  @state = :in_doubt
+}
+
+// Called once this minute's steps have begun, so a sample at its deadline has had its last chance.
+pub fn Card.spoil_if_overdue(edit self, now: Minute) -> Bool {
+  claim result
+    == (old @state == :resting
+      and @begun.size < @steps.size
+      and @steps[@begun.size].gap_before.max is some(max)
+      and now - @ready() >= max)
+  claim @state == if result { :spoiled } else { old @state }
+
+  deadline = @deadline() else return false
+  if @state != :resting or now < deadline { return false }
+  @drop_proposal()
+  @drop_route()
+  @state = :spoiled
+  true
 }

@@ -77,3 +77,23 @@ test "a sample finishes when its last step ends" {
   card.end_step_if_due(40)
   expect card.state == :finished
 }
+
+test "a sample spoils at its maximum gap, and gives its slots back" {
+  var card = mixing_card()
+  card.end_step_if_due(5)
+  expect not card.spoil_if_overdue(34) and card.spoil_if_overdue(35)
+  expect card.unanswered == [oven] and card.wanted().is_empty()
+}
+
+test "a stable sample never spoils" {
+  var card = proposing_card()
+  expect not card.spoil_if_overdue(1_000_000_000)
+}
+
+test "an interrupted step is neither finished nor offered again" {
+  var card = mixing_card()
+  card.interrupt()
+  card.end_step_if_due(5)
+  expect card.state == :in_doubt and not card.has_steps_to_begin()
+  expect card.unanswered == [mixer, oven] and card.wanted().is_empty()
+}

@@ -20,6 +20,7 @@ pub type Instrument {
   pub readonly calendar: Calendar,
   // The samples that are here, including the one being worked on, in order of arrival.
   pub readonly rack: List<Sample> = [],
+  pub readonly is_working: Bool = true,
   lab_size: Size,
   peers: Peers,
   rng: random.Rng,
@@ -36,6 +37,7 @@ pub fn Instrument.new(
 
 // Called every `tick_seconds`.
 pub fn Instrument.tick(edit self, now: Second, edit outbox: Outbox) {
+  if not @is_working { return }
   @calendar.forget_past(now / 60)
   bulletin = @bulletin(now)
   for peer in 0..@lab_size { outbox.push(@envelope(InstrumentId(peer), bulletin)) }
@@ -63,6 +65,7 @@ pub fn Instrument.receive(
   envelope: Envelope<Message>,
   edit outbox: Outbox,
 ) {
+  if not @is_working { return }
   match envelope.message {
     :bulletin(bulletin) => @peers.hear(envelope.from, bulletin)
     :request(request) => @answer_request(now, envelope.from, request, edit outbox)
@@ -115,12 +118,21 @@ pub fn Instrument.take_from_rack(edit self, is_wanted: fn(Sample) -> Bool) -> Li
 
 // Starts work on a sample that has been brought here for the slot on its card.
 pub fn Instrument.begin_step(edit self, now: Minute, take sample: Sample) {
+  require @is_working
+
   slot = sample.card.slot_due(now) else panic("a sample is brought only when its slot is due")
   if not @calendar.holds(sample.card.sample, slot) { panic("a confirmed slot is never lost") }
   if @rack.any(other => other.card.state == :running) { panic("two slots never overlap") }
 
   sample.note(now, :began(slot))
   sample.card.begin_step(now)
+  @rack.push(sample)
+}
+
+// Takes back a sample whose slot was due on an instrument that turned out to be broken.
+pub fn Instrument.take_back(edit self, now: Minute, take sample: Sample) {
+  sample.note(now, :turned_away(sample.card.route[0]))
+  sample.card.drop_route()
   @rack.push(sample)
 }
 
@@ -131,4 +143,17 @@ pub fn Instrument.end_step_if_due(edit self, now: Minute) {
 // Called each minute, once that minute's steps have begun.
 pub fn Instrument.expire(edit self, now: Minute) {
   for edit sample in @rack { sample.expire(now) }
+}
+
+// The instrument stops, and sends no warning. It keeps its calendar, and honors it once repaired.
+pub fn Instrument.break_down(edit self, now: Minute) {
+  @is_working = false
+  edit sample = @rack.first_where(sample => sample.card.state == :running) else return
+  sample.card.interrupt()
+  sample.note(now, :interrupted)
+}
+
+pub fn Instrument.repair(edit self, now: Minute) {
+  @is_working = true
+  @peers.resume_listening(now * 60)
 }

@@ -36,7 +36,7 @@ test "a sample's route is shown with its gaps" with scenarios {
           34  booked mix on mixer 40-45
           40  ran mix on mixer 40-45, after 3 minutes (limit: at least 3)
 
-      At minute 45: 1 finished, 0 waiting.
+      At minute 45: 1 finished, 0 lost, 0 in doubt, 0 waiting.
       """
   })
 }
@@ -48,7 +48,38 @@ test "a sample that can't be booked is left waiting, with the reason" with scena
            0  loaded at mixer
            2  couldn't book: no instrument that can heat is answering
 
-      At minute 1440: 0 finished, 1 waiting.
+      At minute 1440: 0 finished, 0 lost, 0 in doubt, 1 waiting.
+      """
+  })
+}
+
+test "a loss names the limit behind it" with scenarios {
+  with_tool(() => {
+    expect printed("break oven at 16;break spare at 0") == """
+      a (paste): LOST, as heat had to start 10 to 30 minutes after mix
+           0  loaded at mixer
+           0  booked mix on mixer 2-7, heat on oven 17-37
+           2  ran mix on mixer 2-7
+          17  missed heat on oven 17-37, as it's broken
+          37  spoiled: mix ended at 7, and heat hasn't begun
+
+      At minute 37: 0 finished, 1 lost, 0 in doubt, 0 waiting.
+      """
+  })
+}
+
+test "a step that may have happened is left to a chemist" with scenarios {
+  with_tool(() => {
+    expect printed("break mixer at 8;break oven at 30") == """
+      a (paste): IN DOUBT, as heat may have happened
+           0  loaded at mixer
+           0  booked mix on mixer 2-7, heat on oven 17-37
+           2  ran mix on mixer 2-7
+           8  moved to oven's rack, as mixer is broken
+          17  ran heat on oven 17-37, after 10 minutes (limit: 10 to 30)
+          30  oven broke down during heat, so the sample is set aside for a chemist
+
+      At minute 30: 0 finished, 0 lost, 1 in doubt, 0 waiting.
       """
   })
 }

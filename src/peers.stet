@@ -12,7 +12,11 @@ const missed_bulletins = 8
 // A copy of an instrument's calendar, which also shows that it was working when it sent it.
 pub data Bulletin { sent: Second, bookings: Frozen<List<Booking>> }
 
-pub type Peers { max_delay: Delay, latest: Map<InstrumentId, Bulletin> = Map() }
+pub type Peers {
+  max_delay: Delay,
+  latest: Map<InstrumentId, Bulletin> = Map(),
+  listening_since: Second = 0,
+}
 
 pub fn Peers.new(max_delay: Delay) -> Peers { Peers { max_delay } }
 
@@ -27,13 +31,16 @@ pub fn Peers.hear(edit self, peer: InstrumentId, take bulletin: Bulletin) {
   @latest[peer] = bulletin
 }
 
+// Hearing nothing while this instrument was itself broken says nothing about the others.
+pub fn Peers.resume_listening(edit self, now: Second) { @listening_since = now }
+
 pub fn Peers.is_answering(self, peer: InstrumentId, now: Second) -> Bool {
   @latest.get(peer) is some(bulletin) and @is_recent(bulletin.sent, now)
 }
 
 // At first a peer is neither answering nor silent, as its bulletins may still be on their way.
 pub fn Peers.is_silent(self, peer: InstrumentId, now: Second) -> Bool {
-  not @is_answering(peer, now) and not @is_recent(0, now)
+  not @is_answering(peer, now) and not @is_recent(@listening_since, now)
 }
 
 pub fn Peers.answering(self, now: Second) -> List<InstrumentId> {

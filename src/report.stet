@@ -24,9 +24,19 @@ pub fn describe(ended: Simulation) -> Text {
 fn outcome(card: Card) -> Text {
   match card.state {
     :finished => "finished at minute {card.ready()}"
-    :resting => "WAITING at a stable point, as {card.steps[card.begun.size].action} wasn't booked"
+    :resting => "WAITING at a stable point, as {next_action(card)} wasn't booked"
+    :spoiled => "LOST, as {broken_limit(card)}"
+    :in_doubt => "IN DOUBT, as {last_action(card)} may have happened"
     :running => panic("a run doesn't end during a step")
   }
+}
+
+fn last_action(card: Card) -> Str { card.steps[card.begun.size - 1].action }
+fn next_action(card: Card) -> Str { card.steps[card.begun.size].action }
+
+fn broken_limit(card: Card) -> Text {
+  limit = describe_gap(card.steps[card.begun.size].gap_before)
+  "{next_action(card)} had to start {limit} minutes after {last_action(card)}"
 }
 
 fn describe_entry(lab: Lab, card: Card, entry: Entry) -> Text {
@@ -41,6 +51,14 @@ fn describe_entry(lab: Lab, card: Card, entry: Entry) -> Text {
       "{began}, after {waited.with_noun("minute", "minutes")} (limit: {describe_gap(gap)})"
     }
     :setback(setback) => "couldn't book: {describe_setback(lab, card, setback)}"
+    :moved(from, to) => "moved to {lab.name_of(to)}'s rack, as {lab.name_of(from)} is broken"
+    :turned_away(slot) => "missed {describe_slots(lab, card, entry.step, [slot])}, as it's broken"
+    :interrupted => {
+      broken = lab.name_of(card.begun[entry.step - 1].instrument)
+      "{broken} broke down during {last_action(card)}, so the sample is set aside for a chemist"
+    }
+    :spoiled =>
+      "spoiled: {last_action(card)} ended at {card.ready()}, and {next_action(card)} hasn't begun"
   }
 }
 
@@ -69,9 +87,11 @@ fn describe_setback(lab: Lab, card: Card, setback: Setback) -> Text {
 fn totals(ended: Simulation) -> Text {
   states = ended.samples().map(sample => sample.card.state)
   finished = states.count(state => state == :finished)
+  lost = states.count(state => state == :spoiled)
+  in_doubt = states.count(state => state == :in_doubt)
   waiting = states.count(state => state == :resting)
   """
-    At minute {ended.now / 60}: {finished} finished, {waiting} waiting.
+    At minute {ended.now / 60}: {finished} finished, {lost} lost, {in_doubt} in doubt, {waiting} waiting.
     The network lost {ended.network.lost} of {ended.network.sent} messages.
 
     """

@@ -9,7 +9,15 @@ pub type Setback =
   | refused(InstrumentId)      // Another sample got there first.
   | unconfirmed(InstrumentId)  // Its grant didn't arrive in time.
 
-pub type Event = loaded(InstrumentId) | booked(List<Slot>) | began(Slot) | setback(Setback)
+pub type Event =
+  | loaded(InstrumentId)
+  | booked(List<Slot>)
+  | began(Slot)
+  | setback(Setback)
+  | moved(from: InstrumentId, to: InstrumentId)  // The instrument whose rack it was on is broken.
+  | turned_away(Slot)                            // The slot came, and its instrument was broken.
+  | interrupted
+  | spoiled
 
 // `step` is the position of the step that was next to begin.
 pub data Entry { at: Minute, step: Size, event: Event }
@@ -52,4 +60,6 @@ pub fn Sample.expire(edit self, now: Minute) {
       else panic("a proposal becomes the route once it has every grant")
     @give_up_proposal(now, :unconfirmed(missing.instrument))
   }
+
+  if @card.spoil_if_overdue(now) { @note(now, :spoiled) }
 }

@@ -1,5 +1,5 @@
 // The world around the instruments: the clock, the network, and a robot that carries samples where
-// their cards say. It makes no bookings, and tells no instrument anything about another.
+// their cards say. It makes no bookings.
 import random
 import ./card { Card }
 import ./instrument { Instrument, Message, Outbox }
@@ -73,10 +73,13 @@ fn Simulation.deliver_messages(edit self) {
   }
 }
 
-// The order matters. A step ends before the next one begins, so that a gap can be zero.
+// The order matters. A step ends before the next one begins, so that a gap can be zero. A
+// breakdown comes between the two, so it interrupts neither.
 fn Simulation.begin_minute(edit self, now: Minute) {
   for edit instrument in @instruments { instrument.end_step_if_due(now) }
+  @apply_breakdowns(now)
   @load_arrivals(now)
+  @clear_broken_racks(now)
   @carry_samples(now)
   for edit instrument in @instruments {
     instrument.expire(now)
@@ -86,6 +89,30 @@ fn Simulation.begin_minute(edit self, now: Minute) {
   }
 
   @is_over = @is_all_done() or @has_gone_quiet(now)
+}
+
+fn Simulation.apply_breakdowns(edit self, now: Minute) {
+  for edit instrument in @instruments {
+    is_broken = @lab.breakdowns.any(outage => outage.covers(instrument.id, now))
+    if is_broken and instrument.is_working { instrument.break_down(now) }
+    if not is_broken and not instrument.is_working { instrument.repair(now) }
+  }
+}
+
+// A broken instrument can't negotiate, so the robot moves its samples to the first one that works.
+fn Simulation.clear_broken_racks(edit self, now: Minute) {
+  working = @instruments.find_where(instrument => instrument.is_working) else return
+  for broken in 0..@instruments.size {
+    if @instruments[broken].is_working { continue }
+    for taken in take @instruments[broken].take_from_rack(_ => true) {
+      var sample = taken
+      if sample.card.is_in_progress() {
+        sample.note(now, :moved(InstrumentId(broken), InstrumentId(working)))
+      }
+
+      @instruments[working].put_on_rack(sample)
+    }
+  }
 }
 
 // A new sample is put on the rack of the first instrument that can do its first step.
@@ -104,8 +131,12 @@ fn Simulation.carry_samples(edit self, now: Minute) {
   for keeper in 0..@instruments.size {
     due = @instruments[keeper].take_from_rack(sample => sample.card.slot_due(now) is not none)
     for sample in take due {
-      target = sample.card.route[0].instrument
-      @instruments[Int(target)].begin_step(now, sample)
+      target = Int(sample.card.route[0].instrument)
+      if @instruments[target].is_working {
+        @instruments[target].begin_step(now, sample)
+      } else {
+        @instruments[keeper].take_back(now, sample)
+      }
     }
   }
 }
@@ -133,7 +164,7 @@ fn Simulation.last_thing_due(self) -> Minute {
   for sample in @samples() {
     card = sample.card
     last = max(last, card.route.last()?.end else card.ready())
-    if card.has_steps_to_begin() { last = max(last, card.earliest_start()) }
+    if card.has_steps_to_begin() { last = max(last, card.deadline() else card.earliest_start()) }
   }
 
   last

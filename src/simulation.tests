@@ -1,3 +1,4 @@
+import ./card { State }
 import ./fixtures { mixer, oven, slot }
 import ./lab { parse }
 
@@ -53,4 +54,43 @@ test "samples that compete over a bad network all finish" (seed: u32) {
   faults = "network loses 40%;network repeats 30%;network delays 0 to 100 seconds"
   ended = run_bench("{samples};{faults}", seed)
   expect ended.samples().count(sample => sample.card.state == :finished) == 6
+}
+
+test "a breakdown puts a step in doubt only if it comes during the step" {
+  at = each(17, 18, 36, 37)
+  card = run_bench("sample a paste;break spare at 0;break oven at {at} until 900").samples()[0].card
+  expect card.state == match at {
+    17 => State.spoiled
+    37 => :finished
+    else => :in_doubt
+  }
+}
+
+test "a step in doubt isn't repeated, though its instrument is repaired and a spare is free" {
+  ended = run_bench("sample a paste;sample b paste at 500;break oven at 20 until 21")
+  card = ended.samples()[0].card
+  expect card.state == :in_doubt and card.begun == [slot(mixer, 2, 7), slot(oven, 17, 37)]
+}
+
+test "the rest of an interrupted slot is given back" {
+  faults = "break oven at 20 until 21;break spare at 0"
+  ended = run_bench("sample a paste;recipe dry;step heat 1;sample b dry at 22;{faults}")
+  expect ended.samples()[1].card.begun == [slot(oven, 24, 25)]
+}
+
+test "a sample resting on a broken instrument carries on, and books from another" {
+  ended = run_bench("sample a paste;break mixer at 8 until 60")
+  card = ended.samples()[0].card
+  expect card.state == :finished and card.begun[1..] == [slot(oven, 17, 37), slot(mixer, 62, 67)]
+}
+
+test "a sample still spoils on time while every instrument is broken" {
+  ended = run_bench("sample a paste;break mixer at 8;break oven at 8;break spare at 8")
+  expect ended.samples()[0].card.state == :spoiled and ended.now == 37 * 60
+}
+
+test "a run outlasts a maximum gap of more than a day" {
+  ended =
+    run_bench("recipe slow;step heat 1;wait 5 to 3000;step mix 1;sample a slow;break mixer at 4")
+  expect ended.samples()[0].card.state == :spoiled and ended.now == 3003 * 60
 }
