@@ -27,21 +27,55 @@ type Round {
 // A chain, and the first minute at which it could start.
 data Need { chain: List<Step>, first: Minute }
 
-// Makes a proposal for each sample that needs slots and can have them.
+// Reacts to any silent instrument that the sample is counting on.
+pub fn watch(edit sample: Sample, keeper: InstrumentId, peers: Peers, now: Second) {
+  if first_silent(sample.card.proposal, peers, now) is some(silent) {
+    sample.give_up_proposal(now / 60, :unconfirmed(silent))
+  }
+
+  silent = first_silent(sample.card.route, peers, now) else return
+  sample.note_once(now / 60, :alarm(keeper, silent))
+
+  // The silence may only be the network's. A stable sample has nothing to lose by booking again,
+  // but one that's under way keeps its route until it has another.
+  if sample.card.is_stable() {
+    sample.card.drop_route()
+    sample.note(now / 60, :withdrawn)
+  }
+}
+
+fn first_silent(slots: [Slot], peers: Peers, now: Second) -> InstrumentId? {
+  slots.first_where(slot => peers.is_silent(slot.instrument, now))?.instrument
+}
+
+// Makes a proposal for each sample that needs slots and can have them. Rescues choose first.
 pub fn propose_for_rack(edit rack: [Sample], peers: Peers, now: Second) {
-  if not rack.any(sample => may_propose(sample, now)) { return }
+  if not rack.any(sample => needs_proposal(sample, peers, now)) { return }
   var round = Round { now, peers, answering: peers.answering(now), bookings: peers.bookings() }
   for sample in rack { round.add(sample.card, sample.card.wanted()) }
 
+  var at_risk = List<(Minute, Size)>()
+  for at, sample in rack {
+    if sample.card.deadline() is some(deadline) and needs_proposal(sample, peers, now) {
+      at_risk.push((deadline, at))
+    }
+  }
+
+  for (deadline, at) in at_risk.sorted() { round.propose_rescue(edit rack[at], deadline) }
   for edit sample in rack {
-    if may_propose(sample, now) and sample.card.is_stable() and sample.card.route.is_empty() {
+    if sample.card.is_stable() and needs_proposal(sample, peers, now) {
       round.propose_departure(edit sample)
     }
   }
 }
 
-fn may_propose(sample: Sample, now: Second) -> Bool {
-  sample.card.has_steps_to_begin() and sample.card.proposal.is_empty() and sample.retry_at <= now
+fn needs_proposal(sample: Sample, peers: Peers, now: Second) -> Bool {
+  card = sample.card
+  if not card.has_steps_to_begin() or not card.proposal.is_empty() or now < sample.retry_at {
+    return false
+  }
+
+  card.route.is_empty() or first_silent(card.route, peers, now) is not none
 }
 
 // The first minute that leaves a comfortable time to collect the grants.
@@ -53,6 +87,11 @@ fn Round.latest_start(self) -> Minute { @unhurried_start() + booking_ahead_minut
 
 fn Round.add(edit self, card: Card, slots: [Slot]) {
   for slot in slots { @bookings.push(Booking { sample: card.sample, slot }) }
+}
+
+fn Round.propose(edit self, edit card: Card, slots: [Slot]) {
+  card.propose(slots)
+  @add(card, slots)
 }
 
 fn Round.availability(self, card: Card) -> Availability {
@@ -80,10 +119,26 @@ fn Round.propose_departure(edit self, edit sample: Sample) {
   if @put_off.any(need => need.first == first and need.chain == chain) { return }
 
   match plan(chain, Window { first, last: forever }, @availability(sample.card)) {
-    :found(slots) if slots[0].start <= @latest_start() => {
-      sample.card.propose(slots)
-      @add(sample.card, slots)
-    }
+    :found(slots) if slots[0].start <= @latest_start() => @propose(edit sample.card, slots)
     else => @put_off.push(Need { chain, first })
+  }
+}
+
+// Proposes new slots for the rest of a chain that's under way. It leaves as much of the usual time
+// for collecting grants as the limits allow, down to what's left of this minute.
+fn Round.propose_rescue(edit self, edit sample: Sample, deadline: Minute) {
+  if @lacks_instrument(edit sample) { return }
+  next = sample.card.begun.size
+  chain = chain_from(sample.card.steps, next)
+  availability = @availability(sample.card)
+  soonest = max(sample.card.earliest_start(), @now / 60 + 1)
+
+  var first = max(soonest, min(@unhurried_start(), deadline))
+  loop {
+    match plan(chain, Window { first, last: deadline }, availability) {
+      :found(slots) => return @propose(edit sample.card, slots)
+      :blocked(_) if first > soonest => first -= 1
+      :blocked(offset) => return sample.note_once(@now / 60, :setback(:no_slot(next + offset)))
+    }
   }
 }

@@ -42,6 +42,7 @@ pub fn Instrument.tick(edit self, now: Second, edit outbox: Outbox) {
   bulletin = @bulletin(now)
   for peer in 0..@lab_size { outbox.push(@envelope(InstrumentId(peer), bulletin)) }
 
+  for edit sample in @rack { booking.watch(edit sample, @id, @peers, now) }
   booking.propose_for_rack(edit @rack, @peers, now)
   for sample in @rack {
     for peer in sample.card.unanswered {
@@ -131,8 +132,17 @@ pub fn Instrument.begin_step(edit self, now: Minute, take sample: Sample) {
 
 // Takes back a sample whose slot was due on an instrument that turned out to be broken.
 pub fn Instrument.take_back(edit self, now: Minute, take sample: Sample) {
-  sample.note(now, :turned_away(sample.card.route[0]))
+  missed = sample.card.route[0]
+  @peers.see_broken(missed.instrument, now * 60)
+  sample.note(now, :turned_away(missed))
   sample.card.drop_route()
+  @rack.push(sample)
+}
+
+// Takes charge of a sample from a broken instrument's rack. Its card says all that's needed.
+pub fn Instrument.take_over(edit self, now: Minute, broken: InstrumentId, take sample: Sample) {
+  @peers.see_broken(broken, now * 60)
+  if sample.card.is_in_progress() { sample.note(now, :moved(broken, @id)) }
   @rack.push(sample)
 }
 

@@ -14,11 +14,11 @@ const bench = """
   sample a paste
   """
 
-// Runs the lab above with these lines added, and returns what's printed before the message count.
+// Runs the lab above with these lines added, and returns what's printed before its last line.
 fn printed(lines: Str) -> Text {
   result = run_command("", input: bench + "\n" + lines.replace(";", "\n"))
   expect result.exit_code == 0 and result.stderr == ""
-  result.stdout.cut_text("\nThe network lost").0
+  result.stdout.cut_text("\nRescues:").0
 }
 
 fn with_tool(scene: fn()) {
@@ -53,6 +53,32 @@ test "a sample that can't be booked is left waiting, with the reason" with scena
   })
 }
 
+test "a rescue is shown, and counted" with scenarios {
+  with_tool(() => {
+    expect printed("break oven at 4") == """
+      a (paste): finished at minute 45
+           0  loaded at mixer
+           0  booked mix on mixer 2-7, heat on oven 17-37
+           2  ran mix on mixer 2-7
+           6  mixer has lost touch with oven
+           6  RESCUED: rebooked heat on spare 17-37
+          17  ran heat on spare 17-37, after 10 minutes (limit: 10 to 30)
+          34  booked mix on mixer 40-45
+          40  ran mix on mixer 40-45, after 3 minutes (limit: at least 3)
+
+      At minute 45: 1 finished, 0 lost, 0 in doubt, 0 waiting.
+      """
+    expect run_command("", input: bench + "\nbreak oven at 4").stdout.contains("Rescues: 1.")
+  })
+}
+
+test "a rescue that finds no room names the limit in its way" with scenarios {
+  with_tool(() => {
+    expect printed("recipe long;step heat 99;sample b long at 1;break oven at 9")
+      .contains("11  couldn't book: no free slot to heat 10 to 30 minutes after mix\n")
+  })
+}
+
 test "a loss names the limit behind it" with scenarios {
   with_tool(() => {
     expect printed("break oven at 16;break spare at 0") == """
@@ -61,6 +87,7 @@ test "a loss names the limit behind it" with scenarios {
            0  booked mix on mixer 2-7, heat on oven 17-37
            2  ran mix on mixer 2-7
           17  missed heat on oven 17-37, as it's broken
+          17  couldn't book: no instrument that can heat is answering
           37  spoiled: mix ended at 7, and heat hasn't begun
 
       At minute 37: 0 finished, 1 lost, 0 in doubt, 0 waiting.

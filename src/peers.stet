@@ -16,6 +16,7 @@ pub type Peers {
   max_delay: Delay,
   latest: Map<InstrumentId, Bulletin> = Map(),
   listening_since: Second = 0,
+  seen_broken: Map<InstrumentId, Second> = Map(),  // Kept until a later bulletin arrives.
 }
 
 pub fn Peers.new(max_delay: Delay) -> Peers { Peers { max_delay } }
@@ -28,19 +29,26 @@ fn Peers.is_recent(self, time: Second, now: Second) -> Bool {
 
 pub fn Peers.hear(edit self, peer: InstrumentId, take bulletin: Bulletin) {
   if @latest.get(peer) is some(known) and known.sent > bulletin.sent { return }
+  if @seen_broken.get(peer) is some(time) and time >= bulletin.sent { return }
+  _ = @seen_broken.swap_remove(peer)
   @latest[peer] = bulletin
 }
+
+// The robot found the peer broken, so there's no need to wait for its bulletins to stop.
+pub fn Peers.see_broken(edit self, peer: InstrumentId, now: Second) { @seen_broken[peer] = now }
 
 // Hearing nothing while this instrument was itself broken says nothing about the others.
 pub fn Peers.resume_listening(edit self, now: Second) { @listening_since = now }
 
 pub fn Peers.is_answering(self, peer: InstrumentId, now: Second) -> Bool {
-  @latest.get(peer) is some(bulletin) and @is_recent(bulletin.sent, now)
+  not @seen_broken.has(peer)
+    and @latest.get(peer) is some(bulletin)
+    and @is_recent(bulletin.sent, now)
 }
 
 // At first a peer is neither answering nor silent, as its bulletins may still be on their way.
 pub fn Peers.is_silent(self, peer: InstrumentId, now: Second) -> Bool {
-  not @is_answering(peer, now) and not @is_recent(@listening_since, now)
+  @seen_broken.has(peer) or not (@is_answering(peer, now) or @is_recent(@listening_since, now))
 }
 
 pub fn Peers.answering(self, now: Second) -> List<InstrumentId> {

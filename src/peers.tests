@@ -25,3 +25,13 @@ test "an overtaken bulletin is ignored" {
   peers.hear(oven, bulletin(15))
   expect peers.bookings() == [booking]
 }
+
+test "a peer that was seen broken is silent until it sends something new" {
+  var peers = Peers.new(60)
+  peers.hear(oven, bulletin(30))
+  peers.see_broken(oven, 60)
+  peers.hear(oven, bulletin(45))
+  expect peers.is_silent(oven, 70) and not peers.is_answering(oven, 70)
+  peers.hear(oven, bulletin(120))
+  expect peers.is_answering(oven, 130) and not peers.is_silent(oven, 130)
+}

@@ -43,6 +43,9 @@ fn describe_entry(lab: Lab, card: Card, entry: Entry) -> Text {
   match entry.event {
     :loaded(instrument) => "loaded at {lab.name_of(instrument)}"
     :booked(slots) => "booked {describe_slots(lab, card, entry.step, slots)}"
+    :rescued(slots) => "RESCUED: rebooked {describe_slots(lab, card, entry.step, slots)}"
+    :alarm(keeper, silent) => "{lab.name_of(keeper)} has lost touch with {lab.name_of(silent)}"
+    :withdrawn => "gave its slots back, and stays at the stable point"
     :began(slot) => {
       began = "ran {describe_slots(lab, card, entry.step, [slot])}"
       gap = card.steps[entry.step].gap_before
@@ -79,6 +82,10 @@ fn describe_gap(gap: Gap) -> Text {
 fn describe_setback(lab: Lab, card: Card, setback: Setback) -> Text {
   match setback {
     :no_instrument(step) => "no instrument that can {card.steps[step].action} is answering"
+    :no_slot(step) => {
+      limit = describe_gap(card.steps[step].gap_before)
+      "no free slot to {card.steps[step].action} {limit} minutes after {card.steps[step - 1].action}"
+    }
     :refused(instrument) => "{lab.name_of(instrument)} had promised the time to another sample"
     :unconfirmed(instrument) => "{lab.name_of(instrument)} didn't confirm in time"
   }
@@ -90,9 +97,10 @@ fn totals(ended: Simulation) -> Text {
   lost = states.count(state => state == :spoiled)
   in_doubt = states.count(state => state == :in_doubt)
   waiting = states.count(state => state == :resting)
+  rescues = ended.samples().sum(sample => sample.journal.count(entry => entry.event is :rescued(_)))
   """
     At minute {ended.now / 60}: {finished} finished, {lost} lost, {in_doubt} in doubt, {waiting} waiting.
-    The network lost {ended.network.lost} of {ended.network.sent} messages.
+    Rescues: {rescues}. Messages: {ended.network.sent} sent, {ended.network.lost} lost.
 
     """
 }

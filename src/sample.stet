@@ -6,6 +6,7 @@ import ./recipe { InstrumentId, Minute, Slot }
 // Why an attempt to book came to nothing. A Size is a step's position in the recipe.
 pub type Setback =
   | no_instrument(Size)        // Every instrument that can do the step is silent.
+  | no_slot(Size)              // None that answers is free within the step's limit.
   | refused(InstrumentId)      // Another sample got there first.
   | unconfirmed(InstrumentId)  // Its grant didn't arrive in time.
 
@@ -13,6 +14,9 @@ pub type Event =
   | loaded(InstrumentId)
   | booked(List<Slot>)
   | began(Slot)
+  | alarm(keeper: InstrumentId, silent: InstrumentId)  // An instrument on its route went silent.
+  | withdrawn  // Its route was given back before it left the stable point.
+  | rescued(List<Slot>)
   | setback(Setback)
   | moved(from: InstrumentId, to: InstrumentId)  // The instrument whose rack it was on is broken.
   | turned_away(Slot)                            // The slot came, and its instrument was broken.
@@ -45,7 +49,7 @@ pub fn Sample.note_once(edit self, now: Minute, event: Event) {
 pub fn Sample.record_grant(edit self, now: Minute, instrument: InstrumentId, revision: Int) {
   if not @card.record_grant(instrument, revision) { return }
   @noted.clear()
-  @note(now, :booked(@card.route))
+  @note(now, if @card.is_stable() { :booked(@card.route) } else { :rescued(@card.route) })
 }
 
 pub fn Sample.give_up_proposal(edit self, now: Minute, setback: Setback) {

@@ -104,13 +104,8 @@ fn Simulation.clear_broken_racks(edit self, now: Minute) {
   working = @instruments.find_where(instrument => instrument.is_working) else return
   for broken in 0..@instruments.size {
     if @instruments[broken].is_working { continue }
-    for taken in take @instruments[broken].take_from_rack(_ => true) {
-      var sample = taken
-      if sample.card.is_in_progress() {
-        sample.note(now, :moved(InstrumentId(broken), InstrumentId(working)))
-      }
-
-      @instruments[working].put_on_rack(sample)
+    for sample in take @instruments[broken].take_from_rack(_ => true) {
+      @instruments[working].take_over(now, InstrumentId(broken), sample)
     }
   }
 }

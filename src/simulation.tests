@@ -1,5 +1,5 @@
 import ./card { State }
-import ./fixtures { mixer, oven, slot }
+import ./fixtures { mixer, oven, slot, spare_oven }
 import ./lab { parse }
 
 const bench = """
@@ -93,4 +93,41 @@ test "a run outlasts a maximum gap of more than a day" {
   ended =
     run_bench("recipe slow;step heat 1;wait 5 to 3000;step mix 1;sample a slow;break mixer at 4")
   expect ended.samples()[0].card.state == :spoiled and ended.now == 3003 * 60
+}
+
+test "a breakdown too late for silence to show is found at the door, and the sample rescued" {
+  card = run_bench("sample a paste;break oven at 17").samples()[0].card
+  expect card.state == :finished and card.begun[1] == slot(spare_oven, 19, 39)
+}
+
+test "a rescue uses the last minute of a limit, but no more" {
+  max = each(10, 11)
+  recipe = "recipe tight;step mix 5;wait 10 to {max};step heat 20"
+  card = run_bench("{recipe};sample a tight;break oven at 17").samples()[0].card
+  expect card.begun.get(1) == if max == 11 { slot(spare_oven, 18, 38) } else { none }
+}
+
+test "a rescue rebooks every remaining step of the chain" {
+  recipe = "recipe three;step mix 5;wait 10 to 30;step heat 20;wait 0 to 0;step mix 1"
+  card = run_bench("{recipe};sample a three;break oven at 17").samples()[0].card
+  expect card.begun[1..] == [slot(spare_oven, 19, 39), slot(mixer, 39, 40)]
+}
+
+test "a sample can be rescued twice, and by an instrument that was repaired" {
+  faults = "break oven at 4 until 25;break spare at 9"
+  ended = run_bench("sample a paste;{faults}")
+  sample = ended.samples()[0]
+  expect sample.card.state == :finished and sample.card.begun[1] == slot(oven, 27, 47)
+  expect sample.journal.count(entry => entry.event is :rescued(_)) == 2
+}
+
+test "a sample is rescued when its keeper breaks down along with its next instrument" {
+  card = run_bench("sample a paste;break mixer at 9;break oven at 9").samples()[0].card
+  expect card.begun[1] == slot(spare_oven, 17, 37)
+}
+
+test "a stable sample stays put when an instrument on its route goes silent" {
+  ended = run_bench("sample a paste at 9;sample b paste at 9;break spare at 0;break oven at 26")
+  waiting = ended.samples()[1]
+  expect waiting.journal.any(entry => entry.event == :withdrawn) and waiting.card.begun.is_empty()
 }
