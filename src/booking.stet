@@ -90,6 +90,7 @@ fn Round.add(edit self, card: Card, slots: [Slot]) {
 }
 
 fn Round.propose(edit self, edit card: Card, slots: [Slot]) {
+  // allow(slow-guard): the planner isn't proved, so the card checks each of its plans.
   card.propose(slots)
   @add(card, slots)
 }

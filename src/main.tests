@@ -1,6 +1,8 @@
 // These tests run the real main on a simulated machine.
 import server/scenarios { CommandResult, run_command, write_file }
 
+const example: Str = embed "../examples/synthesis.lab"
+
 const bench = """
   instrument mixer can mix
   instrument oven can heat
@@ -108,6 +110,15 @@ test "a step that may have happened is left to a chemist" with scenarios {
 
       At minute 30: 0 finished, 0 lost, 1 in doubt, 0 waiting.
       """
+  })
+}
+
+test "the example has a rescue and a loss" with scenarios {
+  with_tool(() => {
+    output = run_command("", input: example).stdout
+    expect output.contains("RESCUED: rebooked react on reactor-2 18-38, quench on reactor-2 38-42")
+    expect output.contains("S2 (salt): LOST, as measure had to start 5 to 8 minutes after wash")
+    expect output.contains("3 finished, 1 lost, 0 in doubt, 0 waiting")
   })
 }
 

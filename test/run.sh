@@ -36,3 +36,26 @@ expect_text err 'no such file or folder'
 
 expect_exit 0 "$PROGRAM" --help
 expect_text out usage
+
+# A backlog of 500 samples, with a breakdown every hour and a lossy network. None is left waiting.
+{
+  grep -v '^sample' bench.lab
+  seq 500 | sed 's/.*/sample s& paste/'
+  for hour in $(seq 80); do echo "break oven at $((hour * 60)) until $((hour * 60 + 10))"; done
+  echo 'network loses 30%'
+} > backlog.lab
+expect_exit 0 "$PROGRAM" backlog.lab
+expect_text out ' 0 waiting.'
+
+# The largest numbers that a lab file allows.
+cat > largest.lab <<'END'
+instrument mixer can mix
+recipe slow
+  step mix 1000000
+  wait 1000000 to 1000000
+  step mix 1000000
+sample a slow at 1000000
+network delays 3600 to 3600 seconds
+END
+expect_exit 0 "$PROGRAM" largest.lab
+expect_text out 'a (slow): finished at minute 4000122'
