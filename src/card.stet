@@ -79,6 +79,15 @@ pub fn Card.wanted(self) -> List<Slot> {
   slots
 }
 
+pub spec fn Card.wants(self, slot: Slot) -> Bool { @relies_on(slot) or @proposal.has(slot) }
+
+// The slot is running, is on the route, or is a proposed one that has been granted.
+pub spec fn Card.relies_on(self, slot: Slot) -> Bool {
+  (@state == :running and @begun.last() == slot)
+    or @route.has(slot)
+    or (@proposal.has(slot) and not @unanswered.has(slot.instrument))
+}
+
 pub fn Card.request_for(self, instrument: InstrumentId) -> Request {
   slots = @wanted().filter(slot => slot.instrument == instrument)
   Request { sample: @sample, revision: @revision, slots }
@@ -95,6 +104,9 @@ fn Card.revise(edit self, changed: [Slot]) {
 pub fn Card.propose(edit self, slots: [Slot]) {
   require @has_steps_to_begin() and @proposal.is_empty()
   require check_route(@steps, @begun.size, @ready(), slots)
+
+  // Asking for a slot doesn't make it count as granted.
+  claim @proposal == slots and every slot in slots { @unanswered.has(slot.instrument) }
 
   @proposal = copy slots
   @revise(slots)
