@@ -143,6 +143,9 @@ pub fn Instrument.take_back(edit self, now: Minute, take sample: Sample) {
 pub fn Instrument.take_over(edit self, now: Minute, broken: InstrumentId, take sample: Sample) {
   @peers.see_broken(broken, now * 60)
   if sample.card.is_in_progress() { sample.note(now, :moved(broken, @id)) }
+
+  // This can't wait for the next tick, since the sample may be due to set out this minute.
+  booking.watch(edit sample, @id, @peers, now * 60)
   @rack.push(sample)
 }
 

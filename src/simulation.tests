@@ -131,3 +131,9 @@ test "a stable sample stays put when an instrument on its route goes silent" {
   waiting = ended.samples()[1]
   expect waiting.journal.any(entry => entry.event == :withdrawn) and waiting.card.begun.is_empty()
 }
+
+test "a stable sample taken from a broken instrument doesn't set out on a route through it" {
+  recipe = "recipe back;step heat 1;stable at least 10;step mix 5;wait 0 to 1;step heat 5"
+  card = run_bench("{recipe};sample a back;break spare at 0;break oven at 13").samples()[0].card
+  expect card.state == :resting and card.begun.size == 1
+}
