@@ -88,7 +88,7 @@ test "a loss names the limit behind it" with scenarios {
            0  loaded at mixer
            0  booked mix on mixer 2-7, heat on oven 17-37
            2  ran mix on mixer 2-7
-          17  missed heat on oven 17-37, as it's broken
+          17  missed heat on oven 17-37, as oven is broken
           17  couldn't book: no instrument that can heat is answering
           37  spoiled: mix ended at 7, and heat hasn't begun
 

@@ -55,7 +55,10 @@ fn describe_entry(lab: Lab, card: Card, entry: Entry) -> Text {
     }
     :setback(setback) => "couldn't book: {describe_setback(lab, card, setback)}"
     :moved(from, to) => "moved to {lab.name_of(to)}'s rack, as {lab.name_of(from)} is broken"
-    :turned_away(slot) => "missed {describe_slots(lab, card, entry.step, [slot])}, as it's broken"
+    :turned_away(slot) => {
+      missed = describe_slots(lab, card, entry.step, [slot])
+      "missed {missed}, as {lab.name_of(slot.instrument)} is broken"
+    }
     :interrupted => {
       broken = lab.name_of(card.begun[entry.step - 1].instrument)
       "{broken} broke down during {last_action(card)}, so the sample is set aside for a chemist"
