@@ -16,3 +16,23 @@
 4. A step that may have happened to my sample is never done to it again.
 5. A bad network can delay my sample, but only a breakdown can spoil it.
 6. If my sample spoils, I'm told which limit it missed, and it's never worked on afterward.
+
+## Other rules that a user would notice
+- Carrying a sample takes no time, racks have no limit, and all the instruments share one clock.
+- A new sample goes on the rack of the first listed instrument that can do its first step.
+- The samples on a broken instrument's rack go to the first listed one that works.
+- A sample can't be booked or rescued on other instruments while the one that has it is cut off.
+- A breakdown in the very minute that a step starts or ends doesn't put that step in doubt.
+- A step may start exactly at its minimum or its maximum gap.
+- An instrument counts as silent after two minutes without news, plus the network's longest delay.
+- A stable sample gives its slots back if an instrument on its route goes silent.
+- A stable sample books two to five minutes before it starts, plus a round trip on the network. That
+  leaves later time free for rescues.
+- A sample gets the plan that ends its chain soonest, and then the one with the shortest gaps,
+  counting from the last step back. Ties go to the instrument that's listed first.
+- On one rack, rescues choose first, in order of their deadlines. Other samples choose in order of
+  arrival. Between racks, the first request to arrive wins.
+- A rescue rebooks all of the rest of a chain, or none of it. It's counted even if the silent
+  instrument turns out to have been working.
+- A reason for not booking is shown once between one booking and the next.
+- A run ends when no sample can go further, or a day after the last thing that was due to happen.
