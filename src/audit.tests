@@ -1,43 +1,14 @@
 // Runs random labs, and holds each run to the rules in NOTES.md. The checks are written from those
 // rules, and call none of the code that enforces them.
-import random
-import ./lab { Lab, parse }
+import ./audit/facts { able_to, instant, is_reachable, rest_of_chain }
+import ./audit/labs { Shape, random_lab }
+import ./lab { Lab }
 import ./recipe { InstrumentId, Slot, Step }
 import ./sample { Sample }
 import ./simulation { Simulation }
 
-// A small, crowded lab with tight limits. Every breakdown and cut in it comes to an end.
-fn random_lab(edit rng: random.Rng, breakdowns: Int, max_loss: Int) -> Lab {
-  var text = ""
-  size = rng.between(3, 5)
-  for id in 0..size { text.add("instrument i{id} can a{id % 3} a{rng.below(3)}\n") }
-  for id in 0..2 {
-    text.add("recipe r{id}\n")
-    for step in 0..rng.between(1, 5) {
-      low = rng.below(6)
-      gap = if rng.below(4) == 0 {
-        "stable at least {low}"
-      } else {
-        "wait {low} to {low + rng.below(15)}"
-      }
-
-      if step > 0 { text.add("{gap}\n") }
-      text.add("step a{rng.below(3)} {rng.between(1, 6)}\n")
-    }
-  }
-
-  for id in 0..rng.between(1, 8) {
-    text.add("sample s{id} r{rng.below(2)} at {rng.below(20)}\n")
-  }
-
-  for fault in List.filled(breakdowns, "break") + List.filled(rng.below(3), "cut") {
-    from = rng.below(50)
-    text.add("{fault} i{rng.below(size)} at {from} until {from + rng.between(1, 40)}\n")
-  }
-
-  text.add("network loses {rng.between(0, max_loss)}%\nnetwork repeats {rng.below(50)}%\n")
-  text.add("network delays 0 to {[2, 40, 200][rng.below(3)]} seconds\n")
-  parse(text)
+fn audit_random_lab(seed: Int, shape: Shape) -> Simulation {
+  audited_run(random_lab(seed, shape), seed)
 }
 
 fn audited_run(lab: Lab, seed: Int) -> Simulation {
@@ -137,32 +108,62 @@ fn check_no_shared_instrument(run: Simulation) {
   }
 }
 
+// A sample is left waiting only if a step of its next chain has no instrument within reach.
+fn check_waiting_is_forced(ended: Simulation) {
+  for keeper in ended.instruments {
+    for sample in keeper.rack {
+      if sample.card.state != :resting { continue }
+      expect rest_of_chain(sample.card.steps, sample.card.begun.size).any(step => {
+        not able_to(ended.lab, step)
+          .any(id => is_reachable(ended.lab, keeper.id, id, instant(ended.now)))
+      })
+    }
+  }
+}
+
 test "with no breakdown, every sample finishes despite the network" (seed: u32) {
   set_time_limit(120s)
-  var rng = random.new(seed)
-  ended = audited_run(random_lab(edit rng, 0, 50), seed)
+  ended = audit_random_lab(seed, Shape { breakdowns: 0 })
   expect ended.samples().all(sample => sample.card.state == :finished)
 }
 
 test "with breakdowns, the rules hold and no sample is left waiting" (seed: u32) {
   set_time_limit(120s)
-  var rng = random.new(seed)
-  ended = audited_run(random_lab(edit rng, 6, 50), seed)
+  expect audit_random_lab(seed, Shape {}).samples().all(sample => sample.card.state != :resting)
+}
+
+test "the same is true of a lab with one or two instruments" (seed: u32) {
+  set_time_limit(120s)
+  ended = audit_random_lab(seed, Shape { min_instruments: 1, max_instruments: 2, breakdowns: 3 })
   expect ended.samples().all(sample => sample.card.state != :resting)
+}
+
+test "when faults never end, a sample waits only for an instrument that's out of reach" (
+  seed: u32,
+) {
+  set_time_limit(120s)
+  shape = Shape { min_instruments: 1, breakdowns: 3, endless_percent: 50 }
+  check_waiting_is_forced(audit_random_lab(seed, shape))
 }
 
 test "a network that barely works spoils nothing" (seed: u32) {
   set_time_limit(120s)
-  var rng = random.new(seed), lab = random_lab(edit rng, 0, 0)
-  lab.network.loss = rng.between(60, 85)
-  expect audited_run(lab, seed).samples().all(sample => sample.card.state is :finished | :resting)
+  ended = audit_random_lab(seed, Shape { breakdowns: 0, min_loss: 60, max_loss: 85 })
+  expect ended.samples().all(sample => sample.card.state is :finished | :resting)
+}
+
+test "a cut that never ends spoils nothing" (seed: u32) {
+  set_time_limit(120s)
+  ended = audit_random_lab(seed, Shape { min_instruments: 1, breakdowns: 0, endless_percent: 100 })
+  expect ended.samples().all(sample => sample.card.state is :finished | :resting)
+  check_waiting_is_forced(ended)
 }
 
 test "the random labs reach rescues, losses, doubts and refusals" {
   set_time_limit(120s)
-  var rng = random.new(1), rescues = 0, losses = 0, doubts = 0, refusals = 0
+  var rescues = 0, losses = 0, doubts = 0, refusals = 0
   for seed in 0..60 {
-    ended = audited_run(random_lab(edit rng, 6, 50), seed)
+    ended = audit_random_lab(seed, Shape {})
     for sample in ended.samples() {
       rescues += sample.journal.count(entry => entry.event is :rescued(_))
       losses += sample.journal.count(entry => entry.event is :spoiled)

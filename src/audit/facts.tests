@@ -1,0 +1,41 @@
+// What's true of a lab, whatever its instruments believe. It's worked out from the lab file alone.
+import /src/lab { Lab }
+import /src/network { Outage, Second }
+import /src/recipe { InstrumentId, Step }
+
+// The seconds from `first` to `last`, inclusive.
+pub data Span { first: Second, last: Second }
+
+pub fn instant(now: Second) -> Span { Span { first: now, last: now } }
+
+fn has_outage(outages: [Outage], id: InstrumentId, span: Span) -> Bool {
+  outages.any(outage => {
+    has_ended = outage.until is some(until) and until * 60 <= span.first
+    outage.instrument == id and outage.from * 60 <= span.last and not has_ended
+  })
+}
+
+pub fn works_throughout(lab: Lab, id: InstrumentId, span: Span) -> Bool {
+  not has_outage(lab.breakdowns, id, span)
+}
+
+// Both instruments work, and no cut comes between them.
+pub fn is_reachable(lab: Lab, from: InstrumentId, to: InstrumentId, span: Span) -> Bool {
+  [from, to].all(id => {
+    works_throughout(lab, id, span) and (from == to or not has_outage(lab.network.cuts, id, span))
+  })
+}
+
+pub fn all_instruments(lab: Lab) -> List<InstrumentId> {
+  List.filled_by(lab.instruments.size, id => InstrumentId(id))
+}
+
+pub fn able_to(lab: Lab, step: Step) -> List<InstrumentId> {
+  all_instruments(lab).filter(id => lab.instruments[Int(id)].actions.has(step.action))
+}
+
+// The steps from `first` up to the next stable point.
+pub fn rest_of_chain(steps: [Step], first: Int) -> [Step] {
+  later = steps[first + 1..]
+  steps[first..first + 1 + (later.find_where(step => step.gap_before.max is none) else later.size)]
+}

@@ -1,0 +1,57 @@
+// Makes random labs for the audit.
+import random
+import /src/lab { Lab, parse }
+
+pub data Shape {
+  min_instruments: Int = 3,
+  max_instruments: Int = 5,
+  breakdowns: Int = 6,
+  endless_percent: Int = 0,  // The share of breakdowns and cuts that never end.
+  min_loss: Int = 0,
+  max_loss: Int = 50,
+}
+
+// A small, crowded lab with tight limits.
+pub fn random_lab(seed: Int, shape: Shape) -> Lab {
+  var rng = random.new(seed), text = ""
+  size = rng.between(shape.min_instruments, shape.max_instruments)
+  for id in 0..size {
+    text.add("instrument i{id} can")
+    for action in id % 3..3 by size { text.add(" a{action}") }  // Every action has an instrument.
+    text.add(" a{rng.below(3)}\n")
+  }
+
+  for id in 0..2 { text.add("recipe r{id}\n{random_steps(edit rng)}") }
+  for id in 0..rng.between(1, 8) {
+    text.add("sample s{id} r{rng.below(2)} at {rng.below(20)}\n")
+  }
+
+  for fault in List.filled(shape.breakdowns, "break") + List.filled(rng.below(3), "cut") {
+    from = rng.below(50)
+    text.add("{fault} i{rng.below(size)} at {from}")
+    if rng.below(100) >= shape.endless_percent { text.add(" until {from + rng.between(1, 40)}") }
+    text.add("\n")
+  }
+
+  text.add("network loses {rng.between(shape.min_loss, shape.max_loss)}%\n")
+  text.add("network repeats {rng.below(50)}%\n")
+  text.add("network delays 0 to {[2, 40, 200][rng.below(3)]} seconds\n")
+  parse(text)
+}
+
+fn random_steps(edit rng: random.Rng) -> Text {
+  var text = ""
+  for step in 0..rng.between(1, 5) {
+    low = rng.below(6)
+    gap = if rng.below(4) == 0 {
+      "stable at least {low}"
+    } else {
+      "wait {low} to {low + rng.below(15)}"
+    }
+
+    if step > 0 { text.add("{gap}\n") }
+    text.add("step a{rng.below(3)} {rng.between(1, 6)}\n")
+  }
+
+  text
+}
