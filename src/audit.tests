@@ -1,6 +1,8 @@
 // Runs random labs, and holds each run to the rules in NOTES.md. The checks are written from those
 // rules, and call none of the code that enforces them.
-import ./audit/facts { able_to, instant, is_reachable, rest_of_chain }
+import ./audit/facts {
+  able_to, all_instruments, instant, is_reachable, rest_of_chain, works_throughout,
+}
 import ./audit/labs { Shape, random_lab }
 import ./lab { Lab }
 import ./recipe { InstrumentId, Slot, Step }
@@ -66,30 +68,54 @@ fn check_limits(lab: Lab, steps: [Step], slots: [Slot]) {
 }
 
 fn check_journal(lab: Lab, sample: Sample) {
-  steps = lab.samples[Int(sample.card.sample)].steps
+  listed = lab.samples[Int(sample.card.sample)]
+  steps = listed.steps
   var done = List<Slot>(), confirmed = List<Slot>(), is_in_doubt = false, is_spoiled = false
   for entry in sample.journal {
+    expect entry.step == done.size and not is_spoiled
+    is_stable = done.size == steps.size or steps[done.size].gap_before.max is none
     match entry.event {
+      :loaded(rack) => expect entry.at == listed.arrives and rack == able_to(lab, steps[0])[0]
       :booked(slots) | :rescued(slots) => {
+        expect is_stable == (entry.event is :booked(_))
+        expect listed.arrives <= entry.at <= slots[0].start
         check_limits(lab, steps, done + slots)
         confirmed = slots
       }
-      :withdrawn | :turned_away(_) => confirmed = []
+      :withdrawn => {
+        expect is_stable and not confirmed.is_empty()
+        confirmed = []
+      }
+      :turned_away(slot) => {
+        expect confirmed.first() == slot and entry.at == slot.start
+        expect broken_at(lab, slot) == slot.start
+        confirmed = []
+      }
       :began(slot) => {
-        expect not is_in_doubt and not is_spoiled
+        expect not is_in_doubt
         expect confirmed.first() == slot and entry.at == slot.start
         expect broken_at(lab, slot) != slot.start
         is_in_doubt = broken_at(lab, slot) is not none
         done.push(confirmed.remove(0))
       }
+      :interrupted => expect broken_at(lab, done[done.size - 1]) == entry.at
       :spoiled => {
+        expect confirmed.is_empty()  // So a broken instrument turned it away.
         expect steps[done.size].gap_before.max == entry.at - done[done.size - 1].end
         is_spoiled = true
       }
-      :loaded(_) | :alarm(_, _) | :setback(_) | :moved(_, _) | :interrupted => {}
+      :moved(from, to) => {
+        working =
+          all_instruments(lab).filter(id => works_throughout(lab, id, instant(entry.at * 60)))
+        expect not working.has(from) and working.first() == to
+      }
+      :alarm(_, silent) => expect confirmed.any(slot => slot.instrument == silent)
+      :setback(_) => {}
     }
   }
 
+  expect sample.journal.map(entry => entry.at).is_sorted() and sample.card.begun == done
+  expect sample.journal.any(entry => entry.event == :interrupted) == is_in_doubt
   expect (sample.card.state == :in_doubt) == is_in_doubt
   expect (sample.card.state == :spoiled) == is_spoiled
   expect (sample.card.state == :finished) == (done.size == steps.size and not is_in_doubt)
