@@ -4,6 +4,7 @@ import ./audit/facts {
   able_to, all_instruments, instant, is_reachable, rest_of_chain, works_throughout,
 }
 import ./audit/labs { Shape, random_lab }
+import ./audit/releases { Releases }
 import ./lab { Lab }
 import ./recipe { InstrumentId, Slot, Step }
 import ./sample { Sample }
@@ -14,10 +15,13 @@ fn audit_random_lab(seed: Int, shape: Shape) -> Simulation {
 }
 
 fn audited_run(lab: Lab, seed: Int) -> Simulation {
-  var run = Simulation.new(lab, seed)
-  while not run.is_over {
+  var run = Simulation.new(lab, seed), releases = Releases()
+  loop {
+    now = run.now
     run.advance()
     check_promises(run)
+    if run.is_over { break }
+    releases.check(run, now)
   }
 
   expect run.samples().map(sample => Int(sample.card.sample))
@@ -170,6 +174,12 @@ test "when faults never end, a sample waits only for an instrument that's out of
   set_time_limit(120s)
   shape = Shape { min_instruments: 1, breakdowns: 3, endless_percent: 50 }
   check_waiting_is_forced(audit_random_lab(seed, shape))
+}
+
+test "if no message is lost, slots are given back without delay" (seed: u32) {
+  set_time_limit(120s)
+  ended = audit_random_lab(seed, Shape { max_loss: 0 })
+  expect ended.samples().all(sample => sample.card.state != :resting)
 }
 
 test "a network that barely works spoils nothing" (seed: u32) {

@@ -36,14 +36,26 @@ fn Calendar.is_free_for(self, sample: SampleId, slot: Slot) -> Bool {
   @bookings.all(booking => booking.sample == sample or not booking.slot.overlaps(slot))
 }
 
-// Grants all of a request's slots or none of them.
+// Grants all of a request's new slots or none of them. Either way, those it leaves out are freed.
 pub fn Calendar.reserve(edit self, request: Request) -> Verdict {
   claim (result == :outdated) == (request.revision < (old self).revision(request.sample))
   claim if result == :granted {
     every slot in request.slots { @holds(request.sample, slot) }
   }
 
-  claim if result != :granted { @bookings == old @bookings }
+  claim if result == :outdated { @bookings == old @bookings }
+  claim if result == :refused {
+    @bookings == (old @bookings).filter(
+      held => held.sample != request.sample or request.slots.has(held.slot)
+    )
+  }
+
+  // The sample is left with no slot that it has given back.
+  claim if result != :outdated {
+    every held in @bookings {
+      if held.sample == request.sample { request.slots.has(held.slot) }
+    }
+  }
 
   // One sample's request never costs another sample its slot.
   claim every booking in old @bookings {
@@ -53,7 +65,10 @@ pub fn Calendar.reserve(edit self, request: Request) -> Verdict {
   sample = request.sample
   if request.revision < @revision(sample) { return :outdated }
   @revisions[sample] = request.revision
-  if not request.slots.all(slot => @is_free_for(sample, slot)) { return :refused }
+  if not request.slots.all(slot => @is_free_for(sample, slot)) {
+    @bookings.retain(booking => booking.sample != sample or request.slots.has(booking.slot))
+    return :refused
+  }
 
   others = @bookings.filter(booking => booking.sample != sample)
   @bookings = others + request.slots.map(slot => Booking { sample, slot })

@@ -38,6 +38,14 @@ test "a sample keeps its old slot when a new one is refused, and may move within
   expect calendar.reserve(request(1, 3, [(10, 20), (15, 25)])) == :granted
 }
 
+test "a slot is given back even by a request that's refused" {
+  var calendar = Calendar.new()
+  _ = calendar.reserve(request(1, 1, [(10, 20)]))
+  _ = calendar.reserve(request(2, 1, [(30, 40)]))
+  expect calendar.reserve(request(1, 2, [(25, 35)])) == :refused
+  expect calendar.reserve(request(3, 1, [(10, 20)])) == :granted
+}
+
 test "a booking is forgotten once it has ended" {
   var calendar = Calendar.new()
   _ = calendar.reserve(request(1, 1, [(0, 10), (10, 11)]))

@@ -3,6 +3,9 @@ import /src/lab { Lab }
 import /src/network { Outage, Second }
 import /src/recipe { InstrumentId, Step }
 
+// README.md says that the instruments send their news this often.
+pub const tick: Second = 15
+
 // The seconds from `first` to `last`, inclusive.
 pub data Span { first: Second, last: Second }
 

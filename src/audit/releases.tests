@@ -1,0 +1,61 @@
+// Checks that a slot leaves its calendar once it's given back, or its sample is lost or in doubt.
+import /src/calendar { Booking }
+import /src/card { Card }
+import /src/network { Second }
+import /src/recipe { InstrumentId, SampleId, Slot }
+import /src/simulation { Simulation }
+import ./facts { Span, is_reachable, tick }
+
+// For each slot that's held for no reason, the time since which its release could have been sent.
+pub type Releases { owed_since: Map<Booking, Second> = Map() }
+
+pub fn Releases.new() -> Releases { Releases {} }
+
+// The slots that a sample is using, has confirmed or is asking for.
+pub fn slots_in_use(card: Card) -> List<Slot> {
+  match card.state {
+    :resting => card.route + card.proposal
+    :running => card.route + card.proposal + card.begun.last_items(1)
+    :finished | :spoiled | :in_doubt => []
+  }
+}
+
+// The instrument that has the sample, if its card says that `holder` has yet to hear of a change.
+fn keeper_owing(run: Simulation, id: SampleId, holder: InstrumentId) -> InstrumentId? {
+  keeper = try run.instruments.first_where(instrument => {
+    instrument.rack.any(sample => sample.card.sample == id and sample.card.unanswered.has(holder))
+  })
+
+  keeper.id
+}
+
+// Called after each tick.
+pub fn Releases.check(edit self, run: Simulation, now: Second) {
+  var in_use = Set<Booking>(), owed_since = Map<Booking, Second>()
+  for sample in run.samples() {
+    for slot in slots_in_use(sample.card) {
+      in_use.add(Booking { sample: sample.card.sample, slot })
+    }
+  }
+
+  one_way = run.lab.network.max_delay + tick
+  for holder in run.instruments {
+    if not holder.is_working { continue }
+    for held in holder.calendar.bookings {
+      expect held.slot.instrument == holder.id and held.slot.end * 60 > now
+      if in_use.has(held) { continue }
+      keeper = keeper_owing(run, held.sample, holder.id) else panic("nobody will give {held} back")
+
+      // There's no limit on the time that a release takes if messages can be lost.
+      lately = Span { first: now - one_way, last: now }
+      if run.lab.network.loss > 0 or not is_reachable(run.lab, keeper, holder.id, lately) {
+        continue
+      }
+
+      owed_since[held] = @owed_since.get(held) else now
+      expect now - owed_since[held] < one_way
+    }
+  }
+
+  @owed_since = owed_since
+}
