@@ -1,10 +1,12 @@
 // Runs random labs, and holds each run to the rules in NOTES.md. The checks are written from those
 // rules, and call none of the code that enforces them.
+import ./audit/demand { Demand }
 import ./audit/facts {
   able_to, all_instruments, instant, is_reachable, rest_of_chain, works_throughout,
 }
 import ./audit/labs { Shape, random_lab }
 import ./audit/releases { Releases }
+import ./audit/rescues { Rescues }
 import ./lab { Lab }
 import ./recipe { InstrumentId, Slot, Step }
 import ./sample { Sample }
@@ -15,13 +17,15 @@ fn audit_random_lab(seed: Int, shape: Shape) -> Simulation {
 }
 
 fn audited_run(lab: Lab, seed: Int) -> Simulation {
-  var run = Simulation.new(lab, seed), releases = Releases()
+  var run = Simulation.new(lab, seed), demand = Demand(), releases = Releases(), rescues = Rescues()
   loop {
     now = run.now
     run.advance()
     check_promises(run)
     if run.is_over { break }
+    demand.record(run, now)
     releases.check(run, now)
+    rescues.check(run, demand, now)
   }
 
   expect run.samples().map(sample => Int(sample.card.sample))
@@ -176,10 +180,26 @@ test "when faults never end, a sample waits only for an instrument that's out of
   check_waiting_is_forced(audit_random_lab(seed, shape))
 }
 
-test "if no message is lost, slots are given back without delay" (seed: u32) {
+test "if no message is lost, no rescue is missed and slots are given back without delay" (
+  seed: u32,
+) {
   set_time_limit(120s)
   ended = audit_random_lab(seed, Shape { max_loss: 0 })
   expect ended.samples().all(sample => sample.card.state != :resting)
+  check_waiting_is_forced(audit_random_lab(seed, Shape {
+    max_loss: 0,
+    min_instruments: 2,
+    breakdowns: 2,
+    endless_percent: 50,
+  }))
+}
+
+test "on a fast network, no rescue is missed even when there's only a minute or two for it" (
+  seed: u32,
+) {
+  set_time_limit(120s)
+  shape = Shape { min_instruments: 4, max_loss: 0, max_delays: [0, 2], max_slack: 3 }
+  for offset in 0..5 { _ = audit_random_lab(Int(seed) * 5 + offset, shape) }
 }
 
 test "a network that barely works spoils nothing" (seed: u32) {

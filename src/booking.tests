@@ -1,4 +1,4 @@
-import ./fixtures { mixer, new_sample, oven, slot }
+import ./fixtures { mixer, new_sample, oven, slot, spare_oven }
 import ./peers { Bulletin }
 import ./recipe { SampleId }
 
@@ -40,4 +40,30 @@ test "nothing is proposed while a later step has no instrument, and that's noted
   for now in [600, 615] { propose_for_rack(edit rack, heard([mixer], now), now) }
   expect rack[0].card.proposal.is_empty()
   expect rack[0].journal.map(entry => entry.event) == [:setback(:no_instrument(1))]
+}
+
+// A sample whose mixing ended at this minute, and which has since lost its slot in the oven.
+fn stranded(id: Int, mixed_at: Minute) -> Sample {
+  var sample = new_sample(id)
+  sample.card.propose([
+    slot(mixer, mixed_at - 5, mixed_at),
+    slot(oven, mixed_at + 10, mixed_at + 30),
+  ])
+  for granter in [mixer, oven] { sample.record_grant(0, granter, sample.card.revision) }
+  sample.card.begin_step(mixed_at - 5)
+  sample.card.end_step_if_due(mixed_at)
+  sample.card.drop_route()
+  sample
+}
+
+test "a rescue hurries if the only free slot starts in the next minute" {
+  var rack = [stranded(0, 5)]
+  propose_for_rack(edit rack, heard([mixer, spare_oven], 1200, [slot(spare_oven, 41, 99)]), 1200)
+  expect rack[0].card.proposal == [slot(spare_oven, 21, 41)]
+}
+
+test "the rescue with the nearest deadline chooses first, and a stable sample last" {
+  var rack = [new_sample(0), stranded(1, 10), stranded(2, 5)]
+  propose_for_rack(edit rack, heard([mixer, spare_oven], 1200), 1200)
+  expect rack.map(sample => sample.card.proposal.last()?.start) == [none, none, 22]
 }

@@ -73,3 +73,21 @@ test "when two samples each win half of the same chain, one gets it in the end" 
   expect pair.instruments.count(instrument => instrument.rack[0].card.route.size == 2) == 1
   expect pair.instruments.all(instrument => instrument.calendar.bookings.size == 1)
 }
+
+test "a sample that's refused tries again within a round trip and two ticks" (seed: u32) {
+  var pair = Pair(), outbox: Outbox = []
+  pair.instruments[0] = Instrument.new(mixer, 2, 1, random.new(seed))
+  pair.tick(15)
+  pair.instruments[0].put_on_rack(new_sample(0))
+  pair.tick_with(30, is_not_oven_answer)
+
+  refusal = Answer { sample: SampleId(0), revision: 1, is_granted: false }
+  pair.instruments[0].receive(
+    30,
+    Envelope { from: oven, to: mixer, message: :answer(refusal) },
+    edit outbox,
+  )
+  expect pair.instruments[0].rack[0].card.proposal.is_empty()
+  pair.tick(62)
+  expect pair.instruments[0].rack[0].card.route.size == 2
+}

@@ -6,6 +6,9 @@ import /src/recipe { InstrumentId, Step }
 // README.md says that the instruments send their news this often.
 pub const tick: Second = 15
 
+// NOTES.md says that an instrument counts as silent after this long without news.
+pub fn silence(lab: Lab) -> Second { 120 + lab.network.max_delay }
+
 // The seconds from `first` to `last`, inclusive.
 pub data Span { first: Second, last: Second }
 

@@ -9,6 +9,8 @@ pub data Shape {
   endless_percent: Int = 0,  // The share of breakdowns and cuts that never end.
   min_loss: Int = 0,
   max_loss: Int = 50,
+  max_delays: List<Int> = [2, 40, 200],
+  max_slack: Int = 14,  // The most that a maximum gap is above its minimum.
 }
 
 // A small, crowded lab with tight limits.
@@ -21,7 +23,10 @@ pub fn random_lab(seed: Int, shape: Shape) -> Lab {
     text.add(" a{rng.below(3)}\n")
   }
 
-  for id in 0..2 { text.add("recipe r{id}\n{random_steps(edit rng)}") }
+  for id in 0..2 {
+    text.add("recipe r{id}\n{random_steps(edit rng, shape.max_slack)}")
+  }
+
   for id in 0..rng.between(1, 8) {
     text.add("sample s{id} r{rng.below(2)} at {rng.below(20)}\n")
   }
@@ -35,18 +40,19 @@ pub fn random_lab(seed: Int, shape: Shape) -> Lab {
 
   text.add("network loses {rng.between(shape.min_loss, shape.max_loss)}%\n")
   text.add("network repeats {rng.below(50)}%\n")
-  text.add("network delays 0 to {[2, 40, 200][rng.below(3)]} seconds\n")
+  max_delay = shape.max_delays[rng.below(shape.max_delays.size)]
+  text.add("network delays 0 to {max_delay} seconds\n")
   parse(text)
 }
 
-fn random_steps(edit rng: random.Rng) -> Text {
+fn random_steps(edit rng: random.Rng, max_slack: Int) -> Text {
   var text = ""
   for step in 0..rng.between(1, 5) {
     low = rng.below(6)
     gap = if rng.below(4) == 0 {
       "stable at least {low}"
     } else {
-      "wait {low} to {low + rng.below(15)}"
+      "wait {low} to {low + rng.below(max_slack + 1)}"
     }
 
     if step > 0 { text.add("{gap}\n") }

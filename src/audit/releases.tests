@@ -44,7 +44,8 @@ pub fn Releases.check(edit self, run: Simulation, now: Second) {
     for held in holder.calendar.bookings {
       expect held.slot.instrument == holder.id and held.slot.end * 60 > now
       if in_use.has(held) { continue }
-      keeper = keeper_owing(run, held.sample, holder.id) else panic("nobody will give {held} back")
+      keeper =
+        keeper_owing(run, held.sample, holder.id) else panic("some card has yet to give it back")
 
       // There's no limit on the time that a release takes if messages can be lost.
       lately = Span { first: now - one_way, last: now }

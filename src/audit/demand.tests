@@ -1,0 +1,59 @@
+// Remembers which slots have lately been taken, and searches the rest for room.
+import /src/calendar { Booking }
+import /src/lab { Lab }
+import /src/network { Second }
+import /src/recipe { InstrumentId, Minute, SampleId, Slot, Step }
+import /src/simulation { Simulation }
+import ./facts { able_to }
+import ./releases { slots_in_use }
+
+// When each slot was last seen in a calendar or on a card.
+pub type Demand { last_seen: Map<Booking, Second> = Map() }
+
+pub fn Demand.new() -> Demand { Demand {} }
+
+pub fn Demand.record(edit self, run: Simulation, now: Second) {
+  for holder in run.instruments {
+    for held in holder.calendar.bookings { @last_seen[held] = now }
+  }
+
+  for sample in run.samples() {
+    for slot in slots_in_use(sample.card) {
+      @last_seen[Booking { sample: sample.card.sample, slot }] = now
+    }
+  }
+}
+
+// Whether another sample has held or asked for any of this time, at or after `since`.
+pub fn Demand.has_rival(self, sample: SampleId, slot: Slot, since: Second) -> Bool {
+  @last_seen.any((other, seen) => {
+    overlaps = other.slot.start < slot.end and slot.start < other.slot.end
+    seen >= since
+      and other.sample != sample
+      and other.slot.instrument == slot.instrument
+      and overlaps
+  })
+}
+
+// Tries every start on every instrument, for the steps that follow one which ended at `ready`.
+pub fn has_room(lab: Lab, chain: [Step], ready: Minute, is_open: fn(Slot) -> Bool) -> Bool {
+  var ends: List<Minute> = [ready]
+  for step in chain {
+    longest = step.gap_before.max else panic("the chain is under way")
+    var starts = Set<Minute>()
+    for end in ends {
+      for gap in step.gap_before.min..=longest { starts.add(end + gap) }
+    }
+
+    able = able_to(lab, step)
+    ends = starts.keys()
+      .filter(start => able.any(instrument => is_open(Slot {
+        instrument,
+        start,
+        end: start + step.minutes,
+      })))
+      .map(start => start + step.minutes)
+  }
+
+  not ends.is_empty()
+}

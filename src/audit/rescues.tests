@@ -1,0 +1,82 @@
+// Checks that a sample in danger is rescued whenever a working, reachable instrument is free in
+// time. It judges only networks that lose no message, since on others bad luck can stop any rescue.
+import /src/card { Card }
+import /src/lab { Lab }
+import /src/network { Second }
+import /src/recipe { InstrumentId, SampleId }
+import /src/simulation { Simulation }
+import ./demand { Demand, has_room }
+import ./facts {
+  Span, able_to, instant, is_reachable, rest_of_chain, silence, tick, works_throughout,
+}
+
+data Chance { sample: SampleId, step: Int, keeper: InstrumentId }
+
+// The time by which each chance that's still open has to be taken.
+pub type Rescues { due: Map<Chance, Second> = Map(), last_collision: Map<SampleId, Second> = Map() }
+
+pub fn Rescues.new() -> Rescues { Rescues {} }
+
+// Called after each tick.
+pub fn Rescues.check(edit self, run: Simulation, demand: Demand, now: Second) {
+  if run.lab.network.loss > 0 { return }
+  round_trip = 2 * run.lab.network.max_delay + tick
+  var due = Map<Chance, Second>()
+  for keeper in run.instruments {
+    for sample in keeper.rack {
+      card = sample.card
+
+      // Two samples may ask for the same time. The loser has to hear of it, and then backs off.
+      if card.proposal.any(slot => demand.has_rival(card.sample, slot, now - round_trip)) {
+        @last_collision[card.sample] = now
+      }
+
+      if @last_collision.get(card.sample) is some(time) and now - time <= round_trip + 2 * tick {
+        continue
+      }
+
+      if not is_in_danger(run.lab, keeper.id, card, now) { continue }
+      if not can_be_rescued(run.lab, demand, keeper.id, card, now) { continue }
+
+      // An attempt that's already under way may fail, but the next one mustn't.
+      chance = Chance { sample: card.sample, step: card.begun.size, keeper: keeper.id }
+      due[chance] = @due.get(chance) else (now + 2 * round_trip)
+      expect now <= due[chance]
+    }
+  }
+
+  @due = due
+}
+
+// The keeper has been listening, and has had time to notice that the instrument is gone.
+fn is_known_gone(lab: Lab, keeper: InstrumentId, id: InstrumentId, now: Second) -> Bool {
+  lately = Span { first: now - silence(lab) - tick, last: now }
+  for minute in lately.first.floor_div(60)..=now / 60 {
+    if is_reachable(lab, keeper, id, instant(minute * 60)) { return false }
+  }
+
+  works_throughout(lab, keeper, lately)
+}
+
+fn is_in_danger(lab: Lab, keeper: InstrumentId, card: Card, now: Second) -> Bool {
+  next = card.steps.get(card.begun.size) else return false
+  if card.state is not :resting | :running or next.gap_before.max is none { return false }
+  card.route.is_empty() or card.route.any(slot => is_known_gone(lab, keeper, slot.instrument, now))
+}
+
+fn can_be_rescued(lab: Lab, demand: Demand, keeper: InstrumentId, card: Card, now: Second) -> Bool {
+  delay = lab.network.max_delay
+  lately = Span { first: now - delay - tick, last: now }  // Long enough for news to arrive.
+  chain = rest_of_chain(card.steps, card.begun.size)
+
+  // The keeper can't be blamed for asking an instrument that has only just gone.
+  is_clear = chain.all(step => able_to(lab, step).all(id => {
+    is_reachable(lab, keeper, id, lately) or is_known_gone(lab, keeper, id, now)
+  }))
+
+  is_clear and has_room(lab, chain, card.begun[card.begun.size - 1].end, slot => {
+    slot.start * 60 > now + 2 * delay
+      and is_reachable(lab, keeper, slot.instrument, lately)
+      and not demand.has_rival(card.sample, slot, lately.first - tick)
+  })
+}
