@@ -5,6 +5,7 @@ import ./audit/facts {
   able_to, all_instruments, instant, is_reachable, rest_of_chain, works_throughout,
 }
 import ./audit/labs { Shape, random_lab }
+import ./audit/reasons { Reasons }
 import ./audit/releases { Releases }
 import ./audit/rescues { Rescues }
 import ./lab { Lab }
@@ -17,13 +18,16 @@ fn audit_random_lab(seed: Int, shape: Shape) -> Simulation {
 }
 
 fn audited_run(lab: Lab, seed: Int) -> Simulation {
-  var run = Simulation.new(lab, seed), demand = Demand(), releases = Releases(), rescues = Rescues()
+  var run = Simulation.new(lab, seed)
+  var demand = Demand(), reasons = Reasons(), releases = Releases(), rescues = Rescues()
   loop {
     now = run.now
+    reasons.prepare(run)
     run.advance()
-    check_promises(run)
-    if run.is_over { break }
     demand.record(run, now)
+    check_promises(run)
+    reasons.check(run, demand, now)
+    if run.is_over { break }
     releases.check(run, now)
     rescues.check(run, demand, now)
   }

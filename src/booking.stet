@@ -30,7 +30,7 @@ data Need { chain: List<Step>, first: Minute }
 // Reacts to any silent instrument that the sample is counting on.
 pub fn watch(edit sample: Sample, keeper: InstrumentId, peers: Peers, now: Second) {
   if first_silent(sample.card.proposal, peers, now) is some(silent) {
-    sample.give_up_proposal(now / 60, :unconfirmed(silent))
+    sample.give_up_proposal(now / 60, :went_silent(silent))
   }
 
   silent = first_silent(sample.card.route, peers, now) else return
@@ -139,6 +139,8 @@ fn Round.propose_rescue(edit self, edit sample: Sample, deadline: Minute) {
     match plan(chain, Window { first, last: deadline }, availability) {
       :found(slots) => return @propose(edit sample.card, slots)
       :blocked(_) if first > soonest => first -= 1
+      // Just after a repair, the others may be free and not yet have been heard from.
+      :blocked(offset) if not chain[offset].capable.any(id => @answering.has(id)) => return
       :blocked(offset) => return sample.note_once(@now / 60, :setback(:no_slot(next + offset)))
     }
   }

@@ -67,3 +67,12 @@ test "the rescue with the nearest deadline chooses first, and a stable sample la
   propose_for_rack(edit rack, heard([mixer, spare_oven], 1200), 1200)
   expect rack.map(sample => sample.card.proposal.last()?.start) == [none, none, 22]
 }
+
+test "an instrument that goes silent isn't blamed for not confirming, as it may have" {
+  granter = each(mixer, oven)
+  var sample = new_sample(0)
+  sample.card.propose([slot(mixer, 12, 17), slot(oven, 27, 47)])
+  sample.record_grant(0, granter, sample.card.revision)
+  watch(edit sample, mixer, heard([mixer], 600), 600)
+  expect sample.journal.map(entry => entry.event) == [:setback(:went_silent(oven))]
+}

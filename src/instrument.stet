@@ -39,7 +39,7 @@ pub fn Instrument.new(
 pub fn Instrument.tick(edit self, now: Second, edit outbox: Outbox) {
   if not @is_working { return }
   @calendar.forget_past(now / 60)
-  bulletin = @bulletin(now)
+  bulletin: Message = :bulletin(@bulletin(now))
   for peer in 0..@lab_size { outbox.push(@envelope(InstrumentId(peer), bulletin)) }
 
   for edit sample in @rack { booking.watch(edit sample, @id, @peers, now) }
@@ -52,8 +52,8 @@ pub fn Instrument.tick(edit self, now: Second, edit outbox: Outbox) {
   }
 }
 
-fn Instrument.bulletin(self, now: Second) -> Message {
-  :bulletin(Bulletin { sent: now, bookings: Frozen.of(@calendar.bookings) })
+fn Instrument.bulletin(self, now: Second) -> Bulletin {
+  Bulletin { sent: now, bookings: Frozen.of(@calendar.bookings) }
 }
 
 fn Instrument.envelope(self, to: InstrumentId, take message: Message) -> Envelope<Message> {
@@ -88,7 +88,7 @@ fn Instrument.answer_request(
   }
 
   // A refusal means that the sender planned from an old copy of this calendar.
-  if not is_granted { outbox.push(@envelope(from, @bulletin(now))) }
+  if not is_granted { outbox.push(@envelope(from, :bulletin(@bulletin(now)))) }
   answer = Answer { sample: request.sample, revision: request.revision, is_granted }
   outbox.push(@envelope(from, :answer(answer)))
 }
@@ -132,10 +132,8 @@ pub fn Instrument.begin_step(edit self, now: Minute, take sample: Sample) {
 
 // Takes back a sample whose slot was due on an instrument that turned out to be broken.
 pub fn Instrument.take_back(edit self, now: Minute, take sample: Sample) {
-  missed = sample.card.route[0]
-  @peers.see_broken(missed.instrument, now * 60)
-  sample.note(now, :turned_away(missed))
-  sample.card.drop_route()
+  @peers.see_broken(sample.card.route[0].instrument, now * 60)
+  sample.turn_away(now)
   @rack.push(sample)
 }
 
@@ -169,4 +167,5 @@ pub fn Instrument.break_down(edit self, now: Minute) {
 pub fn Instrument.repair(edit self, now: Minute) {
   @is_working = true
   @peers.resume_listening(now * 60)
+  @peers.hear(@id, @bulletin(now * 60))  // It may have been seen broken from its own rack.
 }

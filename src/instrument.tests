@@ -1,4 +1,6 @@
-import ./fixtures { mixer, new_sample, oven, slot }
+import ./card { Card }
+import ./fixtures { mix_heat_mix, mixer, new_sample, oven, slot, spare_oven }
+import ./recipe { Gap }
 
 // A mixer and an oven, whose messages a test delivers by hand.
 type Pair { instruments: List<Instrument> }
@@ -90,4 +92,21 @@ test "a sample that's refused tries again within a round trip and two ticks" (se
   expect pair.instruments[0].rack[0].card.proposal.is_empty()
   pair.tick(62)
   expect pair.instruments[0].rack[0].card.route.size == 2
+}
+
+test "when a sample is turned away as its rescue runs out, the instrument that was late is named" {
+  var steps = mix_heat_mix()
+  steps[2].gap_before = Gap { max: 0 }
+  steps[2].capable.push(spare_oven)
+  var sample = Sample.new(Card.new(SampleId(0), steps, 0)), pair = Pair()
+  sample.card.propose([slot(mixer, 0, 5), slot(oven, 15, 35), slot(mixer, 35, 40)])
+  for granter in [mixer, oven] { sample.record_grant(0, granter, sample.card.revision) }
+  sample.card.begin_step(0)
+  sample.card.end_step_if_due(5)
+  sample.card.propose([slot(oven, 15, 35), slot(spare_oven, 35, 40)])
+  sample.record_grant(14, oven, sample.card.revision)
+
+  pair.instruments[0].take_back(15, sample)
+  pair.instruments[0].expire(15)
+  expect pair.instruments[0].rack[0].journal.last()?.event == :setback(:unconfirmed(spare_oven))
 }

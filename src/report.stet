@@ -91,6 +91,7 @@ fn describe_setback(lab: Lab, card: Card, setback: Setback) -> Text {
     }
     :refused(instrument) => "{lab.name_of(instrument)} had promised the time to another sample"
     :unconfirmed(instrument) => "{lab.name_of(instrument)} didn't confirm in time"
+    :went_silent(instrument) => "{lab.name_of(instrument)} went silent during the booking"
   }
 }
 

@@ -9,6 +9,7 @@ pub type Setback =
   | no_slot(Size)              // None that answers is free within the step's limit.
   | refused(InstrumentId)      // Another sample got there first.
   | unconfirmed(InstrumentId)  // Its grant didn't arrive in time.
+  | went_silent(InstrumentId)  // It may have granted its slots first.
 
 pub type Event =
   | loaded(InstrumentId)
@@ -57,13 +58,25 @@ pub fn Sample.give_up_proposal(edit self, now: Minute, setback: Setback) {
   @note_once(now, :setback(setback))
 }
 
+fn Sample.expire_proposal(edit self, now: Minute) {
+  first = @card.proposal.first() else return
+  if first.start > now { return }
+  missing = @card.proposal.first_where(slot => @card.unanswered.has(slot.instrument))
+    else panic("a proposal becomes the route once it has every grant")
+  @give_up_proposal(now, :unconfirmed(missing.instrument))
+}
+
+// The sample's slot has come, and its instrument is broken.
+pub fn Sample.turn_away(edit self, now: Minute) {
+  @note(now, :turned_away(@card.route[0]))
+
+  // Once the route is dropped, all of its instruments count as unanswered, and any might be blamed.
+  @expire_proposal(now)
+  @card.drop_route()
+}
+
 // Ends whatever has run out of time, once this minute's steps have begun.
 pub fn Sample.expire(edit self, now: Minute) {
-  if @card.proposal.first() is some(first) and first.start <= now {
-    missing = @card.proposal.first_where(slot => @card.unanswered.has(slot.instrument))
-      else panic("a proposal becomes the route once it has every grant")
-    @give_up_proposal(now, :unconfirmed(missing.instrument))
-  }
-
+  @expire_proposal(now)
   if @card.spoil_if_overdue(now) { @note(now, :spoiled) }
 }

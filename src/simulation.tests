@@ -1,6 +1,7 @@
 import ./card { State }
 import ./fixtures { mixer, oven, slot, spare_oven }
 import ./lab { parse }
+import ./sample { Setback }
 
 const bench = """
   instrument mixer can mix
@@ -136,4 +137,22 @@ test "a stable sample taken from a broken instrument doesn't set out on a route 
   recipe = "recipe back;step heat 1;stable at least 10;step mix 5;wait 0 to 1;step heat 5"
   card = run_bench("{recipe};sample a back;break spare at 0;break oven at 13").samples()[0].card
   expect card.state == :resting and card.begun.size == 1
+}
+
+fn setbacks_at(ended: Simulation, minute: Minute) -> List<Setback> {
+  ended.samples()[0].journal.filter_map(entry => {
+    if entry.at == minute and entry.event is :setback(setback) { setback } else { none }
+  })
+}
+
+test "a repaired instrument doesn't say that it isn't answering" {
+  recipe = "recipe twice;step mix 5;wait 10 to 30;step mix 5;sample a twice"
+  ended = run_bench("{recipe};break oven at 0;break spare at 0;break mixer at 10 until 20")
+  expect setbacks_at(ended, 20).is_empty() and ended.samples()[0].card.state == :finished
+}
+
+test "a repaired instrument doesn't call the others busy before it has heard from them" {
+  faults = "break spare at 0 until 20;break oven at 10 until 20;break mixer at 10 until 20"
+  ended = run_bench("sample a paste;{faults}")
+  expect setbacks_at(ended, 20).is_empty() and ended.samples()[0].card.state == :finished
 }

@@ -1,0 +1,130 @@
+// Checks that each alarm, and each reason given for not booking, is true when it's written.
+import /src/card { Card }
+import /src/instrument { Answer }
+import /src/lab { Lab }
+import /src/network { Second }
+import /src/recipe { InstrumentId, SampleId, Slot }
+import /src/sample { Setback }
+import /src/simulation { Simulation }
+import ./demand { Demand, has_room }
+import ./facts { Span, able_to, rest_of_chain, silence, tick, works_throughout }
+import ./wiretap { Wiretap }
+
+// How a sample stood before a tick.
+data Standing {
+  entries: Size = 0,
+  proposal: List<Slot> = [],
+  unanswered: List<InstrumentId> = [],
+  revision: Int = 0,
+}
+
+pub type Reasons { wiretap: Wiretap, before: Map<SampleId, Standing> = Map() }
+
+pub fn Reasons.new() -> Reasons { Reasons { wiretap: Wiretap() } }
+
+// Called before each tick.
+pub fn Reasons.prepare(edit self, run: Simulation) {
+  @wiretap.listen(run)
+  for sample in run.samples() {
+    card = sample.card
+    @before[card.sample] = Standing {
+      entries: sample.journal.size,
+      proposal: card.proposal,
+      unanswered: card.unanswered,
+      revision: card.revision,
+    }
+  }
+}
+
+// All that the audit knows of one sample at the end of a tick.
+data Evidence {
+  lab: read Lab,
+  wiretap: read Wiretap,
+  demand: read Demand,
+  card: read Card,
+  before: Standing,
+  keeper: InstrumentId,
+  now: Second,
+}
+
+// Called after each tick.
+pub fn Reasons.check(self, run: Simulation, demand: Demand, now: Second) {
+  for keeper in run.instruments {
+    for sample in keeper.rack {
+      before = @before.get(sample.card.sample) else Standing {}
+      for entry in sample.journal[before.entries..] {
+        evidence = Evidence {
+          lab: run.lab,
+          wiretap: @wiretap,
+          demand,
+          card: sample.card,
+          before,
+          keeper: keeper.id,
+          now,
+        }
+
+        if entry.event is :alarm(listener, silent) {
+          expect not evidence.is_in_touch(listener, silent)
+        }
+
+        if entry.event is :setback(setback) { evidence.check_setback(setback, entry.step) }
+      }
+    }
+  }
+}
+
+// The listener has recent news of the other, which hasn't broken down since.
+fn Evidence.is_in_touch(self, listener: InstrumentId, other: InstrumentId) -> Bool {
+  sent =
+    (if listener == other { @now } else { @wiretap.last_news(listener, other) }) else return false
+  @now - sent <= silence(@lab) and works_throughout(@lab, other, Span { first: sent, last: @now })
+}
+
+fn Evidence.check_setback(self, setback: Setback, next: Size) {
+  chain = rest_of_chain(@card.steps, next)
+  match setback {
+    :no_instrument(step) => {
+      expect next <= step < next + chain.size
+      expect not able_to(@lab, @card.steps[step]).any(id => @is_in_touch(@keeper, id))
+    }
+    :no_slot(step) => {
+      expect next <= step < next + chain.size
+      ready = @card.begun[next - 1].end
+      expect not has_room(@lab, chain[..step - next + 1], ready, slot => @is_known_free(slot))
+
+      // The step that's named is one that some other sample is in the way of.
+      expect able_to(@lab, @card.steps[step]).any(instrument => {
+        @may_seem_taken(Slot { instrument, start: @now / 60, end: Int.max_value() })
+      })
+    }
+    :refused(instrument) => {
+      since = @now - 2 * (@lab.network.max_delay + tick)
+      expect @before.proposal.any(slot => {
+        slot.instrument == instrument and @demand.has_rival(@card.sample, slot, since)
+      })
+    }
+    :unconfirmed(instrument) => {
+      expect @before.proposal.any(slot => slot.instrument == instrument)
+      expect not @has_granted(instrument)
+    }
+    :went_silent(instrument) => {
+      expect @before.proposal.any(slot => slot.instrument == instrument)
+      expect not @is_in_touch(@keeper, instrument)
+    }
+  }
+}
+
+fn Evidence.has_granted(self, instrument: InstrumentId) -> Bool {
+  grant = Answer { sample: @card.sample, revision: @before.revision, is_granted: true }
+  not @before.unanswered.has(instrument) or @wiretap.answers.has((instrument, grant))
+}
+
+// Another sample has wanted the time since the keeper last had news of that calendar.
+fn Evidence.may_seem_taken(self, slot: Slot) -> Bool {
+  sent = @wiretap.last_news(@keeper, slot.instrument) else @now
+  @demand.has_rival(@card.sample, slot, sent - tick)
+}
+
+fn Evidence.is_known_free(self, slot: Slot) -> Bool {
+  slot.start * 60 > @now and @is_in_touch(@keeper, slot.instrument) and not @may_seem_taken(slot)
+}
