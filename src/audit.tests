@@ -5,11 +5,13 @@ import ./audit/facts {
   able_to, all_instruments, instant, is_reachable, rest_of_chain, works_throughout,
 }
 import ./audit/labs { Shape, random_lab }
+import ./audit/printed { check_report }
 import ./audit/reasons { Reasons }
 import ./audit/releases { Releases }
 import ./audit/rescues { Rescues }
 import ./lab { Lab }
 import ./recipe { InstrumentId, Slot, Step }
+import ./report
 import ./sample { Sample }
 import ./simulation { Simulation }
 
@@ -36,6 +38,7 @@ fn audited_run(lab: Lab, seed: Int) -> Simulation {
     == List.filled_by(lab.samples.size, id => id)
   for sample in run.samples() { check_journal(lab, sample) }
   check_no_shared_instrument(run)
+  check_report(run)
   run
 }
 
@@ -233,4 +236,32 @@ test "the random labs reach rescues, losses, doubts and refusals" {
   }
 
   expect [rescues, losses, doubts, refusals].all(count => count >= 5)
+}
+
+test "the random labs print every kind of ending, mishap and reason" {
+  set_time_limit(120s)
+  var text = ""
+  for seed in 0..150 {
+    text.add(report.describe(audit_random_lab(seed, Shape {
+      min_instruments: 1,
+      endless_percent: 10,
+    })))
+  }
+
+  phrases = [
+    "LOST",
+    "IN DOUBT",
+    "WAITING",
+    "RESCUED",
+    "lost touch",
+    "gave its slots back",
+    "moved to",
+    "missed",
+    "is answering",
+    "no free slot",
+    "had promised",
+    "didn't confirm",
+    "went silent",
+  ]
+  expect phrases.filter(phrase => text.count(phrase) < 5) == []
 }
