@@ -41,6 +41,11 @@ pub unique type Card {
     @begun.size >= (old @begun).size and @begun[..(old @begun).size] == old @begun
   }
 
+  // A running step either lasts until its slot ends, or is put in doubt.
+  claim every method except [end_step_if_due] {
+    if old @state == :running { @state is :running | :in_doubt and @begun == old @begun }
+  }
+
 fn last_end(arrived: Minute, begun: [Slot]) -> Minute { begun.last()?.end else arrived }
 
 pub fn Card.new(sample: SampleId, take steps: List<Step>, arrived: Minute) -> Card {
@@ -150,6 +155,8 @@ pub fn Card.begin_step(edit self, now: Minute) {
 }
 
 pub fn Card.end_step_if_due(edit self, now: Minute) {
+  claim (@state != old @state) == (old @state == :running and now >= @ready())
+
   if @state != :running or now < @ready() { return }
   @state = if @begun.size == @steps.size { :finished } else { :resting }
 }

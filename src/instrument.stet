@@ -25,6 +25,15 @@ pub type Instrument {
   peers: Peers,
   rng: random.Rng,
 }
+  // A step runs only on the instrument that its slot names, and only while that one works.
+  claim every sample in @rack {
+    if sample.card.state == :running { @is_working and sample.card.begun.last()?.instrument == @id }
+  }
+
+  // It works on one sample at a time.
+  claim @rack.count(sample => sample.card.state == :running) <= 1
+
+  claim every method except [break_down, repair] { @is_working == old @is_working }
 
 pub fn Instrument.new(
   id: InstrumentId,
@@ -105,7 +114,11 @@ fn Instrument.record_answer(edit self, now: Second, from: InstrumentId, answer: 
   sample.retry_at = now + @rng.below(@peers.round_trip() + 2 * tick_seconds)
 }
 
-pub fn Instrument.put_on_rack(edit self, take sample: Sample) { @rack.push(sample) }
+pub fn Instrument.put_on_rack(edit self, take sample: Sample) {
+  proved require sample.card.state != :running
+
+  @rack.push(sample)
+}
 
 pub fn Instrument.take_from_rack(edit self, is_wanted: fn(Sample) -> Bool) -> List<Sample> {
   var taken = List<Sample>()
@@ -120,6 +133,7 @@ pub fn Instrument.take_from_rack(edit self, is_wanted: fn(Sample) -> Bool) -> Li
 // Starts work on a sample that has been brought here for the slot on its card.
 pub fn Instrument.begin_step(edit self, now: Minute, take sample: Sample) {
   require @is_working
+  proved require sample.card.route.first()?.instrument == @id
 
   slot = sample.card.slot_due(now) else panic("a sample is brought only when its slot is due")
   if not @calendar.holds(sample.card.sample, slot) { panic("a confirmed slot is never lost") }
@@ -132,6 +146,8 @@ pub fn Instrument.begin_step(edit self, now: Minute, take sample: Sample) {
 
 // Takes back a sample whose slot was due on an instrument that turned out to be broken.
 pub fn Instrument.take_back(edit self, now: Minute, take sample: Sample) {
+  proved require sample.card.state != :running
+
   @peers.see_broken(sample.card.route[0].instrument, now * 60)
   sample.turn_away(now)
   @rack.push(sample)
@@ -139,6 +155,8 @@ pub fn Instrument.take_back(edit self, now: Minute, take sample: Sample) {
 
 // Takes charge of a sample from a broken instrument's rack. Its card says all that's needed.
 pub fn Instrument.take_over(edit self, now: Minute, broken: InstrumentId, take sample: Sample) {
+  proved require sample.card.state != :running
+
   @peers.see_broken(broken, now * 60)
   if sample.card.is_in_progress() { sample.note(now, :moved(broken, @id)) }
 
@@ -158,6 +176,11 @@ pub fn Instrument.expire(edit self, now: Minute) {
 
 // The instrument stops, and sends no warning. It keeps its calendar, and honors it once repaired.
 pub fn Instrument.break_down(edit self, now: Minute) {
+  // The sample that it was working on is put in doubt, and no other is.
+  claim not @is_working and @rack.size == (old @rack).size and every i, was in old @rack {
+    @rack[i].card.state == if was.card.state == :running { :in_doubt } else { was.card.state }
+  }
+
   @is_working = false
   edit sample = @rack.first_where(sample => sample.card.state == :running) else return
   sample.card.interrupt()

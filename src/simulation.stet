@@ -22,6 +22,7 @@ pub type Simulation {
   pub readonly is_over: Bool = false,
   next_review: Minute = 0,
 }
+  claim every i, instrument in @instruments { Int(instrument.id) == i }
 
 pub fn Simulation.new(take lab: Lab, seed: Int) -> Simulation {
   size = lab.instruments.size
@@ -53,8 +54,21 @@ pub fn Simulation.samples(self) -> List<read Sample> {
   samples
 }
 
+// Each instrument is broken if the lab file says that it is at this minute, and otherwise works.
+spec fn Simulation.shows_breakdowns(self, now: Int) -> Bool {
+  every instrument in @instruments {
+    instrument.is_working == every outage in @lab.breakdowns {
+      outage.instrument != instrument.id
+        or now < outage.from
+        or (outage.until is some(until) and until <= now)
+    }
+  }
+}
+
 // Runs the lab for one tick.
 pub fn Simulation.advance(edit self) {
+  claim if old @now % 60 == 0 { @shows_breakdowns(old @now / 60) }
+
   @deliver_messages()
   if @now % 60 == 0 { @begin_minute(@now / 60) }
   if @is_over { return }
@@ -76,6 +90,8 @@ fn Simulation.deliver_messages(edit self) {
 // The order matters. A step ends before the next one begins, so that a gap can be zero. A
 // breakdown comes between the two, so it interrupts neither.
 fn Simulation.begin_minute(edit self, now: Minute) {
+  claim @shows_breakdowns(now)
+
   for edit instrument in @instruments { instrument.end_step_if_due(now) }
   @apply_breakdowns(now)
   @load_arrivals(now)
@@ -92,6 +108,8 @@ fn Simulation.begin_minute(edit self, now: Minute) {
 }
 
 fn Simulation.apply_breakdowns(edit self, now: Minute) {
+  claim @shows_breakdowns(now)
+
   for edit instrument in @instruments {
     is_broken = @lab.breakdowns.any(outage => outage.covers(instrument.id, now))
     if is_broken and instrument.is_working { instrument.break_down(now) }
