@@ -101,8 +101,16 @@ pub fn Agreement.propose(edit self, slots: [Slot]) {
 }
 
 pub fn Agreement.drop_proposal(edit self) { @card.drop_proposal() }
-pub fn Agreement.drop_route(edit self) { @card.drop_route() }
+
+pub fn Agreement.withdraw(edit self) {
+  if @card.is_stable() { @card.withdraw() }
+}
+
+pub fn Agreement.miss_slot(edit self) { @card.miss_slot() }
 pub fn Agreement.begin_step(edit self) { @card.begin_step(@now) }
 pub fn Agreement.end_step_if_due(edit self) { @card.end_step_if_due(@now) }
 pub fn Agreement.interrupt(edit self) { @card.interrupt() }
-pub fn Agreement.spoil_if_overdue(edit self) { _ = @card.spoil_if_overdue(@now) }
+
+pub fn Agreement.spoil_if_overdue(edit self) {
+  if @card.route.is_empty() or @card.route[0].start > @now { _ = @card.spoil_if_overdue(@now) }
+}

@@ -29,6 +29,11 @@ data Need { chain: List<Step>, first: Minute }
 
 // Reacts to any silent instrument that the sample is counting on.
 pub fn watch(edit sample: Sample, keeper: InstrumentId, peers: Peers, now: Second) {
+  // Silence never costs a sample that's under way its route.
+  claim sample.card.route == old sample.card.route
+    or (sample.card.is_stable() and sample.card.route.is_empty())
+  claim sample.card.proposal == old sample.card.proposal or sample.card.proposal.is_empty()
+
   if first_silent(sample.card.proposal, peers, now) is some(silent) {
     sample.give_up_proposal(now / 60, :went_silent(silent))
   }
@@ -39,7 +44,7 @@ pub fn watch(edit sample: Sample, keeper: InstrumentId, peers: Peers, now: Secon
   // The silence may only be the network's. A stable sample has nothing to lose by booking again,
   // but one that's under way keeps its route until it has another.
   if sample.card.is_stable() {
-    sample.card.drop_route()
+    sample.card.withdraw()
     sample.note(now / 60, :withdrawn)
   }
 }
@@ -50,6 +55,10 @@ fn first_silent(slots: [Slot], peers: Peers, now: Second) -> InstrumentId? {
 
 // Makes a proposal for each sample that needs slots and can have them. Rescues choose first.
 pub fn propose_for_rack(edit rack: [Sample], peers: Peers, now: Second) {
+  claim if now >= 0 and every sample in old rack { sample.card.starts_after(now / 60) } {
+    every sample in rack { sample.card.starts_after(now / 60) }
+  }
+
   if not rack.any(sample => needs_proposal(sample, peers, now)) { return }
   var round = Round { now, peers, answering: peers.answering(now), bookings: peers.bookings() }
   for sample in rack { round.add(sample.card, sample.card.wanted()) }
@@ -112,6 +121,10 @@ fn Round.lacks_instrument(self, edit sample: Sample) -> Bool {
 
 // Proposes a chain for a stable sample, unless it's better off waiting.
 fn Round.propose_departure(edit self, edit sample: Sample) {
+  claim if @now >= 0 and (old sample).card.starts_after(@now / 60) {
+    sample.card.starts_after(@now / 60)
+  }
+
   first = max(sample.card.earliest_start(), @unhurried_start())
   if first > @latest_start() or @lacks_instrument(edit sample) { return }
 
@@ -128,6 +141,10 @@ fn Round.propose_departure(edit self, edit sample: Sample) {
 // Proposes new slots for the rest of a chain that's under way. It leaves as much of the usual time
 // for collecting grants as the limits allow, down to what's left of this minute.
 fn Round.propose_rescue(edit self, edit sample: Sample, deadline: Minute) {
+  claim if @now >= 0 and (old sample).card.starts_after(@now / 60) {
+    sample.card.starts_after(@now / 60)
+  }
+
   if @lacks_instrument(edit sample) { return }
   next = sample.card.begun.size
   chain = chain_from(sample.card.steps, next)
@@ -136,6 +153,8 @@ fn Round.propose_rescue(edit self, edit sample: Sample, deadline: Minute) {
 
   var first = max(soonest, min(@unhurried_start(), deadline))
   loop {
+    invariant first >= soonest
+
     match plan(chain, Window { first, last: deadline }, availability) {
       :found(slots) => return @propose(edit sample.card, slots)
       :blocked(_) if first > soonest => first -= 1

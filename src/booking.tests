@@ -52,7 +52,7 @@ fn stranded(id: Int, mixed_at: Minute) -> Sample {
   for granter in [mixer, oven] { sample.record_grant(0, granter, sample.card.revision) }
   sample.card.begin_step(mixed_at - 5)
   sample.card.end_step_if_due(mixed_at)
-  sample.card.drop_route()
+  sample.card.miss_slot()
   sample
 }
 

@@ -4,7 +4,7 @@
 // that has the sample can book for it, and no lost or repeated message can start a step.
 import ./calendar { Request }
 import ./recipe { InstrumentId, Minute, SampleId, Slot, Step }
-import ./recipe { all_fit, check_route, is_route, is_stable_after }
+import ./recipe { all_fit, check_route, fits, is_route, is_stable_after }
 
 pub type State =
   | resting
@@ -24,11 +24,24 @@ pub unique type Card {
   pub readonly revision: Int = 0,
   // The instruments that have yet to grant the latest change to their slots.
   pub readonly unanswered: List<InstrumentId> = [],
+  // The latest slot that it was turned away from.
+  pub readonly missed: ProofOnly<Slot?> = proof_only(none),
 }
   // What has been done and what is booked both keep to the recipe, and a booking is never partial.
   claim all_fit(@steps, 0, @arrived, @begun)
   claim @route.is_empty() or is_route(@steps, @begun.size, last_end(@arrived, @begun), @route)
   claim @proposal.is_empty() or is_route(@steps, @begun.size, last_end(@arrived, @begun), @proposal)
+
+  // A sample that's under way keeps a route, unless it was turned away from its next step.
+  claim if @route.is_empty() and @state != :in_doubt and not is_stable_after(@steps, @begun.size) {
+    @missed is some(slot) and fits(@steps[@begun.size], last_end(@arrived, @begun), slot)
+  }
+
+  // Only such a sample can spoil.
+  claim if @state == :spoiled {
+    @missed is not none and not is_stable_after(@steps, @begun.size)
+  }
+  claim every method except [miss_slot] { @missed == old @missed }
 
   // A sample that's finished, spoiled or in doubt has no slots, and stays as it is.
   claim @state is :resting | :running or (@route.is_empty() and @proposal.is_empty())
@@ -49,6 +62,9 @@ pub unique type Card {
 fn last_end(arrived: Minute, begun: [Slot]) -> Minute { begun.last()?.end else arrived }
 
 pub fn Card.new(sample: SampleId, take steps: List<Step>, arrived: Minute) -> Card {
+  require is_stable_after(steps, 0)
+  claim result.missed is none
+
   Card { sample, steps, arrived }
 }
 
@@ -93,6 +109,12 @@ pub spec fn Card.relies_on(self, slot: Slot) -> Bool {
     or (@proposal.has(slot) and not @unanswered.has(slot.instrument))
 }
 
+// Neither the route nor the proposal starts until after this minute.
+pub spec fn Card.starts_after(self, now: Int) -> Bool {
+  (@route.is_empty() or @route[0].start > now)
+    and (@proposal.is_empty() or @proposal[0].start > now)
+}
+
 pub fn Card.request_for(self, instrument: InstrumentId) -> Request {
   slots = @wanted().filter(slot => slot.instrument == instrument)
   Request { sample: @sample, revision: @revision, slots }
@@ -119,7 +141,20 @@ pub fn Card.propose(edit self, slots: [Slot]) {
 
 pub fn Card.drop_proposal(edit self) { @revise(replace(edit @proposal, [])) }
 
-pub fn Card.drop_route(edit self) { @revise(replace(edit @route, [])) }
+// Gives the route back by choice, which only a stable sample can afford.
+pub fn Card.withdraw(edit self) {
+  proved require @is_stable()
+
+  @revise(replace(edit @route, []))
+}
+
+// Gives up the route, as the instrument for its first slot was found broken.
+pub fn Card.miss_slot(edit self) {
+  require not @route.is_empty()
+
+  @missed = proof_only(@route[0])
+  @revise(replace(edit @route, []))
+}
 
 // Returns whether this was the last grant that the proposal needed, so that it's now the route.
 pub fn Card.record_grant(edit self, instrument: InstrumentId, revision: Int) -> Bool {
@@ -168,12 +203,13 @@ pub fn Card.interrupt(edit self) {
 
   @revise([@begun[@begun.size - 1]])
   @drop_proposal()
-  @drop_route()
   @state = :in_doubt
+  @revise(replace(edit @route, []))
 }
 
 // Called once this minute's steps have begun, so a sample at its deadline has had its last chance.
 pub fn Card.spoil_if_overdue(edit self, now: Minute) -> Bool {
+  proved require if @route.first() is some(slot) { slot.start > now }
   claim result
     == (old @state == :resting
       and @begun.size < @steps.size
@@ -184,7 +220,7 @@ pub fn Card.spoil_if_overdue(edit self, now: Minute) -> Bool {
   deadline = @deadline() else return false
   if @state != :resting or now < deadline { return false }
   @drop_proposal()
-  @drop_route()
+  @revise(replace(edit @route, []))
   @state = :spoiled
   true
 }

@@ -35,6 +35,23 @@ pub type Instrument {
 
   claim every method except [break_down, repair] { @is_working == old @is_working }
 
+// No sample here is counting on a slot that starts by this minute.
+pub spec fn Instrument.starts_after(self, now: Int) -> Bool {
+  every sample in @rack { sample.card.starts_after(now) }
+}
+
+// No step is still running that was due to end by this minute.
+pub spec fn Instrument.has_ended_steps(self, now: Int) -> Bool {
+  every sample in @rack { sample.card.state != :running or sample.card.ready() > now }
+}
+
+// No sample here is waiting to be carried off this minute.
+pub spec fn Instrument.has_none_due(self, now: Minute) -> Bool {
+  every sample in @rack {
+    sample.card.state != :resting or sample.card.route.first()?.start != now
+  }
+}
+
 pub fn Instrument.new(
   id: InstrumentId,
   lab_size: Size,
@@ -46,6 +63,8 @@ pub fn Instrument.new(
 
 // Called every `tick_seconds`.
 pub fn Instrument.tick(edit self, now: Second, edit outbox: Outbox) {
+  claim if now >= 0 and (old self).starts_after(now / 60) { @starts_after(now / 60) }
+
   if not @is_working { return }
   @calendar.forget_past(now / 60)
   bulletin: Message = :bulletin(@bulletin(now))
@@ -75,6 +94,10 @@ pub fn Instrument.receive(
   envelope: Envelope<Message>,
   edit outbox: Outbox,
 ) {
+  claim every minute: Int {
+    if (old self).starts_after(minute) { @starts_after(minute) }
+  }
+
   if not @is_working { return }
   match envelope.message {
     :bulletin(bulletin) => @peers.hear(envelope.from, bulletin)
@@ -121,8 +144,24 @@ pub fn Instrument.put_on_rack(edit self, take sample: Sample) {
 }
 
 pub fn Instrument.take_from_rack(edit self, is_wanted: fn(Sample) -> Bool) -> List<Sample> {
+  claim every sample in result {
+    is_wanted(sample) and any was in old @rack { identical(sample, was) }
+  }
+
+  claim every sample in @rack {
+    not is_wanted(sample) and any was in old @rack { identical(sample, was) }
+  }
+
   var taken = List<Sample>()
   for at in reverse 0..@rack.size {
+    invariant every sample in taken {
+      any was in old @rack { identical(sample, was) }
+    }
+
+    invariant every sample in @rack {
+      any was in old @rack { identical(sample, was) }
+    }
+
     if is_wanted(@rack[at]) { taken.push(@rack.remove(at)) }
   }
 
@@ -134,6 +173,8 @@ pub fn Instrument.take_from_rack(edit self, is_wanted: fn(Sample) -> Bool) -> Li
 pub fn Instrument.begin_step(edit self, now: Minute, take sample: Sample) {
   require @is_working
   proved require sample.card.route.first()?.instrument == @id
+  claim if (old self).has_ended_steps(now) { @has_ended_steps(now) }
+  claim if (old self).has_none_due(now) { @has_none_due(now) }
 
   slot = sample.card.slot_due(now) else panic("a sample is brought only when its slot is due")
   if not @calendar.holds(sample.card.sample, slot) { panic("a confirmed slot is never lost") }
@@ -147,6 +188,8 @@ pub fn Instrument.begin_step(edit self, now: Minute, take sample: Sample) {
 // Takes back a sample whose slot was due on an instrument that turned out to be broken.
 pub fn Instrument.take_back(edit self, now: Minute, take sample: Sample) {
   proved require sample.card.state != :running
+  claim if (old self).has_ended_steps(now) { @has_ended_steps(now) }
+  claim if (old self).has_none_due(now) { @has_none_due(now) }
 
   @peers.see_broken(sample.card.route[0].instrument, now * 60)
   sample.turn_away(now)
@@ -156,6 +199,7 @@ pub fn Instrument.take_back(edit self, now: Minute, take sample: Sample) {
 // Takes charge of a sample from a broken instrument's rack. Its card says all that's needed.
 pub fn Instrument.take_over(edit self, now: Minute, broken: InstrumentId, take sample: Sample) {
   proved require sample.card.state != :running
+  claim if (old self).has_ended_steps(now) { @has_ended_steps(now) }
 
   @peers.see_broken(broken, now * 60)
   if sample.card.is_in_progress() { sample.note(now, :moved(broken, @id)) }
@@ -166,11 +210,16 @@ pub fn Instrument.take_over(edit self, now: Minute, broken: InstrumentId, take s
 }
 
 pub fn Instrument.end_step_if_due(edit self, now: Minute) {
+  claim @has_ended_steps(now)
+
   for edit sample in @rack { sample.card.end_step_if_due(now) }
 }
 
 // Called each minute, once that minute's steps have begun.
 pub fn Instrument.expire(edit self, now: Minute) {
+  proved require @starts_after(now - 1) and @has_ended_steps(now) and @has_none_due(now)
+  claim @starts_after(now)
+
   for edit sample in @rack { sample.expire(now) }
 }
 

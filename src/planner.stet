@@ -22,6 +22,7 @@ data Opening { instrument: InstrumentId, starts: Window }
 // Returns the plan that ends soonest, among those whose first step starts in the window.
 pub fn plan(chain: [Step], start: Window, availability: Availability) -> Plan {
   require not chain.is_empty()
+  claim if result is :found(slots) { slots.size == chain.size and slots[0].start >= start.first }
 
   var openings = List<List<Opening>>()
   for i, step in chain {
@@ -52,6 +53,10 @@ fn windows_after(openings: [Opening], step: Step, next: Step) -> List<Window> {
 }
 
 fn openings_for(step: Step, windows: [Window], availability: Availability) -> List<Opening> {
+  claim every opening in result {
+    any window in windows { window.first <= opening.starts.first <= opening.starts.last }
+  }
+
   var openings = List<Opening>()
   for instrument in step.capable {
     if not availability.instruments.has(instrument) { continue }
@@ -83,9 +88,18 @@ fn free_starts(taken: [Slot], minutes: Int) -> List<Window> {
 // Starts the last step as early as it can, and each one before it as late as it can. That keeps the
 // gaps short, which leaves the most time for a rescue.
 fn pick_slots(chain: [Step], openings: [List<Opening>]) -> List<Slot> {
+  claim result.size == chain.size
+  claim any opening in openings[0] {
+    result[0].start >= min(opening.starts.first, opening.starts.last)
+  }
+
   soonest = openings[chain.size - 1].map(opening => opening.starts.first).min()
   var latest = soonest else panic("every step has an opening"), slots = List<Slot>()
   for i, step in reverse chain {
+    invariant i == chain.size or any opening in openings[i] {
+      slots.last() is some(slot) and slot.start >= min(opening.starts.first, opening.starts.last)
+    }
+
     in_time = openings[i].filter(opening => opening.starts.first <= latest)
     best = in_time.min_by(opening => -min(opening.starts.last, latest))
       else panic("each opening follows from one of the step before")

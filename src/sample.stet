@@ -72,11 +72,13 @@ pub fn Sample.turn_away(edit self, now: Minute) {
 
   // Once the route is dropped, all of its instruments count as unanswered, and any might be blamed.
   @expire_proposal(now)
-  @card.drop_route()
+  @card.miss_slot()
 }
 
 // Ends whatever has run out of time, once this minute's steps have begun.
 pub fn Sample.expire(edit self, now: Minute) {
+  proved require if @card.route.first() is some(slot) { slot.start > now }
+
   @expire_proposal(now)
   if @card.spoil_if_overdue(now) { @note(now, :spoiled) }
 }

@@ -24,6 +24,18 @@ pub type Simulation {
 }
   claim every i, instrument in @instruments { Int(instrument.id) == i }
 
+  // No slot goes by unnoticed, so a sample that has a route can't spoil.
+  claim @now >= 0 and @now % tick_seconds == 0
+  claim every instrument in @instruments { instrument.starts_after((@now - 1).floor_div(60)) }
+
+spec fn is_broken_at(lab: Lab, instrument: InstrumentId, now: Int) -> Bool {
+  any outage in lab.breakdowns {
+    outage.instrument == instrument
+      and outage.from <= now
+      and (if outage.until is some(until) { now < until })
+  }
+}
+
 pub fn Simulation.new(take lab: Lab, seed: Int) -> Simulation {
   size = lab.instruments.size
   instruments = List.filled_by(size, id => {
@@ -57,17 +69,22 @@ pub fn Simulation.samples(self) -> List<read Sample> {
 // Each instrument is broken if the lab file says that it is at this minute, and otherwise works.
 spec fn Simulation.shows_breakdowns(self, now: Int) -> Bool {
   every instrument in @instruments {
-    instrument.is_working == every outage in @lab.breakdowns {
-      outage.instrument != instrument.id
-        or now < outage.from
-        or (outage.until is some(until) and until <= now)
-    }
+    instrument.is_working == not is_broken_at(@lab, instrument.id, now)
   }
+}
+
+spec fn Simulation.has_ended_steps(self, now: Int) -> Bool {
+  every instrument in @instruments { instrument.has_ended_steps(now) }
 }
 
 // Runs the lab for one tick.
 pub fn Simulation.advance(edit self) {
   claim if old @now % 60 == 0 { @shows_breakdowns(old @now / 60) }
+
+  // A sample is turned away only from an instrument that's broken when its slot comes.
+  claim before Card.miss_slot(card) {
+    card.route.first() is some(slot) and is_broken_at(old @lab, slot.instrument, slot.start)
+  }
 
   @deliver_messages()
   if @now % 60 == 0 { @begin_minute(@now / 60) }
@@ -90,6 +107,9 @@ fn Simulation.deliver_messages(edit self) {
 // The order matters. A step ends before the next one begins, so that a gap can be zero. A
 // breakdown comes between the two, so it interrupts neither.
 fn Simulation.begin_minute(edit self, now: Minute) {
+  proved require @now == now * 60
+  claim every instrument in @instruments { instrument.starts_after(now) }
+
   claim @shows_breakdowns(now)
 
   for edit instrument in @instruments { instrument.end_step_if_due(now) }
@@ -108,6 +128,7 @@ fn Simulation.begin_minute(edit self, now: Minute) {
 }
 
 fn Simulation.apply_breakdowns(edit self, now: Minute) {
+  claim if (old self).has_ended_steps(now) { @has_ended_steps(now) }
   claim @shows_breakdowns(now)
 
   for edit instrument in @instruments {
@@ -119,6 +140,8 @@ fn Simulation.apply_breakdowns(edit self, now: Minute) {
 
 // A broken instrument can't negotiate, so the robot moves its samples to the first one that works.
 fn Simulation.clear_broken_racks(edit self, now: Minute) {
+  claim if (old self).has_ended_steps(now) { @has_ended_steps(now) }
+
   working = @instruments.find_where(instrument => instrument.is_working) else return
   for broken in 0..@instruments.size {
     if @instruments[broken].is_working { continue }
@@ -130,6 +153,8 @@ fn Simulation.clear_broken_racks(edit self, now: Minute) {
 
 // A new sample is put on the rack of the first instrument that can do its first step.
 fn Simulation.load_arrivals(edit self, now: Minute) {
+  claim if (old self).has_ended_steps(now) { @has_ended_steps(now) }
+
   while @expected.last() is some(id) and @lab.samples[Int(id)].arrives <= now {
     _ = @expected.pop()
     steps = @lab.samples[Int(id)].steps
@@ -141,9 +166,17 @@ fn Simulation.load_arrivals(edit self, now: Minute) {
 }
 
 fn Simulation.carry_samples(edit self, now: Minute) {
+  proved require @now == now * 60 and @shows_breakdowns(now) and @has_ended_steps(now)
+  claim @has_ended_steps(now)
+  claim every instrument in @instruments { instrument.has_none_due(now) }
+
   for keeper in 0..@instruments.size {
+    invariant every done in 0..keeper { @instruments[done].has_none_due(now) }
+
     due = @instruments[keeper].take_from_rack(sample => sample.card.slot_due(now) is not none)
     for sample in take due {
+      invariant every done in 0..=keeper { @instruments[done].has_none_due(now) }
+
       target = Int(sample.card.route[0].instrument)
       if @instruments[target].is_working {
         @instruments[target].begin_step(now, sample)
