@@ -3,6 +3,9 @@
 //
 // It puts a real Card and a real Calendar together with every message ever sent between them. Each
 // method is something that can happen next, and any message can be delivered at any time.
+//
+// The claims on Instrument.tick, Instrument.receive and the Network say that the real instruments
+// send, answer and credit messages as these methods do.
 import ./calendar { Calendar, Request }
 import ./card { Card }
 import ./recipe { InstrumentId, Minute, SampleId, Slot, Step }

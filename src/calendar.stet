@@ -36,9 +36,19 @@ fn Calendar.is_free_for(self, sample: SampleId, slot: Slot) -> Bool {
   @bookings.all(booking => booking.sample == sample or not booking.slot.overlaps(slot))
 }
 
+// A request is refused only if another sample has some of the time.
+pub spec fn Calendar.verdict_on(self, request: Request) -> Verdict {
+  if request.revision < @revision(request.sample) { return :outdated }
+  is_taken = any slot in request.slots {
+    any held in @bookings { held.sample != request.sample and held.slot.overlaps(slot) }
+  }
+
+  if is_taken { :refused } else { :granted }
+}
+
 // Grants all of a request's new slots or none of them. Either way, those it leaves out are freed.
 pub fn Calendar.reserve(edit self, request: Request) -> Verdict {
-  claim (result == :outdated) == (request.revision < (old self).revision(request.sample))
+  claim result == (old self).verdict_on(request)
   claim if result == :granted {
     every slot in request.slots { @holds(request.sample, slot) }
   }

@@ -6,6 +6,7 @@
 import random
 import ./booking
 import ./calendar { Calendar, Request }
+import ./card { Card }
 import ./network { Delay, Envelope, Second }
 import ./peers { Bulletin, Peers, tick_seconds }
 import ./recipe { InstrumentId, Minute, SampleId }
@@ -34,6 +35,7 @@ pub type Instrument {
   claim @rack.count(sample => sample.card.state == :running) <= 1
 
   claim every method except [break_down, repair] { @is_working == old @is_working }
+  claim every method except [tick, receive, answer_request] { identical(@calendar, old @calendar) }
 
 // No sample here is counting on a slot that starts by this minute.
 pub spec fn Instrument.starts_after(self, now: Int) -> Bool {
@@ -63,6 +65,23 @@ pub fn Instrument.new(
 
 // Called every `tick_seconds`.
 pub fn Instrument.tick(edit self, now: Second, edit outbox: Outbox) {
+  // It sends only its bulletins, and what its samples' cards ask of each instrument.
+  claim (old outbox).is_prefix_of(outbox) and every sent in outbox[(old outbox).size..] {
+    sent.from == @id and match sent.message {
+      :bulletin(_) => true
+      :request(request) => any sample in @rack { request == sample.card.request_for(sent.to) }
+      :answer(_) => false
+    }
+  }
+
+  claim every held in old @calendar.bookings {
+    if held.slot.end > now / 60 { @calendar.bookings.has(held) }
+  }
+
+  claim every sample: SampleId {
+    @calendar.revision(sample) == (old @calendar).revision(sample)
+  }
+
   claim if now >= 0 and (old self).starts_after(now / 60) { @starts_after(now / 60) }
 
   if not @is_working { return }
@@ -88,12 +107,51 @@ fn Instrument.envelope(self, to: InstrumentId, take message: Message) -> Envelop
   Envelope { from: @id, to, message }
 }
 
+// The answer gives the verdict of the calendar as it was, and a grant is now in that calendar.
+pub spec fn Answer.is_true_to(self, request: Request, was: Calendar, now: Calendar) -> Bool {
+  @sample == request.sample
+    and @revision == request.revision
+    and was.verdict_on(request) == (if @is_granted { :granted } else { :refused })
+    and now.revision(@sample) == @revision
+    and if @is_granted {
+      every slot in request.slots { now.holds(@sample, slot) }
+    }
+}
+
 pub fn Instrument.receive(
   edit self,
   now: Second,
   envelope: Envelope<Message>,
   edit outbox: Outbox,
 ) {
+  proved require envelope.to == @id
+
+  // Only a request changes the calendar, and only by being put to it.
+  claim envelope.message is :request(_) or identical(@calendar, old @calendar)
+  claim before Calendar.reserve(_, request) { envelope.message == :request(request) }
+
+  // It replies to the sender, with the calendar's verdict on that very request.
+  claim (old outbox).is_prefix_of(outbox) and every reply in outbox[(old outbox).size..] {
+    reply.from == @id and reply.to == envelope.from and match reply.message {
+      :bulletin(_) => true
+      :request(_) => false
+      :answer(answer) => envelope.message is :request(request)
+        and answer.is_true_to(request, old @calendar, @calendar)
+    }
+  }
+
+  claim if @is_working
+      and envelope.message is :request(request)
+      and (old @calendar).verdict_on(request) != :outdated {
+    any reply in outbox[(old outbox).size..] { reply.message is :answer(_) }
+  }
+
+  // A grant is credited to the instrument that sent it, for the sample and revision that it names.
+  claim before Card.record_grant(card, granter, revision) {
+    granter == envelope.from
+      and envelope.message == :answer(Answer { sample: card.sample, revision, is_granted: true })
+  }
+
   claim every minute: Int {
     if (old self).starts_after(minute) { @starts_after(minute) }
   }

@@ -40,11 +40,20 @@ pub type Network<M> {
   pub readonly lost: Int = 0,
 }
 
+pub spec fn Network.carries<M>(self, envelope: Envelope<M>) -> Bool {
+  any flight in @in_flight.items() { identical(flight.envelope, envelope) }
+}
+
 pub fn new<M>(take conditions: Conditions, rng: random.Rng) -> Network<M> {
   Network { conditions, rng, in_flight: Heap() }
 }
 
 pub fn Network.send<M: Copy>(edit self, now: Second, take envelope: Envelope<M>) {
+  // It never makes up a message, or changes one or its address.
+  claim every other: Envelope<M> {
+    if @carries(other) { (old self).carries(other) or identical(other, envelope) }
+  }
+
   // An instrument doesn't need the network to reach itself.
   if envelope.from == envelope.to { return @launch(now, envelope) }
 
@@ -74,6 +83,11 @@ fn Network.launch(edit self, arrival: Second, take envelope: Envelope<M>) {
 
 // Removes the next message that has arrived by `now`, and returns it with the time that it did.
 pub fn Network.receive(edit self, now: Second) -> (Second, Envelope<M>)? {
+  claim if result is some((_, envelope)) { (old self).carries(envelope) }
+  claim every other: Envelope<M> {
+    if @carries(other) { (old self).carries(other) }
+  }
+
   if (try @in_flight.peek()).arrival > now { return none }
   InFlight { arrival, envelope, .. } = try @in_flight.pop(arrives_first)
   (arrival, envelope)

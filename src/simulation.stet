@@ -1,6 +1,7 @@
 // The world around the instruments: the clock, the network, and a robot that carries samples where
 // their cards say. It makes no bookings.
 import random
+import ./calendar { Calendar }
 import ./card { Card }
 import ./instrument { Instrument, Message, Outbox }
 import ./lab { Lab }
@@ -80,6 +81,11 @@ spec fn Simulation.has_ended_steps(self, now: Int) -> Bool {
 // Runs the lab for one tick.
 pub fn Simulation.advance(edit self) {
   claim if old @now % 60 == 0 { @shows_breakdowns(old @now / 60) }
+
+  // Only a message can book a slot or confirm one, and no slot is forgotten before it ends.
+  claim never uses Calendar.reserve except [Instrument.receive]
+  claim never uses Card.record_grant except [Instrument.receive]
+  claim before Calendar.forget_past(_, minute) { minute == old @now / 60 }
 
   // A sample is turned away only from an instrument that's broken when its slot comes.
   claim before Card.miss_slot(card) {
