@@ -25,6 +25,11 @@ pub type Agreement {
     }
   }
 
+  // It holds no other slot for the sample, unless the card knows that it has yet to be told.
+  claim every held in @calendar.bookings {
+    if held.sample == @card.sample and @is_up_to_date() { @may_keep(held.slot) }
+  }
+
   // The rest say why. No request that the instrument would still accept leaves such a slot out.
   claim every request in @requests {
     every slot: Slot {
@@ -60,6 +65,23 @@ pub type Agreement {
     }
   }
 
+  // Nor can a late request bring back a slot that was given up.
+  claim every request in @requests {
+    if request.revision == @card.revision
+        or (@is_up_to_date() and request.revision >= @calendar.revision(@card.sample)) {
+      every slot in request.slots { @may_keep(slot) }
+    }
+  }
+
+// The instrument has granted the latest change to the sample's slots.
+spec fn Agreement.is_up_to_date(self) -> Bool {
+  not @card.unanswered.has(@instrument) or @grants.has(@card.revision)
+}
+
+spec fn Agreement.may_keep(self, slot: Slot) -> Bool {
+  slot.instrument == @instrument and (@card.wants(slot) or slot.end <= @now)
+}
+
 // The instrument may already have other samples' bookings.
 pub fn Agreement.new(
   sample: SampleId,
@@ -69,6 +91,7 @@ pub fn Agreement.new(
   take calendar: Calendar,
 ) -> Agreement {
   require calendar.revision(sample) == 0
+  proved require every held in calendar.bookings { held.sample != sample }
 
   Agreement { card: Card.new(sample, copy steps, arrived), instrument, calendar }
 }

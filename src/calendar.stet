@@ -90,5 +90,7 @@ pub fn Calendar.forget_past(edit self, now: Minute) {
     if booking.slot.end > now { @bookings.has(booking) }
   }
 
+  claim every booking in @bookings { booking.slot.end > now }
+
   @bookings.retain(booking => booking.slot.end > now)
 }

@@ -59,6 +59,13 @@ pub unique type Card {
     if old @state == :running { @state is :running | :in_doubt and @begun == old @begun }
   }
 
+  // Only a grant confirms a slot. This holds a new method to the rule that src/agreement relies on.
+  claim every method except [record_grant] {
+    every slot: Slot {
+      if @relies_on(slot) { (old self).relies_on(slot) }
+    }
+  }
+
 fn last_end(arrived: Minute, begun: [Slot]) -> Minute { begun.last()?.end else arrived }
 
 pub fn Card.new(sample: SampleId, take steps: List<Step>, arrived: Minute) -> Card {
@@ -122,6 +129,9 @@ pub fn Card.request_for(self, instrument: InstrumentId) -> Request {
 
 // Starts a new revision, which the instruments of these added or dropped slots have to hear of.
 fn Card.revise(edit self, changed: [Slot]) {
+  claim every instrument in old @unanswered { @unanswered.has(instrument) }
+  claim every slot in changed { @unanswered.has(slot.instrument) }
+
   if changed.is_empty() { return }
   @revision += 1
   for slot in changed { @unanswered.push_unique(slot.instrument) }

@@ -25,6 +25,11 @@ pub type Simulation {
 }
   claim every i, instrument in @instruments { Int(instrument.id) == i }
 
+  // A sample stays on a rack until it has no slots, and none left to give back.
+  claim every sample in @settled {
+    sample.card.state is :finished | :spoiled | :in_doubt and sample.card.unanswered.is_empty()
+  }
+
   // No slot goes by unnoticed, so a sample that has a route can't spoil.
   claim @now >= 0 and @now % tick_seconds == 0
   claim every instrument in @instruments { instrument.starts_after((@now - 1).floor_div(60)) }
