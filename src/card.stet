@@ -193,6 +193,7 @@ pub fn Card.begin_step(edit self, now: Minute) {
   // The step takes its confirmed slot, and the rest of the way to a stable point is confirmed too.
   claim @begun == old @begun + [(old @route)[0]] and @route == (old @route)[1..]
   claim is_stable_after(@steps, @begun.size + @route.size)
+  claim (old @route)[0].start == now and @state == :running
 
   @drop_proposal()  // It included this step.
   @begun.push(@route.remove(0))

@@ -92,6 +92,10 @@ pub fn Simulation.advance(edit self) {
   claim never uses Card.record_grant except [Instrument.receive]
   claim before Calendar.forget_past(_, minute) { minute == old @now / 60 }
 
+  // Steps begin and end by the lab's clock.
+  claim before Card.begin_step(_, minute) { minute * 60 == old @now }
+  claim before Card.end_step_if_due(_, minute) { minute * 60 == old @now }
+
   // A sample is turned away only from an instrument that's broken when its slot comes.
   claim before Card.miss_slot(card) {
     card.route.first() is some(slot) and is_broken_at(old @lab, slot.instrument, slot.start)
