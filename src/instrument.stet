@@ -231,6 +231,10 @@ pub fn Instrument.take_from_rack(edit self, is_wanted: fn(Sample) -> Bool) -> Li
 pub fn Instrument.begin_step(edit self, now: Minute, take sample: Sample) {
   require @is_working
   proved require sample.card.route.first()?.instrument == @id
+  claim if (old self).starts_after(now - 1) and (old sample).card.starts_after(now - 1) {
+    @starts_after(now - 1)
+  }
+
   claim if (old self).has_ended_steps(now) { @has_ended_steps(now) }
   claim if (old self).has_none_due(now) { @has_none_due(now) }
 
@@ -246,6 +250,10 @@ pub fn Instrument.begin_step(edit self, now: Minute, take sample: Sample) {
 // Takes back a sample whose slot was due on an instrument that turned out to be broken.
 pub fn Instrument.take_back(edit self, now: Minute, take sample: Sample) {
   proved require sample.card.state != :running
+  claim if (old self).starts_after(now - 1) and (old sample).card.starts_after(now - 1) {
+    @starts_after(now - 1)
+  }
+
   claim if (old self).has_ended_steps(now) { @has_ended_steps(now) }
   claim if (old self).has_none_due(now) { @has_none_due(now) }
 
@@ -257,6 +265,10 @@ pub fn Instrument.take_back(edit self, now: Minute, take sample: Sample) {
 // Takes charge of a sample from a broken instrument's rack. Its card says all that's needed.
 pub fn Instrument.take_over(edit self, now: Minute, broken: InstrumentId, take sample: Sample) {
   proved require sample.card.state != :running
+  claim if (old self).starts_after(now - 1) and (old sample).card.starts_after(now - 1) {
+    @starts_after(now - 1)
+  }
+
   claim if (old self).has_ended_steps(now) { @has_ended_steps(now) }
 
   @peers.see_broken(broken, now * 60)
