@@ -7,6 +7,8 @@
   other sample is stable. A promise is kept until it's given back.
 - **What does a breakdown take with it?** Here the instrument stops working and goes silent, with no
   warning. Its calendar survives, and the samples waiting on its rack can still be picked up.
+- **Should the robot move a sample off a rack that's cut off?** Here it doesn't. So a sample can wait
+  for good, or spoil after a breakdown, while instruments that its rack can't reach stand idle.
 
 ## Rules that must always hold
 1. My sample leaves a stable point only with confirmed slots all the way to the next one.
@@ -34,5 +36,7 @@
   arrival. Between racks, the first request to arrive wins.
 - A rescue rebooks all of the rest of a chain, or none of it. It's counted even if the silent
   instrument turns out to have been working.
+- A slot that's given back is freed even if the same request asks for new time and is refused.
+- "No free slot" counts only the instruments that are answering, going by their latest calendars.
 - A reason for not booking is shown once between one booking and the next.
 - A run ends when no sample can go further, or a day after the last thing that was due to happen.

@@ -54,26 +54,53 @@ They all follow the same rules (src/instrument.stet), and none is in charge.
    slots until the new ones are confirmed.
 
 ## What's proved and what's tested
+The proofs are about a lab once it's been read, and stop at the samples' cards. Reading the file, the
+journals and the report are only tested.
+
 Proved:
-- A step begins only in a confirmed slot, with confirmed slots through to the next stable point.
-- An instrument's calendar keeps each slot that a card calls confirmed until that slot ends, however
-  messages are lost, repeated or reordered. The proof (src/agreement.stet) is about the real card and
-  calendar. That the instruments pass messages faithfully between the two is only tested.
-- A calendar never promises the same time to two samples. One sample's old and new slots may overlap
-  during a rescue, and only one of them is used.
+- A step begins only in a confirmed slot, on its instrument and at its time, with confirmed slots
+  through to the next stable point.
+- A calendar never promises the same time to two samples, and an instrument runs one step at a time.
+  One sample's old and new slots may overlap during a rescue, and only one of them is used.
 - A card's steps begin in the recipe's order, each at most once. A card that's marked spoiled or in
-  doubt never begins another. That a breakdown gets it marked is only tested.
+  doubt never begins another.
+- An instrument is broken in just the minutes that the lab gives. A breakdown puts the sample that it
+  was working on in doubt, and no other. No step runs on a broken instrument.
+- A sample that's under way keeps a route to the next stable point, unless its step is interrupted or
+  an instrument is broken when its slot comes. It can spoil only after missing a slot in that way, so
+  the network alone spoils nothing.
+- An instrument asks only for what a card wants. It answers the sender with its calendar's verdict,
+  for that sample and revision, and credits a grant only to the instrument that sent it. The network
+  never makes up or changes a message.
+
+Proved of a model:
+- A calendar keeps each slot that a card calls confirmed until that slot ends, however messages are
+  lost, repeated or reordered. Once it has granted a card's latest change, it holds no future time
+  that the sample has given up, and no late request brings any back.
+- The model (src/agreement.stet) joins a real card to a real calendar, and passes messages as the
+  instruments are proved to. No one proof covers the whole lab. It's only tested that the simulation
+  hands messages between the instruments and the network unchanged, and has one card for each sample.
 
 Checked on every call:
 - Each plan uses capable instruments, has every gap within its limits and reaches a stable point.
   It's proved that this check is right, and that a card holds no other kind of route.
-- An instrument begins a step only if it's idle and has the slot in its calendar.
+- An instrument begins a step only if it's working, is idle and has the slot in its calendar. The
+  proofs that it runs one step at a time, and none while broken, rest on this check.
 
 Only tested:
 - The planner finds slots whenever there are any. It's compared with a search of every start time.
-- In random labs (src/audit.tests), no sample spoils without a breakdown, a loss comes exactly at its
-  limit, and no sample is left waiting if every fault ends and at most half the messages are lost.
-- Rescues, reading a lab file, and the report.
+- The rest is checked in random labs (src/audit.tests). They have one to five instruments, and some
+  have breakdowns and cuts that never end.
+  - A loss comes exactly at its limit. Every line of the report agrees with the lab and the run,
+    including the limit that's named for a loss.
+  - Each alarm, and each reason for not booking, agrees with what the instrument had been told.
+  - If at most half the messages are lost, a sample is left waiting only when a step of its next
+    chain has no working instrument within reach of its rack.
+  - If no message is lost, a sample in danger is rescued within two round trips whenever working,
+    reachable instruments stay free for it. That time doesn't count while it collides with another
+    sample's request, or while a fault is too new to have been noticed.
+  - A slot that's no longer wanted is always on its way to being freed. If no message is lost, it's
+    freed as soon as news can get to its instrument.
 
 A backlog of 1,000 eight-step samples on 12 instruments takes about five seconds to simulate. The
 time grows with the square of the backlog.
