@@ -156,3 +156,26 @@ test "a repaired instrument doesn't call the others busy before it has heard fro
   ended = run_bench("sample a paste;{faults}")
   expect setbacks_at(ended, 20).is_empty() and ended.samples()[0].card.state == :finished
 }
+
+// Runs a lab that's given in full, with `;` between its lines, and returns how its samples end.
+fn endings(lines: Str, seed: Int = 1) -> List<State> {
+  run(parse(lines.replace(";", "\n")), seed).samples().map(sample => sample.card.state)
+}
+
+test "two samples that each need the other's instrument both finish" {
+  lines = "instrument mixer can mix;instrument oven can heat;"
+    + "recipe p;step mix 30;wait 0 to 0;step heat 30;wait 0 to 0;step mix 30;"
+    + "recipe q;step heat 45;wait 0 to 0;step mix 20;sample a p;sample b q"
+  expect endings(lines, each(0..20)) == [:finished, :finished]
+}
+
+test "when two rescues each need the other's instrument and there's room for one, one is saved" {
+  lines = "instrument big can mix heat;instrument small can mix heat;"
+    + "instrument mixer can stir mix;instrument oven can warm heat;"
+    + "recipe p;step stir 5;wait 10 to 30;"
+    + "step mix 60;wait 0 to 0;step heat 5;wait 0 to 0;step mix 100;"
+    + "recipe q;step warm 5;wait 9 to 29;step heat 120;wait 0 to 0;step mix 5;"
+    + "sample a p;sample b q at 1;break big at 4;break small at 4"
+  states = endings(lines, each(0..20))
+  expect states.has(:finished) and states.has(:spoiled)
+}
