@@ -4,7 +4,7 @@ import ./audit/demand { Demand }
 import ./audit/facts {
   able_to, all_instruments, instant, is_reachable, rest_of_chain, works_throughout,
 }
-import ./audit/labs { Shape, random_lab }
+import ./audit/labs { Shape, random_lab, rival_lab }
 import ./audit/printed { check_report }
 import ./audit/reasons { Reasons }
 import ./audit/releases { Releases }
@@ -165,6 +165,14 @@ fn check_waiting_is_forced(ended: Simulation) {
 test "with no breakdown, every sample finishes despite the network" (seed: u32) {
   set_time_limit(120s)
   ended = audit_random_lab(seed, Shape { breakdowns: 0 })
+  expect ended.samples().all(sample => sample.card.state == :finished)
+}
+
+test "rivals for the same instruments all finish, however slow or regular the network is" (
+  seed: u32,
+) {
+  set_time_limit(120s)
+  ended = simulation.run(rival_lab(seed, [0, 1, 30, 300, 900, 3600]), seed)
   expect ended.samples().all(sample => sample.card.state == :finished)
 }
 

@@ -61,3 +61,23 @@ fn random_steps(edit rng: random.Rng, max_slack: Int) -> Text {
 
   text
 }
+
+// A lab with no faults, in which every rack's samples arrive at once and need the other instruments
+// for a long time. Half of these have a fixed delay, which does nothing to break a tie.
+pub fn rival_lab(seed: Int, max_delays: [Int]) -> Lab {
+  var rng = random.new(seed), text = ""
+  size = rng.between(2, 4)
+  backlog = rng.between(1, 4)
+  for id in 0..size {
+    text.add("instrument i{id} can a{id}\nrecipe r{id}\nstep a{id} {rng.between(20, 120)}\n")
+    for step in 1..rng.between(size, 2 * size) {
+      text.add("wait 0 to {rng.below(6)}\nstep a{(id + step) % size} {rng.between(20, 120)}\n")
+    }
+
+    for place in 0..backlog { text.add("sample s{id}-{place} r{id}\n") }
+  }
+
+  max_delay = max_delays[rng.below(max_delays.size)]
+  text.add("network delays {max_delay * rng.below(2)} to {max_delay} seconds\n")
+  parse(text)
+}
