@@ -34,9 +34,13 @@
   counting from the last step back. Ties go to the instrument that's listed first.
 - On one rack, rescues choose first, in order of their deadlines. Other samples choose in order of
   arrival. Between racks, the first request to arrive wins.
+- A refusal is followed by a random wait of up to a round trip and 30 seconds. That doubles with each
+  refusal until there's a booking, to at most 4 times for a rescue and 16 for a stable sample. The
+  stable samples on a rack all wait together.
 - A rescue rebooks all of the rest of a chain, or none of it. It's counted even if the silent
   instrument turns out to have been working.
 - A slot that's given back is freed even if the same request asks for new time and is refused.
 - "No free slot" counts only the instruments that are answering, going by their latest calendars.
 - A reason for not booking is shown once between one booking and the next.
 - A run ends when no sample can go further, or a day after the last thing that was due to happen.
+  On a network so slow that 200 round trips take more than a day, it waits for that long.

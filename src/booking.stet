@@ -54,7 +54,7 @@ fn first_silent(slots: [Slot], peers: Peers, now: Second) -> InstrumentId? {
 }
 
 // Makes a proposal for each sample that needs slots and can have them. Rescues choose first.
-pub fn propose_for_rack(edit rack: [Sample], peers: Peers, now: Second) {
+pub fn propose_for_rack(edit rack: [Sample], peers: Peers, now: Second, may_depart: Bool = true) {
   claim if now >= 0 and every sample in old rack { sample.card.starts_after(now / 60) } {
     every sample in rack { sample.card.starts_after(now / 60) }
   }
@@ -71,6 +71,7 @@ pub fn propose_for_rack(edit rack: [Sample], peers: Peers, now: Second) {
   }
 
   for (deadline, at) in at_risk.sorted() { round.propose_rescue(edit rack[at], deadline) }
+  if not may_depart { return }
   for edit sample in rack {
     if sample.card.is_stable() and needs_proposal(sample, peers, now) {
       round.propose_departure(edit sample)
@@ -80,10 +81,8 @@ pub fn propose_for_rack(edit rack: [Sample], peers: Peers, now: Second) {
 
 fn needs_proposal(sample: Sample, peers: Peers, now: Second) -> Bool {
   card = sample.card
-  if not card.has_steps_to_begin() or not card.proposal.is_empty() or now < sample.retry_at {
-    return false
-  }
-
+  if not card.has_steps_to_begin() or not card.proposal.is_empty() { return false }
+  if not sample.rescue_backoff.is_over(now) { return false }
   card.route.is_empty() or first_silent(card.route, peers, now) is not none
 }
 

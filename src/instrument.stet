@@ -4,11 +4,12 @@
 // the samples on its rack, until they're carried to another instrument. It learns of the others
 // only from messages, which may be lost, repeated or late.
 import random
+import ./backoff { Backoff }
 import ./booking
 import ./calendar { Calendar, Request }
 import ./card { Card }
 import ./network { Delay, Envelope, Second }
-import ./peers { Bulletin, Peers, tick_seconds }
+import ./peers { Bulletin, Peers }
 import ./recipe { InstrumentId, Minute, SampleId }
 import ./sample { Sample }
 
@@ -25,6 +26,8 @@ pub type Instrument {
   lab_size: Size,
   peers: Peers,
   rng: random.Rng,
+  // The rack's stable samples share this, or the next in line would repeat the same collision.
+  departure_backoff: Backoff = backoff.for_departures(),
 }
   // A step runs only on the instrument that its slot names, and only while that one works.
   claim every sample in @rack {
@@ -90,7 +93,7 @@ pub fn Instrument.tick(edit self, now: Second, edit outbox: Outbox) {
   for peer in 0..@lab_size { outbox.push(@envelope(InstrumentId(peer), bulletin)) }
 
   for edit sample in @rack { booking.watch(edit sample, @id, @peers, now) }
-  booking.propose_for_rack(edit @rack, @peers, now)
+  booking.propose_for_rack(edit @rack, @peers, now, may_depart: @departure_backoff.is_over(now))
   for sample in @rack {
     for peer in sample.card.unanswered {
       if @peers.is_silent(peer, now) { continue }
@@ -186,13 +189,20 @@ fn Instrument.answer_request(
 fn Instrument.record_answer(edit self, now: Second, from: InstrumentId, answer: Answer) {
   // If the sample has moved on, the instrument that has it now will ask again.
   edit sample = @rack.first_where(sample => sample.card.sample == answer.sample) else return
-  if answer.is_granted { return sample.record_grant(now / 60, from, answer.revision) }
-  if answer.revision != sample.card.revision or sample.card.proposal.is_empty() { return }
+  was_asking = not sample.card.proposal.is_empty()
+  if answer.is_granted {
+    sample.record_grant(now / 60, from, answer.revision)
+  } else if was_asking and answer.revision == sample.card.revision {
+    sample.give_up_proposal(now / 60, :refused(from))
+  }
 
-  sample.give_up_proposal(now / 60, :refused(from))
-
-  // Two samples that each won part of a chain would collide forever if they retried in step.
-  sample.retry_at = now + @rng.below(@peers.round_trip() + 2 * tick_seconds)
+  if not was_asking or not sample.card.proposal.is_empty() { return }
+  edit wait = if sample.card.is_stable() { @departure_backoff } else { sample.rescue_backoff }
+  if answer.is_granted {
+    wait.record_booking()
+  } else {
+    wait.record_refusal(now, @peers.round_trip(), edit @rng)
+  }
 }
 
 pub fn Instrument.put_on_rack(edit self, take sample: Sample) {

@@ -1,6 +1,6 @@
 // A sample: its card, and a journal of what happened to it. The journal decides nothing.
+import ./backoff { Backoff }
 import ./card { Card }
-import ./network { Second }
 import ./recipe { InstrumentId, Minute, Slot }
 
 // Why an attempt to book came to nothing. A Size is a step's position in the recipe.
@@ -29,7 +29,7 @@ pub data Entry { at: Minute, step: Size, event: Event }
 
 pub type Sample {
   pub card: Card,
-  pub retry_at: Second = 0,  // No new proposal is made before this.
+  pub rescue_backoff: Backoff = backoff.for_rescue(),
   pub readonly journal: List<Entry> = [],
   noted: List<Event> = [],  // What `note_once` has written since the last booking.
 }

@@ -11,7 +11,8 @@ import ./recipe { InstrumentId, Minute, SampleId }
 import ./sample { Sample }
 
 // A run in which some sample can't be booked ends after a day in which nothing was due to happen.
-const quiet_minutes = 24 * 60
+// On a very slow network, a day is too few round trips for rivals to settle who goes first.
+fn quiet_minutes(lab: Lab) -> Minute { max(24 * 60, 200 * 2 * lab.network.max_delay / 60) }
 
 pub type Simulation {
   pub readonly lab: Lab,
@@ -210,7 +211,7 @@ fn Simulation.is_all_done(self) -> Bool {
 
 fn Simulation.has_gone_quiet(edit self, now: Minute) -> Bool {
   if now < @next_review { return false }
-  @next_review = @last_thing_due() + quiet_minutes
+  @next_review = @last_thing_due() + quiet_minutes(@lab)
   now >= @next_review
 }
 

@@ -4,6 +4,7 @@ import /src/card { Card }
 import /src/lab { Lab }
 import /src/network { Second }
 import /src/recipe { InstrumentId, SampleId }
+import /src/sample { Sample }
 import /src/simulation { Simulation }
 import ./demand { Demand, has_room }
 import ./facts {
@@ -12,8 +13,13 @@ import ./facts {
 
 data Chance { sample: SampleId, step: Int, keeper: InstrumentId }
 
-// The time by which each chance that's still open has to be taken.
-pub type Rescues { due: Map<Chance, Second> = Map(), last_collision: Map<SampleId, Second> = Map() }
+// The proposals that have collided since a sample's last booking, and when one last did.
+data Collisions { bookings: Size, revisions: List<Int> = [], last: Second = 0 }
+
+pub type Rescues {
+  due: Map<Chance, Second> = Map(),  // When each chance that's still open has to be taken by.
+  collisions: Map<SampleId, Collisions> = Map(),
+}
 
 pub fn Rescues.new() -> Rescues { Rescues {} }
 
@@ -28,11 +34,12 @@ pub fn Rescues.check(edit self, run: Simulation, demand: Demand, now: Second) {
 
       // Two samples may ask for the same time. The loser has to hear of it, and then backs off.
       if card.proposal.any(slot => demand.has_rival(card.sample, slot, now - round_trip)) {
-        @last_collision[card.sample] = now
+        @record_collision(sample, now)
       }
 
-      if @last_collision.get(card.sample) is some(time) and now - time <= round_trip + 2 * tick {
-        continue
+      if @collisions.get(card.sample) is some(collisions) {
+        scale = 1 << min(collisions.revisions.size - 1, 2)  // NOTES.md gives this limit.
+        if now - collisions.last <= scale * (round_trip + tick) + tick { continue }
       }
 
       if not is_in_danger(run.lab, keeper.id, card, now) { continue }
@@ -46,6 +53,14 @@ pub fn Rescues.check(edit self, run: Simulation, demand: Demand, now: Second) {
   }
 
   @due = due
+}
+
+fn Rescues.record_collision(edit self, sample: Sample, now: Second) {
+  bookings = sample.journal.count(entry => entry.event is :booked(_) | :rescued(_))
+  edit collisions = @collisions.get_or_insert(sample.card.sample, Collisions { bookings })
+  if collisions.bookings != bookings { collisions = Collisions { bookings } }
+  collisions.revisions.push_unique(sample.card.revision)
+  collisions.last = now
 }
 
 // The keeper has been listening, and has had time to notice that the instrument is gone.

@@ -1,0 +1,29 @@
+// How long to wait after a refusal, before asking for slots again.
+//
+// Two samples can each win part of the same time, and both be refused. If they then retry in step,
+// they collide forever. A short random wait doesn't part them, since each also waits for the news
+// that the other has let go, and that reaches both at once. So the wait grows until it outlasts it.
+import random
+import ./network { Second }
+import ./peers { tick_seconds }
+
+pub type Backoff {
+  max_scale: Int,  // The longest wait, as a multiple of the first one.
+  scale: Int = 1,
+  until: Second = 0,
+}
+
+// Stable samples can afford to wait until even a crowd of rivals has thinned out.
+pub fn for_departures() -> Backoff { Backoff { max_scale: 16 } }
+
+pub fn for_rescue() -> Backoff { Backoff { max_scale: 4 } }
+
+pub fn Backoff.is_over(self, now: Second) -> Bool { now >= @until }
+
+pub fn Backoff.record_refusal(edit self, now: Second, round_trip: Second, edit rng: random.Rng) {
+  if not @is_over(now) { return }  // This answers a request from before the wait began.
+  @until = now + rng.below(@scale * (round_trip + 2 * tick_seconds))
+  @scale = min(2 * @scale, @max_scale)
+}
+
+pub fn Backoff.record_booking(edit self) { @scale = 1 }
