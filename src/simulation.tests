@@ -139,6 +139,19 @@ test "a stable sample taken from a broken instrument doesn't set out on a route 
   expect card.state == :resting and card.begun.size == 1
 }
 
+test "a stable sample stays put if the news of a breakdown comes in the minute it's to set out" {
+  // In each case the second sample is due to be mixed at minute 12.
+  (first, arrival, broken_at) = each(
+    ("step mix 10", 0, 10),  // The oven's silence reaches its limit.
+    ("step heat 1;stable at least 30;step mix 1", 10, 12),  // A sample is moved off the oven.
+    ("step mix 1;wait 9 to 30;step heat 1", 10, 12),  // A sample is turned away from the oven.
+  )
+
+  samples = "recipe first;{first};sample a first;sample b paste at {arrival}"
+  card = run_bench("{samples};break spare at 0;break oven at {broken_at}").samples()[1].card
+  expect card.state == :resting and card.begun.is_empty()
+}
+
 fn setbacks_at(ended: Simulation, minute: Minute) -> List<Setback> {
   ended.samples()[0].journal.filter_map(entry => {
     if entry.at == minute and entry.event is :setback(setback) { setback } else { none }
