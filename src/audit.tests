@@ -1,6 +1,7 @@
 // Runs random labs, and holds each run to the rules in NOTES.md. The checks are written from those
 // rules, and call none of the code that enforces them.
 import ./audit/demand { Demand }
+import ./audit/departures { check_departures }
 import ./audit/facts {
   able_to, all_instruments, instant, is_reachable, rest_of_chain, works_throughout,
 }
@@ -38,6 +39,7 @@ fn audited_run(lab: Lab, seed: Int) -> Simulation {
     == List.filled_by(lab.samples.size, id => id)
   for sample in run.samples() { check_journal(lab, sample) }
   check_no_shared_instrument(run)
+  check_departures(run)
   check_report(run)
   run
 }
