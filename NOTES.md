@@ -27,7 +27,8 @@
 - A breakdown in the very minute that a step starts or ends doesn't put that step in doubt.
 - A step may start exactly at its minimum or its maximum gap.
 - An instrument counts as silent after two minutes without news, plus the network's longest delay.
-- A stable sample gives its slots back if an instrument on its route goes silent.
+- A stable sample gives its slots back if an instrument on its route goes silent or is found broken,
+  even in the very minute that it was to set out.
 - A stable sample books two to five minutes before it starts, plus a round trip on the network. That
   leaves later time free for rescues.
 - A sample gets the plan that ends its chain soonest, and then the one with the shortest gaps,

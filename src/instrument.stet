@@ -92,7 +92,7 @@ pub fn Instrument.tick(edit self, now: Second, edit outbox: Outbox) {
   bulletin: Message = :bulletin(@bulletin(now))
   for peer in 0..@lab_size { outbox.push(@envelope(InstrumentId(peer), bulletin)) }
 
-  for edit sample in @rack { booking.watch(edit sample, @id, @peers, now) }
+  @watch_routes(now)
   booking.propose_for_rack(edit @rack, @peers, now, may_depart: @departure_backoff.is_over(now))
   for sample in @rack {
     for peer in sample.card.unanswered {
@@ -257,15 +257,27 @@ pub fn Instrument.begin_step(edit self, now: Minute, take sample: Sample) {
   @rack.push(sample)
 }
 
+// Keeps each sample whose slot has come on an instrument that the robot finds broken.
+pub fn Instrument.hold_back(edit self, now: Minute, broken: InstrumentId) {
+  claim before Card.miss_slot(card) {
+    card.route.first() is some(slot) and slot.instrument == broken and slot.start == now
+  }
+
+  claim if (old self).starts_after(now - 1) { @starts_after(now - 1) }
+  claim if (old self).has_ended_steps(now) { @has_ended_steps(now) }
+
+  turned_away = @take_from_rack(sample => sample.card.slot_due(now)?.instrument == broken)
+  for sample in take turned_away { @take_back(now, sample) }
+}
+
 // Takes back a sample whose slot was due on an instrument that turned out to be broken.
-pub fn Instrument.take_back(edit self, now: Minute, take sample: Sample) {
+fn Instrument.take_back(edit self, now: Minute, take sample: Sample) {
   proved require sample.card.state != :running
   claim if (old self).starts_after(now - 1) and (old sample).card.starts_after(now - 1) {
     @starts_after(now - 1)
   }
 
   claim if (old self).has_ended_steps(now) { @has_ended_steps(now) }
-  claim if (old self).has_none_due(now) { @has_none_due(now) }
 
   @peers.see_broken(sample.card.route[0].instrument, now * 60)
   sample.turn_away(now)
@@ -283,10 +295,21 @@ pub fn Instrument.take_over(edit self, now: Minute, broken: InstrumentId, take s
 
   @peers.see_broken(broken, now * 60)
   if sample.card.is_in_progress() { sample.note(now, :moved(broken, @id)) }
-
-  // This can't wait for the next tick, since the sample may be due to set out this minute.
-  booking.watch(edit sample, @id, @peers, now * 60)
   @rack.push(sample)
+}
+
+// Reacts to silence on the rack's routes. This can't wait for a tick if a sample is about to leave.
+pub fn Instrument.watch_routes(edit self, now: Second) {
+  claim every minute: Int {
+    if (old self).starts_after(minute) { @starts_after(minute) }
+  }
+
+  claim every minute: Int {
+    if (old self).has_ended_steps(minute) { @has_ended_steps(minute) }
+  }
+
+  if not @is_working { return }
+  for edit sample in @rack { booking.watch(edit sample, @id, @peers, now) }
 }
 
 pub fn Instrument.end_step_if_due(edit self, now: Minute) {

@@ -189,16 +189,19 @@ fn Simulation.carry_samples(edit self, now: Minute) {
   for keeper in 0..@instruments.size {
     invariant every done in 0..keeper { @instruments[done].has_none_due(now) }
 
+    // The keeper has all of this minute's bad news before it lets any sample go.
+    for target in 0..@instruments.size {
+      if @instruments[target].is_working { continue }
+      @instruments[keeper].hold_back(now, InstrumentId(target))
+    }
+
+    @instruments[keeper].watch_routes(@now)
+
     due = @instruments[keeper].take_from_rack(sample => sample.card.slot_due(now) is not none)
     for sample in take due {
       invariant every done in 0..=keeper { @instruments[done].has_none_due(now) }
 
-      target = Int(sample.card.route[0].instrument)
-      if @instruments[target].is_working {
-        @instruments[target].begin_step(now, sample)
-      } else {
-        @instruments[keeper].take_back(now, sample)
-      }
+      @instruments[Int(sample.card.route[0].instrument)].begin_step(now, sample)
     }
   }
 }

@@ -2,7 +2,7 @@
 import /src/lab { Lab }
 import /src/recipe { InstrumentId, Minute, Slot }
 import /src/simulation { Simulation }
-import ./facts { Span, instant, is_reachable, silence, tick, works_throughout }
+import ./facts { Span, instant, is_reachable, keeper_after, silence, tick, works_throughout }
 
 // At this minute, a keeper was shown that an instrument is broken, or sent a sample to count on it.
 data Contact { at: Minute, keeper: InstrumentId, other: InstrumentId }
@@ -10,25 +10,17 @@ data Contact { at: Minute, keeper: InstrumentId, other: InstrumentId }
 pub fn check_departures(ended: Simulation) {
   var seen_broken = List<Contact>(), counted_on = List<Contact>()
   for sample in ended.samples() {
-    var keeper = InstrumentId(0), route = List<Slot>()
-    for entry in sample.journal {
+    var route = List<Slot>()
+    for i in 1..sample.journal.size {
+      entry = sample.journal[i]
       at = entry.at
+      keeper = keeper_after(sample.journal[..i])
       match entry.event {
-        :loaded(rack) => keeper = rack
         :booked(slots) => route = slots
-        :moved(from, to) => {
-          keeper = to
-          seen_broken.push(Contact { at, keeper, other: from })
-        }
+        :moved(from, to) => seen_broken.push(Contact { at, keeper: to, other: from })
         :turned_away(slot) => seen_broken.push(Contact { at, keeper, other: slot.instrument })
-        :began(first) => {
-          if sample.card.steps[entry.step].gap_before.max is none {
-            for slot in route {
-              counted_on.push(Contact { at, keeper, other: slot.instrument })
-            }
-          }
-
-          keeper = first.instrument
+        :began(_) if sample.card.steps[entry.step].gap_before.max is none => for slot in route {
+          counted_on.push(Contact { at, keeper, other: slot.instrument })
         }
         else => {}
       }

@@ -1,7 +1,8 @@
-// What's true of a lab, whatever its instruments believe. It's worked out from the lab file alone.
+// What's true of a lab, whatever its instruments believe. It comes from the lab file and journals.
 import /src/lab { Lab }
 import /src/network { Outage, Second }
 import /src/recipe { InstrumentId, Step }
+import /src/sample { Entry }
 
 // README.md says that the instruments send their news this often.
 pub const tick: Second = 15
@@ -44,4 +45,14 @@ pub fn able_to(lab: Lab, step: Step) -> List<InstrumentId> {
 pub fn rest_of_chain(steps: [Step], first: Int) -> [Step] {
   later = steps[first + 1..]
   steps[first..first + 1 + (later.find_where(step => step.gap_before.max is none) else later.size)]
+}
+
+// The instrument that has a sample, once this much of its journal has happened.
+pub fn keeper_after(journal: [Entry]) -> InstrumentId {
+  for entry in reverse journal {
+    if entry.event is :loaded(rack) | :moved(_, rack) { return rack }
+    if entry.event is :began(slot) { return slot.instrument }
+  }
+
+  panic("a journal begins with its sample's loading")
 }

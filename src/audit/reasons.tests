@@ -7,7 +7,7 @@ import /src/recipe { InstrumentId, SampleId, Slot }
 import /src/sample { Setback }
 import /src/simulation { Simulation }
 import ./demand { Demand, has_room }
-import ./facts { Span, able_to, rest_of_chain, silence, tick, works_throughout }
+import ./facts { Span, able_to, keeper_after, rest_of_chain, silence, tick, works_throughout }
 import ./wiretap { Wiretap }
 
 // How a sample stood before a tick.
@@ -49,26 +49,18 @@ data Evidence {
 
 // Called after each tick.
 pub fn Reasons.check(self, run: Simulation, demand: Demand, now: Second) {
-  for keeper in run.instruments {
-    for sample in keeper.rack {
-      before = @before.get(sample.card.sample) else Standing {}
-      for entry in sample.journal[before.entries..] {
-        evidence = Evidence {
-          lab: run.lab,
-          wiretap: @wiretap,
-          demand,
-          card: sample.card,
-          before,
-          keeper: keeper.id,
-          now,
-        }
-
-        if entry.event is :alarm(listener, silent) {
-          expect not evidence.is_in_touch(listener, silent)
-        }
-
-        if entry.event is :setback(setback) { evidence.check_setback(setback, entry.step) }
+  for sample in run.samples() {
+    card = sample.card
+    before = @before.get(card.sample) else Standing {}
+    for at in before.entries..sample.journal.size {
+      entry = sample.journal[at]
+      keeper = keeper_after(sample.journal[..=at])
+      evidence = Evidence { lab: run.lab, wiretap: @wiretap, demand, card, before, keeper, now }
+      if entry.event is :alarm(listener, silent) {
+        expect listener == keeper and not evidence.is_in_touch(listener, silent)
       }
+
+      if entry.event is :setback(setback) { evidence.check_setback(setback, entry.step) }
     }
   }
 }
