@@ -108,6 +108,13 @@ test "a rescue uses the last minute of a limit, but no more" {
   expect card.begun.get(1) == if max == 11 { slot(spare_oven, 18, 38) } else { none }
 }
 
+test "a rescue that's granted in time stands, though the old slot is missed in the meantime" {
+  // The spare is asked at minute 19, the oven's slot is missed at 20, and the grant comes at 21.
+  recipe = "recipe tight;step mix 5;wait 10 to 11;step heat 20;sample a tight"
+  card = run_bench("{recipe};network delays 60 to 60 seconds;break oven at 16").samples()[0].card
+  expect card.begun.get(1) == slot(spare_oven, 21, 41)
+}
+
 test "a rescue rebooks every remaining step of the chain" {
   recipe = "recipe three;step mix 5;wait 10 to 30;step heat 20;wait 0 to 0;step mix 1"
   card = run_bench("{recipe};sample a three;break oven at 17").samples()[0].card
