@@ -66,6 +66,15 @@ pub unique type Card {
     }
   }
 
+  // A grant counts for as long as its proposal stands, whatever becomes of the old route.
+  claim every method {
+    if @proposal == old @proposal {
+      every slot in @proposal {
+        if not (old self).awaits(slot.instrument) { not @awaits(slot.instrument) }
+      }
+    }
+  }
+
 fn last_end(arrived: Minute, begun: [Slot]) -> Minute { begun.last()?.end else arrived }
 
 pub fn Card.new(sample: SampleId, take steps: List<Step>, arrived: Minute) -> Card {
@@ -109,11 +118,14 @@ pub fn Card.wanted(self) -> List<Slot> {
 
 pub spec fn Card.wants(self, slot: Slot) -> Bool { @relies_on(slot) or @proposal.has(slot) }
 
+// The proposal still lacks this instrument's grant.
+pub fn Card.awaits(self, instrument: InstrumentId) -> Bool { @unanswered.has(instrument) }
+
 // The slot is running, is on the route, or is a proposed one that has been granted.
 pub spec fn Card.relies_on(self, slot: Slot) -> Bool {
   (@state == :running and @begun.last() == slot)
     or @route.has(slot)
-    or (@proposal.has(slot) and not @unanswered.has(slot.instrument))
+    or (@proposal.has(slot) and not @awaits(slot.instrument))
 }
 
 // Neither the route nor the proposal starts until after this minute.

@@ -1,4 +1,5 @@
 import ./fixtures { mix_heat_mix, mixer, oven, slot, spare_oven }
+import ./recipe { Gap }
 
 const first_chain = [slot(mixer, 0, 5), slot(oven, 15, 35)]
 
@@ -52,6 +53,36 @@ test "the old route is kept until its replacement is confirmed, and the running 
   expect card.route == [slot(spare_oven, 20, 40)]
   expect card.unanswered == [oven] and card.request_for(oven).slots.is_empty()
   expect card.request_for(mixer).slots == [slot(mixer, 0, 5)]
+}
+
+type Happening = ask(is_mixer: Bool) | deliver_grant(which: u8) | miss_old_slot
+
+test "a rescue is confirmed just when each of its instruments has granted a request for it" (
+  happenings: List<Happening>,
+) {
+  var steps = mix_heat_mix()
+  steps[2].gap_before = Gap { max: 0 }
+  var card = Card.new(SampleId(0), steps, 0)
+  card.propose(first_chain + [slot(mixer, 35, 40)])
+  card.grant_all()
+  card.begin_step(0)
+  rescue: List<Slot> = [slot(spare_oven, 20, 40), slot(mixer, 40, 45)]
+  card.propose(rescue)
+
+  var asked = List<(InstrumentId, Int)>(), granted = Set<InstrumentId>()
+  for happening in happenings {
+    match happening {
+      :ask(is_mixer) => asked.push((if is_mixer { mixer } else { spare_oven }, card.revision))
+      :deliver_grant(which) => if not asked.is_empty() {
+        (instrument, revision) = asked[Int(which) % asked.size]
+        _ = card.record_grant(instrument, revision)
+        granted.add(instrument)
+      }
+      :miss_old_slot => if card.route.first()?.instrument == oven { card.miss_slot() }
+    }
+
+    expect (card.route == rescue) == (granted.size == 2)
+  }
 }
 
 test "beginning a step drops a proposal that would have done it elsewhere" {
