@@ -65,6 +65,23 @@ pub type Agreement {
     }
   }
 
+  // So does one of any revision since the proposal was made, as far as the proposal goes.
+  claim every request in @requests {
+    every slot in @card.proposal {
+      if slot.instrument == @instrument and request.revision >= @card.proposed_in {
+        request.slots.has(slot)
+      }
+    }
+  }
+
+  claim every revision in @grants {
+    every slot in @card.proposal {
+      if slot.instrument == @instrument and revision >= @card.proposed_in {
+        @calendar.holds(@card.sample, slot) or slot.end <= @now
+      }
+    }
+  }
+
   // Nor can a late request bring back a slot that was given up.
   claim every request in @requests {
     if request.revision == @card.revision

@@ -22,6 +22,9 @@ pub unique type Card {
   pub readonly route: List<Slot> = [],     // Confirmed slots for the steps that come next.
   pub readonly proposal: List<Slot> = [],  // Slots that replace the route once all are granted.
   pub readonly revision: Int = 0,
+  // The revision that first asked for the proposal. A later one asks for the same slots again.
+  pub readonly proposed_in: Int = 0,
+  awaited: List<InstrumentId> = [],  // The instruments that have yet to grant the proposal.
   // The instruments that have yet to grant the latest change to their slots.
   pub readonly unanswered: List<InstrumentId> = [],
   // The latest slot that it was turned away from.
@@ -119,7 +122,12 @@ pub fn Card.wanted(self) -> List<Slot> {
 pub spec fn Card.wants(self, slot: Slot) -> Bool { @relies_on(slot) or @proposal.has(slot) }
 
 // The proposal still lacks this instrument's grant.
-pub fn Card.awaits(self, instrument: InstrumentId) -> Bool { @unanswered.has(instrument) }
+pub fn Card.awaits(self, instrument: InstrumentId) -> Bool { @awaited.has(instrument) }
+
+// Whether the answer to a request of this revision is an answer to the proposal.
+pub fn Card.is_proposed_in(self, revision: Int) -> Bool {
+  not @proposal.is_empty() and @proposed_in <= revision
+}
 
 // The slot is running, is on the route, or is a proposed one that has been granted.
 pub spec fn Card.relies_on(self, slot: Slot) -> Bool {
@@ -155,10 +163,12 @@ pub fn Card.propose(edit self, slots: [Slot]) {
   require check_route(@steps, @begun.size, @ready(), slots)
 
   // Asking for a slot doesn't make it count as granted.
-  claim @proposal == slots and every slot in slots { @unanswered.has(slot.instrument) }
+  claim @proposal == slots and every slot in slots { @awaits(slot.instrument) }
 
   @proposal = copy slots
+  @awaited = slots.map(slot => slot.instrument)
   @revise(slots)
+  @proposed_in = @revision
 }
 
 pub fn Card.drop_proposal(edit self) { @revise(replace(edit @proposal, [])) }
@@ -182,10 +192,10 @@ pub fn Card.miss_slot(edit self) {
 pub fn Card.record_grant(edit self, instrument: InstrumentId, revision: Int) -> Bool {
   claim @route == if result { old @proposal } else { old @route }
 
-  if revision != @revision { return false }
-  @unanswered.retain(other => other != instrument)
-  if @proposal.is_empty() { return false }
-  if @proposal.any(slot => @unanswered.has(slot.instrument)) { return false }
+  if revision == @revision { @unanswered.retain(other => other != instrument) }
+  if not @is_proposed_in(revision) { return false }
+  @awaited.retain(other => other != instrument)
+  if @proposal.any(slot => @awaits(slot.instrument)) { return false }
 
   replaced = replace(edit @route, replace(edit @proposal, []))
   @revise(replaced)

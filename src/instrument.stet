@@ -192,7 +192,7 @@ fn Instrument.record_answer(edit self, now: Second, from: InstrumentId, answer: 
   was_asking = not sample.card.proposal.is_empty()
   if answer.is_granted {
     sample.record_grant(now / 60, from, answer.revision)
-  } else if was_asking and answer.revision == sample.card.revision {
+  } else if sample.card.is_proposed_in(answer.revision) {
     sample.give_up_proposal(now / 60, :refused(from))
   }
 

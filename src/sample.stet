@@ -61,7 +61,7 @@ pub fn Sample.give_up_proposal(edit self, now: Minute, setback: Setback) {
 fn Sample.expire_proposal(edit self, now: Minute) {
   first = @card.proposal.first() else return
   if first.start > now { return }
-  missing = @card.proposal.first_where(slot => @card.unanswered.has(slot.instrument))
+  missing = @card.proposal.first_where(slot => @card.awaits(slot.instrument))
     else panic("a proposal becomes the route once it has every grant")
   @give_up_proposal(now, :unconfirmed(missing.instrument))
 }
@@ -69,9 +69,6 @@ fn Sample.expire_proposal(edit self, now: Minute) {
 // The sample's slot has come, and its instrument is broken.
 pub fn Sample.turn_away(edit self, now: Minute) {
   @note(now, :turned_away(@card.route[0]))
-
-  // Once the route is dropped, all of its instruments count as unanswered, and any might be blamed.
-  @expire_proposal(now)
   @card.miss_slot()
 }
 

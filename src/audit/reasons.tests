@@ -1,6 +1,5 @@
 // Checks that each alarm, and each reason given for not booking, is true when it's written.
 import /src/card { Card }
-import /src/instrument { Answer }
 import /src/lab { Lab }
 import /src/network { Second }
 import /src/recipe { InstrumentId, SampleId, Slot }
@@ -14,8 +13,8 @@ import ./wiretap { Wiretap }
 data Standing {
   entries: Size = 0,
   proposal: List<Slot> = [],
-  unanswered: List<InstrumentId> = [],
-  revision: Int = 0,
+  first_revision: Int = 0,            // The card's revision when the proposal was first seen.
+  granters: List<InstrumentId> = [],  // Those whose grants of it have arrived.
 }
 
 pub type Reasons { wiretap: Wiretap, before: Map<SampleId, Standing> = Map() }
@@ -27,11 +26,20 @@ pub fn Reasons.prepare(edit self, run: Simulation) {
   @wiretap.listen(run)
   for sample in run.samples() {
     card = sample.card
-    @before[card.sample] = Standing {
-      entries: sample.journal.size,
-      proposal: card.proposal,
-      unanswered: card.unanswered,
-      revision: card.revision,
+    edit standing = @before.get_or_insert(card.sample, Standing {})
+    if card.proposal != standing.proposal or card.proposed_in > standing.first_revision {
+      standing = Standing { proposal: card.proposal, first_revision: card.revision }
+    }
+
+    standing.entries = sample.journal.size
+    for (sender, answer) in @wiretap.answers {
+      is_grant = answer.is_granted and answer.sample == card.sample
+      if is_grant and answer.revision >= standing.first_revision { standing.granters.push(sender) }
+    }
+
+    // The wiretap misses the quickest answers, but the card shows that they came.
+    for slot in card.proposal {
+      if not card.unanswered.has(slot.instrument) { standing.granters.push_unique(slot.instrument) }
     }
   }
 }
@@ -97,18 +105,13 @@ fn Evidence.check_setback(self, setback: Setback, next: Size) {
     }
     :unconfirmed(instrument) => {
       expect @before.proposal.any(slot => slot.instrument == instrument)
-      expect not @has_granted(instrument)
+      expect not @before.granters.has(instrument)
     }
     :went_silent(instrument) => {
       expect @before.proposal.any(slot => slot.instrument == instrument)
       expect not @is_in_touch(@keeper, instrument)
     }
   }
-}
-
-fn Evidence.has_granted(self, instrument: InstrumentId) -> Bool {
-  grant = Answer { sample: @card.sample, revision: @before.revision, is_granted: true }
-  not @before.unanswered.has(instrument) or @wiretap.answers.has((instrument, grant))
 }
 
 // Another sample has wanted the time since the keeper last had news of that calendar.
