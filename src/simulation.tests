@@ -50,6 +50,13 @@ test "a run outlasts a long cut, a late arrival and a long rest" {
   expect run_bench(lines).samples()[0].card.state == :finished
 }
 
+test "a run outlasts a long slot that can't be given back, so the next sample gets its turn" {
+  recipe = "recipe long;step mix 5;wait 10 to 30;step heat 5;wait 0 to 5;step bake 2880"
+  next = "instrument kiln can bake;recipe short;step bake 5;sample b short at 20"
+  ended = run_bench("{recipe};sample a long;{next};cut mixer at 1;break oven at 10")
+  expect ended.samples().map(sample => sample.card.state) == [:spoiled, :finished]
+}
+
 test "samples that compete over a bad network all finish" (seed: u32) {
   samples = List.filled_by(6, id => "sample s{id} paste").join(";")
   faults = "network loses 40%;network repeats 30%;network delays 0 to 100 seconds"
