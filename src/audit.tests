@@ -5,7 +5,7 @@ import ./audit/departures { check_departures }
 import ./audit/facts {
   able_to, all_instruments, instant, is_reachable, rest_of_chain, works_throughout,
 }
-import ./audit/labs { Shape, random_lab, rival_lab }
+import ./audit/labs { Shape, long_slot_lab, random_lab, rival_lab }
 import ./audit/printed { check_report }
 import ./audit/reasons { Reasons }
 import ./audit/releases { Releases }
@@ -195,6 +195,13 @@ test "when faults never end, a sample waits only for an instrument that's out of
   set_time_limit(120s)
   shape = Shape { min_instruments: 1, breakdowns: 3, endless_percent: 50 }
   check_waiting_is_forced(audit_random_lab(seed, shape))
+}
+
+test "the same is true when a slot that's in its way lasts for days" (seed: u32) {
+  set_time_limit(120s)
+  for offset in 0..5 {
+    check_waiting_is_forced(simulation.run(long_slot_lab(Int(seed) * 5 + offset), seed))
+  }
 }
 
 test "if no message is lost, no rescue is missed and slots are given back without delay" (

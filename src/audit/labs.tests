@@ -81,3 +81,20 @@ pub fn rival_lab(seed: Int, max_delays: [Int]) -> Lab {
   text.add("network delays {max_delay * rng.below(2)} to {max_delay} seconds\n")
   parse(text)
 }
+
+// A lab in which one sample wants an instrument for days, and the faults come while it's booking or
+// under way. Then a sample that needs only a few minutes arrives at each instrument.
+pub fn long_slot_lab(seed: Int) -> Lab {
+  var rng = random.new(seed), text = "recipe long\n{random_steps(edit rng, 14)}"
+  text.add("wait 0 to 5\nstep a{rng.below(3)} {rng.between(1400, 3000)}\nsample first long at 5\n")
+  for id in 0..3 {
+    text.add("instrument i{id} can a{id}\nrecipe r{id}\nstep a{id} 5\nsample s{id} r{id} at 30\n")
+  }
+
+  for fault in ["cut", "break"] {
+    text.add("{fault} i{rng.below(3)} at {rng.between(5, 15)}\n")
+  }
+
+  text.add("network loses {rng.below(51)}%\nnetwork delays 0 to {rng.below(60)} seconds\n")
+  parse(text)
+}
