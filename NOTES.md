@@ -41,6 +41,7 @@
 - A rescue rebooks all of the rest of a chain, or none of it. It's counted even if the silent
   instrument turns out to have been working.
 - A slot that's given back is freed even if the same request asks for new time and is refused.
+- A slot that a cut keeps from being given back stays taken until it ends, and the run waits for it.
 - "No free slot" counts only the instruments that are answering, going by their latest calendars.
 - A reason for not booking is shown once between one booking and the next.
 - A run ends when no sample can go further, or a day after the last thing that was due to happen.

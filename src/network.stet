@@ -23,6 +23,11 @@ pub data Conditions {
   cuts: List<Outage> = [],
 } where min_delay <= max_delay
 
+// Whether a cut keeps two instruments from reaching each other.
+pub fn Conditions.separates(self, a: InstrumentId, b: InstrumentId, now: Minute) -> Bool {
+  a != b and @cuts.any(cut => cut.covers(a, now) or cut.covers(b, now))
+}
+
 pub data Envelope<M> { from: InstrumentId, to: InstrumentId, message: M }
 
 data InFlight<M> { arrival: Second, serial: Int, envelope: Envelope<M> }
@@ -58,7 +63,8 @@ pub fn Network.send<M: Copy>(edit self, now: Second, take envelope: Envelope<M>)
   if envelope.from == envelope.to { return @launch(now, envelope) }
 
   @sent += 1
-  if @is_cut(envelope, now) or @rng.below(100) < @conditions.loss {
+  if @conditions.separates(envelope.from, envelope.to, now / 60)
+      or @rng.below(100) < @conditions.loss {
     @lost += 1
     return
   }
@@ -68,12 +74,6 @@ pub fn Network.send<M: Copy>(edit self, now: Second, take envelope: Envelope<M>)
     arrival = now + @rng.between(@conditions.min_delay, @conditions.max_delay)
     @launch(arrival, envelope)
   }
-}
-
-fn Network.is_cut(self, envelope: Envelope<M>, now: Second) -> Bool {
-  @conditions.cuts.any(
-    cut => cut.covers(envelope.from, now / 60) or cut.covers(envelope.to, now / 60)
-  )
 }
 
 fn Network.launch(edit self, arrival: Second, take envelope: Envelope<M>) {

@@ -23,6 +23,7 @@ pub type Simulation {
   settled: List<Sample> = [],  // Those that need nothing more from any instrument.
   pub readonly is_over: Bool = false,
   next_review: Minute = 0,
+  last_stranded: Minute = 0,  // The latest minute at which a slot was stranded.
 }
   claim every i, instrument in @instruments { Int(instrument.id) == i }
 
@@ -213,14 +214,32 @@ fn Simulation.is_all_done(self) -> Bool {
 }
 
 fn Simulation.has_gone_quiet(edit self, now: Minute) -> Bool {
+  if @has_stranded_slot(now) { @last_stranded = now }
   if now < @next_review { return false }
   @next_review = @last_thing_due() + quiet_minutes(@lab)
   now >= @next_review
 }
 
-// The time of the last arrival, fault, repair or step that's known of, whether past or to come.
+// A cut can keep a sample from giving a slot back. Others then have to wait until that slot ends.
+fn Simulation.has_stranded_slot(self, now: Minute) -> Bool {
+  for keeper in @instruments {
+    for sample in keeper.rack {
+      for holder in sample.card.unanswered {
+        if not @lab.network.separates(keeper.id, holder, now) { continue }
+        bookings = @instruments[Int(holder)].calendar.bookings
+        if bookings.any(held => held.sample == sample.card.sample and held.slot.end > now) {
+          return true
+        }
+      }
+    }
+  }
+
+  false
+}
+
+// The time of the last arrival, fault, repair or slot that's known of, whether past or to come.
 fn Simulation.last_thing_due(self) -> Minute {
-  var last = 0
+  var last = @last_stranded
   for sample in @lab.samples { last = max(last, sample.arrives) }
   for outage in @lab.breakdowns + @lab.network.cuts {
     last = max(last, outage.until else outage.from)
