@@ -35,6 +35,12 @@ test "a sample never starts if the network can't confirm its chain" {
   expect card.state == :resting and card.begun.is_empty() and ended.now == 24 * 3600
 }
 
+test "a sample isn't booked by a grant that reaches its instrument during a cut" {
+  // The oven's grant is sent at minute 10, and takes five minutes.
+  ended = run_bench("sample a paste;network delays 300 to 300 seconds;cut mixer at 11")
+  expect ended.samples()[0].card.begun.is_empty()
+}
+
 test "a confirmed chain needs no network" {
   ended = run_bench("sample a paste;cut mixer at 3;cut oven at 3;cut spare at 3")
   expect ended.samples()[0].card.begun == [slot(mixer, 2, 7), slot(oven, 17, 37)]
