@@ -38,6 +38,21 @@ test "a cut stops what's sent to or from an instrument while it lasts" {
   expect delivered.size == 120 and delivered.all(sent => sent < 60 or sent >= 240)
 }
 
+test "an instrument hears nothing while it's cut off, and messages clear of the cut all arrive" (
+  seed: u32,
+) {
+  var rng = random.new(seed)
+  from = rng.below(6)
+  cut = Outage { instrument: oven, from, until: from + rng.between(1, 3) }
+  max_delay = Delay(rng.below(200))
+  arrived = arrivals(Conditions { cuts: [cut], repeats: 50, min_delay: 0, max_delay })
+  expect arrived.all(((at, _)) => not cut.covers(oven, at / 60))
+  for sent in 0..300 {
+    is_clear = (sent + max_delay) / 60 < from or (cut.until is some(until) and sent / 60 >= until)
+    if is_clear { expect arrived.any(((_, message)) => message == sent) }
+  }
+}
+
 test "an instrument always reaches itself" {
   expect arrivals(Conditions { loss: 100 }).is_empty()
   expect arrivals(Conditions { loss: 100 }, to: mixer).size == 300
