@@ -24,6 +24,7 @@
 - A new sample goes on the rack of the first listed instrument that can do its first step.
 - The samples on a broken instrument's rack go to the first listed one that works.
 - A sample can't be booked or rescued on other instruments while the one that has it is cut off.
+- A cut loses each message that's sent to or from the instrument during it, or arrives there then.
 - A breakdown in the very minute that a step starts or ends doesn't put that step in doubt.
 - A step may start exactly at its minimum or its maximum gap.
 - An instrument counts as silent after two minutes without news, plus the network's longest delay.

@@ -23,9 +23,13 @@ pub data Conditions {
   cuts: List<Outage> = [],
 } where min_delay <= max_delay
 
+fn Conditions.cuts_off(self, instrument: InstrumentId, now: Minute) -> Bool {
+  @cuts.any(cut => cut.covers(instrument, now))
+}
+
 // Whether a cut keeps two instruments from reaching each other.
 pub fn Conditions.separates(self, a: InstrumentId, b: InstrumentId, now: Minute) -> Bool {
-  a != b and @cuts.any(cut => cut.covers(a, now) or cut.covers(b, now))
+  a != b and (@cuts_off(a, now) or @cuts_off(b, now))
 }
 
 pub data Envelope<M> { from: InstrumentId, to: InstrumentId, message: M }
@@ -70,10 +74,15 @@ pub fn Network.send<M: Copy>(edit self, now: Second, take envelope: Envelope<M>)
   }
 
   copies = if @rng.below(100) < @conditions.repeats { 2 } else { 1 }
+  var arrives = false
   for _ in 0..copies {
     arrival = now + @rng.between(@conditions.min_delay, @conditions.max_delay)
+    if @conditions.cuts_off(envelope.to, arrival / 60) { continue }
     @launch(arrival, envelope)
+    arrives = true
   }
+
+  if not arrives { @lost += 1 }
 }
 
 fn Network.launch(edit self, arrival: Second, take envelope: Envelope<M>) {

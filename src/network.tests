@@ -35,7 +35,8 @@ test "delays cover their range, and reorder messages" {
 test "a cut stops what's sent to or from an instrument while it lasts" {
   cut = Outage { instrument: each(mixer, oven), from: 1, until: 4 }
   delivered = arrivals(Conditions { cuts: [cut] }).map(((_, sent)) => sent)
-  expect delivered.size == 120 and delivered.all(sent => sent < 60 or sent >= 240)
+  first_lost = if cut.instrument == oven { 59 } else { 60 }  // It takes a second to get there.
+  expect delivered == List.filled_by(first_lost, sent => sent) + List.filled_by(60, i => 240 + i)
 }
 
 test "an instrument hears nothing while it's cut off, and messages clear of the cut all arrive" (
