@@ -43,6 +43,13 @@ test "a sample's route is shown with its gaps" with scenarios {
   })
 }
 
+test "a long gap is written like its limit, with no commas" with scenarios {
+  with_tool(() => {
+    expect printed("recipe slow;step mix 1;wait 1061 to 2000;step mix 1;sample b slow")
+      .contains("after 1061 minutes (limit: 1061 to 2000)")
+  })
+}
+
 test "a sample that can't be booked is left waiting, with the reason" with scenarios {
   with_tool(() => {
     expect printed("cut mixer at 0") == """
