@@ -51,7 +51,8 @@ fn describe_entry(lab: Lab, card: Card, entry: Entry) -> Text {
       gap = card.steps[entry.step].gap_before
       if gap == Gap {} { return began }
       waited = slot.start - card.begun[entry.step - 1].end
-      "{began}, after {waited.with_noun("minute", "minutes")} (limit: {describe_gap(gap)})"
+      unit = if waited == 1 { "minute" } else { "minutes" }
+      "{began}, after {waited} {unit} (limit: {describe_gap(gap)})"
     }
     :setback(setback) => "couldn't book: {describe_setback(lab, card, setback)}"
     :moved(from, to) => "moved to {lab.name_of(to)}'s rack, as {lab.name_of(from)} is broken"
