@@ -41,7 +41,7 @@ pub fn random_lab(seed: Int, shape: Shape) -> Lab {
   text.add("network loses {rng.between(shape.min_loss, shape.max_loss)}%\n")
   text.add("network repeats {rng.below(50)}%\n")
   max_delay = shape.max_delays[rng.below(shape.max_delays.size)]
-  text.add("network delays 0 to {max_delay} seconds\n")
+  text.add("network delays {max_delay * rng.below(2)} to {max_delay} seconds\n")
   parse(text)
 }
 
