@@ -9,6 +9,11 @@
   warning. Its calendar survives, and the samples waiting on its rack can still be picked up.
 - **Should the robot move a sample off a rack that's cut off?** Here it doesn't. So a sample can wait
   for good, or spoil after a breakdown, while instruments that its rack can't reach stand idle.
+- **May a rescue keep a confirmed slot on an instrument that's silent?** Here it may not, since that
+  instrument may be broken. So if the oven breaks while the only washer is cut off, the sample
+  spoils, even with a spare oven free and its slot on the washer still good.
+- **Should a rescue ask more often than every 15 seconds?** Here it doesn't. With three minutes to
+  spare and a free instrument, about 1 rescue in 30 fails if half the messages are lost.
 
 ## Rules that must always hold
 1. My sample leaves a stable point only with confirmed slots all the way to the next one.

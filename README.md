@@ -46,7 +46,8 @@ They all follow the same rules (src/instrument.stet), and none is in charge.
 2. A sample has a card that travels with it. The instrument that has the sample plans slots through
    to the next stable point, and asks for them until it's answered.
 3. Each instrument grants its own time to whoever asks first. Requests are numbered, so a late or
-   repeated one does no harm.
+   repeated one does no harm. A sample that's refused waits for a random time, which grows until it
+   and its rival no longer ask at once.
 4. Once every slot is granted, the route goes on the card, and a robot carries the sample along it.
    That needs no more messages.
 5. If an instrument on the route goes silent or is found broken, the one that has the sample books
@@ -55,7 +56,8 @@ They all follow the same rules (src/instrument.stet), and none is in charge.
 
 ## What's proved and what's tested
 The proofs are about a lab once it's been read, and stop at the samples' cards. Reading the file, the
-journals and the report are only tested.
+journals and the report are only tested. The proofs say what never happens, and a lab that booked
+nothing would meet them all. That samples do get booked and rescued is only tested.
 
 Proved:
 - A step begins only in a confirmed slot, on its instrument and at its time, with confirmed slots
@@ -91,6 +93,10 @@ Only tested:
 - The planner finds slots whenever there are any. It's compared with a search of every start time.
 - The rest is checked in random labs (src/audit.tests). They have one to five instruments, and some
   have breakdowns and cuts that never end.
+  - Samples that compete for the same instruments all finish, with delays of up to an hour. Chance
+    decides which goes first, so there's no fixed limit on how long that takes.
+  - A stable sample never sets out on a route through an instrument that has gone silent, or has
+    just been found broken from the sample's rack.
   - A loss comes exactly at its limit. Every line of the report agrees with the lab and the run,
     including the limit that's named for a loss.
   - Each alarm, and each reason for not booking, agrees with what the instrument had been told.
@@ -98,9 +104,10 @@ Only tested:
     chain has no working instrument within reach of its rack.
   - If no message is lost, a sample in danger is rescued within two round trips whenever working,
     reachable instruments stay free for it. That time doesn't count while it collides with another
-    sample's request, or while a fault is too new to have been noticed.
+    sample's request or waits afterward, or while a fault is too new to have been noticed.
   - A slot that's no longer wanted is always on its way to being freed. If no message is lost, it's
     freed as soon as news can get to its instrument.
 
 A backlog of 1,000 eight-step samples on 12 instruments takes about five seconds to simulate. The
-time grows with the square of the backlog.
+time grows with the square of the backlog. Idle time is simulated too, at a cost that grows with the
+square of the instruments: a second for two weeks on 12, and ten seconds for a day on 100.

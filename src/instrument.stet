@@ -196,6 +196,7 @@ fn Instrument.record_answer(edit self, now: Second, from: InstrumentId, answer: 
     sample.give_up_proposal(now / 60, :refused(from))
   }
 
+  // Only the answer that settles a proposal, one way or the other, changes the wait.
   if not was_asking or not sample.card.proposal.is_empty() { return }
   edit wait = if sample.card.is_stable() { @departure_backoff } else { sample.rescue_backoff }
   if answer.is_granted {
