@@ -192,6 +192,8 @@ fn Simulation.carry_samples(edit self, now: Minute) {
 
     // The keeper has all of this minute's bad news before it lets any sample go.
     for target in 0..@instruments.size {
+      invariant every done in 0..keeper { @instruments[done].has_none_due(now) }
+
       if @instruments[target].is_working { continue }
       @instruments[keeper].hold_back(now, InstrumentId(target))
     }
