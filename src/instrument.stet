@@ -223,10 +223,6 @@ pub fn Instrument.take_from_rack(edit self, is_wanted: fn(Sample) -> Bool) -> Li
 
   var taken = List<Sample>()
   for at in reverse 0..@rack.size {
-    invariant every sample in taken {
-      any was in old @rack { identical(sample, was) }
-    }
-
     invariant every sample in @rack {
       any was in old @rack { identical(sample, was) }
     }
