@@ -1,20 +1,5 @@
 # Notes
 
-## Open questions about the spec
-- **Who settles a step that may have happened?** The spec only forbids repeating it automatically.
-  Here the sample is set aside for a chemist, and the run doesn't simulate the chemist's answer.
-- **May a rescue take a slot that was promised to another sample?** Here it may not, even if the
-  other sample is stable. A promise is kept until it's given back.
-- **What does a breakdown take with it?** Here the instrument stops working and goes silent, with no
-  warning. Its calendar survives, and the samples waiting on its rack can still be picked up.
-- **Should the robot move a sample off a rack that's cut off?** Here it doesn't. So a sample can wait
-  for good, or spoil after a breakdown, while instruments that its rack can't reach stand idle.
-- **May a rescue keep a confirmed slot on an instrument that's silent?** Here it may not, since that
-  instrument may be broken. So if the oven breaks while the only washer is cut off, the sample
-  spoils, even with a spare oven free and its slot on the washer still good.
-- **Should a rescue ask more often than every 15 seconds?** Here it doesn't. With three minutes to
-  spare and a free instrument, about 1 rescue in 30 fails if half the messages are lost.
-
 ## Rules that must always hold
 1. My sample leaves a stable point only with confirmed slots all the way to the next one.
 2. Every slot booked for my sample is on a capable instrument, for the step's whole length, and
@@ -28,7 +13,11 @@
 - Carrying a sample takes no time, racks have no limit, and all the instruments share one clock.
 - A new sample goes on the rack of the first listed instrument that can do its first step.
 - The samples on a broken instrument's rack go to the first listed one that works.
-- A sample can't be booked or rescued on other instruments while the one that has it is cut off.
+- A breakdown comes with no warning, and leaves the instrument's calendar and rack intact.
+- Only a chemist may settle a step that may have happened, so the sample is set aside. The run
+  doesn't simulate the chemist's answer.
+- The robot doesn't move a sample off a rack that's only cut off. So for as long as the cut lasts,
+  the sample can't be booked or rescued on other instruments.
 - A cut loses each message that's sent to or from the instrument during it, or arrives there then.
 - A breakdown in the very minute that a step starts or ends doesn't put that step in doubt.
 - A step may start exactly at its minimum or its maximum gap.
@@ -41,6 +30,9 @@
   counting from the last step back. Ties go to the instrument that's listed first.
 - On one rack, rescues choose first, in order of their deadlines. Other samples choose in order of
   arrival. Between racks, the first request to arrive wins.
+- A rescue never takes a slot that's promised to another sample, even a stable one.
+- A rescue's new route uses no silent instrument, even one on which it has a confirmed slot.
+- Requests go out every 15 seconds until they're answered, and no more often.
 - A refusal is followed by a random wait of up to a round trip and 30 seconds. That doubles with each
   refusal until there's a booking, to at most 4 times for a rescue and 16 for a stable sample. The
   stable samples on a rack all wait together.

@@ -54,6 +54,9 @@ They all follow the same rules (src/instrument.stet), and none is in charge.
    the remaining steps again. While there's only silence, a sample that's under way keeps its old
    slots until the new ones are confirmed.
 
+Requests go out every 15 seconds, and no more often. So heavy loss can defeat a rescue that has only
+a few minutes to spare, even while an instrument stands free.
+
 ## What's proved and what's tested
 The proofs are about a lab once it's been read, and stop at the samples' cards. Reading the file, the
 journals and the report are only tested. The proofs say what never happens, and a lab that booked

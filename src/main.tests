@@ -150,3 +150,52 @@ test "a lab is read from a file, and one that can't be read exits with 2" with s
       == CommandResult { exit_code: 2, stderr: "samples: the lab file isn't UTF-8\n" }
   })
 }
+
+// Runs a lab that's given in full, and returns all that's printed but the last newline.
+fn printed_in_full(lines: Str, seed: Int) -> Text {
+  result = run_command("--seed {seed}", input: lines.replace(";", "\n"))
+  expect result.exit_code == 0 and result.stderr == ""
+  result.stdout.strip_suffix("\n") else panic("a report ends with a newline")
+}
+
+const one_washer = "instrument mixer can mix;instrument oven can heat;instrument spare can heat;"
+  + "instrument washer can wash;"
+  + "recipe paste;step mix 10;wait 10 to 30;step heat 10;wait 0 to 15;step wash 5;"
+  + "sample a paste;break oven at 8"
+
+test "a rescue uses no silent instrument, even one where it has a slot" with scenarios {
+  with_tool(() => {
+    expect printed_in_full("{one_washer};cut washer at 5 until 100", seed: 1) == """
+      a (paste): LOST, as heat had to start 10 to 30 minutes after mix
+           0  loaded at mixer
+           0  booked mix on mixer 2-12, heat on oven 22-32, wash on washer 32-37
+           2  ran mix on mixer 2-12
+           7  mixer has lost touch with washer
+           7  couldn't book: no instrument that can wash is answering
+          10  mixer has lost touch with oven
+          22  missed heat on oven 22-32, as oven is broken
+          42  spoiled: mix ended at 12, and heat hasn't begun
+
+      At minute 42: 0 finished, 1 lost, 0 in doubt, 0 waiting.
+      Rescues: 0. Messages: 1612 sent, 752 lost.
+      """
+  })
+}
+
+test "a sample isn't moved off a rack that's only cut off" with scenarios {
+  with_tool(() => {
+    expect printed_in_full("{one_washer};cut mixer at 5 until 100", seed: 1) == """
+      a (paste): LOST, as heat had to start 10 to 30 minutes after mix
+           0  loaded at mixer
+           0  booked mix on mixer 2-12, heat on oven 22-32, wash on washer 32-37
+           2  ran mix on mixer 2-12
+           7  mixer has lost touch with oven
+           7  couldn't book: no instrument that can heat is answering
+          22  missed heat on oven 22-32, as oven is broken
+          42  spoiled: mix ended at 12, and heat hasn't begun
+
+      At minute 42: 0 finished, 1 lost, 0 in doubt, 0 waiting.
+      Rescues: 0. Messages: 1612 sent, 752 lost.
+      """
+  })
+}
