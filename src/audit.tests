@@ -10,6 +10,7 @@ import ./audit/printed { check_report }
 import ./audit/reasons { Reasons }
 import ./audit/releases { Releases }
 import ./audit/rescues { Rescues }
+import ./audit/wiretap { Wiretap }
 import ./lab { Lab }
 import ./recipe { InstrumentId, Slot, Step }
 import ./report
@@ -21,15 +22,16 @@ fn audit_random_lab(seed: Int, shape: Shape) -> Simulation {
 }
 
 fn audited_run(lab: Lab, seed: Int) -> Simulation {
-  var run = Simulation.new(lab, seed)
+  var run = Simulation.new(lab, seed), wiretap = Wiretap()
   var demand = Demand(), reasons = Reasons(), releases = Releases(), rescues = Rescues()
   loop {
     now = run.now
-    reasons.prepare(run)
+    wiretap.listen(run)
+    reasons.prepare(run, wiretap)
     run.advance()
     demand.record(run, now)
     check_promises(run)
-    reasons.check(run, demand, now)
+    reasons.check(run, wiretap, demand, now)
     if run.is_over { break }
     releases.check(run, now)
     rescues.check(run, demand, now)
