@@ -199,3 +199,62 @@ test "a sample isn't moved off a rack that's only cut off" with scenarios {
       """
   })
 }
+
+const two_rescues = "instrument mixer-1 can mix1;instrument oven-1 can heat1;"
+  + "instrument mixer-2 can mix2;instrument oven-2 can heat2;instrument spare-1 can heat1 heat2;"
+  + "recipe r1;step mix1 10;wait 2 to 3;step heat1 10;sample s1 r1;"
+  + "recipe r2;step mix2 10;wait 2 to 3;step heat2 10;sample s2 r2;"
+  + "network delays 10 to 10 seconds;break oven-1 at 15;break oven-2 at 15"
+
+test "a rescue that one spare refuses asks another in time" with scenarios {
+  with_tool(() => {
+    lines = "{two_rescues};instrument spare-2 can heat1 heat2"
+    expect printed_in_full(lines, seed: each(1..=200)) == """
+      s1 (r1): finished at minute 26
+           0  loaded at mixer-1
+           0  booked mix1 on mixer-1 3-13, heat1 on oven-1 15-25
+           3  ran mix1 on mixer-1 3-13
+          15  missed heat1 on oven-1 15-25, as oven-1 is broken
+          15  RESCUED: rebooked heat1 on spare-1 16-26
+          16  ran heat1 on spare-1 16-26, after 3 minutes (limit: 2 to 3)
+
+      s2 (r2): finished at minute 26
+           0  loaded at mixer-2
+           0  booked mix2 on mixer-2 3-13, heat2 on oven-2 15-25
+           3  ran mix2 on mixer-2 3-13
+          15  missed heat2 on oven-2 15-25, as oven-2 is broken
+          15  couldn't book: spare-1 had promised the time to another sample
+          15  RESCUED: rebooked heat2 on spare-2 16-26
+          16  ran heat2 on spare-2 16-26, after 3 minutes (limit: 2 to 3)
+
+      At minute 26: 2 finished, 0 lost, 0 in doubt, 0 waiting.
+      Rescues: 2. Messages: 2714 sent, 0 lost.
+      """
+  })
+}
+
+test "a rescue never takes a slot that's promised to another sample" with scenarios {
+  with_tool(() => {
+    expect printed_in_full(two_rescues, seed: 3) == """
+      s1 (r1): finished at minute 26
+           0  loaded at mixer-1
+           0  booked mix1 on mixer-1 3-13, heat1 on oven-1 15-25
+           3  ran mix1 on mixer-1 3-13
+          15  missed heat1 on oven-1 15-25, as oven-1 is broken
+          15  RESCUED: rebooked heat1 on spare-1 16-26
+          16  ran heat1 on spare-1 16-26, after 3 minutes (limit: 2 to 3)
+
+      s2 (r2): LOST, as heat2 had to start 2 to 3 minutes after mix2
+           0  loaded at mixer-2
+           0  booked mix2 on mixer-2 3-13, heat2 on oven-2 15-25
+           3  ran mix2 on mixer-2 3-13
+          15  missed heat2 on oven-2 15-25, as oven-2 is broken
+          15  couldn't book: spare-1 had promised the time to another sample
+          15  couldn't book: no free slot to heat2 2 to 3 minutes after mix2
+          16  spoiled: mix2 ended at 13, and heat2 hasn't begun
+
+      At minute 26: 1 finished, 1 lost, 0 in doubt, 0 waiting.
+      Rescues: 1. Messages: 1754 sent, 0 lost.
+      """
+  })
+}

@@ -212,3 +212,27 @@ test "when two rescues each need the other's instrument and there's room for one
   states = endings(lines, each(0..20))
   expect states.has(:finished) and states.has(:spoiled)
 }
+
+// Both samples' ovens will break, and s1 will beat s2 to spare-1. A third sample uses spare-2.
+const rival_rescues = "instrument mixer-1 can mix1 dry1;instrument oven-1 can heat1;"
+  + "instrument mixer-2 can mix2 dry2;instrument oven-2 can heat2;instrument press can press;"
+  + "instrument spare-1 can heat1 heat2;instrument spare-2 can heat2 bake;"
+  + "network delays 10 to 10 seconds"
+
+test "a refused rescue asks again before the only free slot goes by, though its limit is far off" {
+  // spare-2 is taken from minute 26, so s2 has to start on it at 16.
+  lines = "{rival_rescues};break oven-1 at 15;break oven-2 at 15;"
+    + "recipe r1;step mix1 10;wait 2 to 30;step heat1 60;sample s1 r1;"
+    + "recipe r2;step mix2 10;wait 2 to 30;step heat2 10;sample s2 r2;"
+    + "recipe r3;step press 23;wait 0 to 0;step bake 60;sample s3 r3"
+  expect endings(lines, each(0..20)) == [:finished, :finished, :finished]
+}
+
+test "a refused rescue asks again before its sample sets out on a route that leads nowhere" {
+  // spare-2 is taken until minute 25, so s2 has to put off its drying, which is due at 15.
+  lines = "{rival_rescues};break oven-1 at 12;break oven-2 at 12;"
+    + "recipe r1;step mix1 10;wait 2 to 30;step dry1 5;wait 0 to 0;step heat1 60;sample s1 r1;"
+    + "recipe r2;step mix2 10;wait 2 to 30;step dry2 5;wait 0 to 0;step heat2 10;sample s2 r2;"
+    + "recipe r3;step bake 22;sample s3 r3"
+  expect endings(lines, each(0..20)) == [:finished, :finished, :finished]
+}
