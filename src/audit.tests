@@ -5,7 +5,7 @@ import ./audit/departures { check_departures }
 import ./audit/facts {
   able_to, all_instruments, instant, is_reachable, rest_of_chain, works_throughout,
 }
-import ./audit/labs { Shape, long_slot_lab, random_lab, rival_lab }
+import ./audit/labs { Shape, long_slot_lab, random_lab, rescue_lab, rival_lab }
 import ./audit/printed { check_report }
 import ./audit/reasons { Reasons }
 import ./audit/releases { Releases }
@@ -34,7 +34,7 @@ fn audited_run(lab: Lab, seed: Int) -> Simulation {
     reasons.check(run, wiretap, demand, now)
     if run.is_over { break }
     releases.check(run, now)
-    rescues.check(run, demand, now)
+    rescues.check(run, wiretap, demand, now)
   }
 
   expect run.samples().map(sample => Int(sample.card.sample))
@@ -226,6 +226,11 @@ test "on a fast network, no rescue is missed even when there's only a minute or 
   set_time_limit(120s)
   shape = Shape { min_instruments: 4, max_loss: 0, max_delays: [0, 2], max_slack: 3 }
   for offset in 0..5 { _ = audit_random_lab(Int(seed) * 5 + offset, shape) }
+}
+
+test "rescues that compete for the same spares never sit out their last chance to ask" (seed: u32) {
+  set_time_limit(120s)
+  for offset in 0..20 { _ = audited_run(rescue_lab(Int(seed) * 20 + offset), seed) }
 }
 
 test "a network that barely works spoils nothing" (seed: u32) {

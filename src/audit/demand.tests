@@ -7,16 +7,23 @@ import /src/simulation { Simulation }
 import ./facts { able_to }
 import ./releases { slots_in_use }
 
-// When each slot was last seen in a calendar or on a card.
-pub type Demand { last_seen: Map<Booking, Second> = Map() }
+pub type Demand {
+  last_seen: Map<Booking, Second> = Map(),   // When each slot was last in a calendar or on a card.
+  held_since: Map<Booking, Second> = Map(),  // When each that's in a calendar now was put there.
+}
 
 pub fn Demand.new() -> Demand { Demand {} }
 
 pub fn Demand.record(edit self, run: Simulation, now: Second) {
+  var held_since = Map<Booking, Second>()
   for holder in run.instruments {
-    for held in holder.calendar.bookings { @last_seen[held] = now }
+    for held in holder.calendar.bookings {
+      @last_seen[held] = now
+      held_since[held] = @held_since.get(held) else now
+    }
   }
 
+  @held_since = held_since
   for sample in run.samples() {
     for slot in slots_in_use(sample.card) {
       @last_seen[Booking { sample: sample.card.sample, slot }] = now
@@ -26,13 +33,17 @@ pub fn Demand.record(edit self, run: Simulation, now: Second) {
 
 // Whether another sample has held or asked for any of this time, at or after `since`.
 pub fn Demand.has_rival(self, sample: SampleId, slot: Slot, since: Second) -> Bool {
-  @last_seen.any((other, seen) => {
-    overlaps = other.slot.start < slot.end and slot.start < other.slot.end
-    seen >= since
-      and other.sample != sample
-      and other.slot.instrument == slot.instrument
-      and overlaps
-  })
+  @last_seen.any((other, seen) => seen >= since and is_in_the_way(other, sample, slot))
+}
+
+// Whether some of this time has been in the calendar for another sample, ever since `since`.
+pub fn Demand.has_holder(self, sample: SampleId, slot: Slot, since: Second) -> Bool {
+  @held_since.any((other, from) => from <= since and is_in_the_way(other, sample, slot))
+}
+
+fn is_in_the_way(other: Booking, sample: SampleId, slot: Slot) -> Bool {
+  overlaps = other.slot.start < slot.end and slot.start < other.slot.end
+  other.sample != sample and other.slot.instrument == slot.instrument and overlaps
 }
 
 // Tries every start on every instrument, for the steps that follow one which ended at `ready`.

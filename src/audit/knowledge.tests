@@ -31,3 +31,9 @@ pub fn Knowledge.may_seem_taken(self, slot: Slot) -> Bool {
 pub fn Knowledge.is_known_free(self, slot: Slot) -> Bool {
   slot.start * 60 > @now and @is_in_touch(slot.instrument) and not @may_seem_taken(slot)
 }
+
+// The keeper has had news of that calendar, and the news may have shown the time as free.
+pub fn Knowledge.may_seem_free(self, slot: Slot) -> Bool {
+  sent = @wiretap.last_news(@keeper, slot.instrument) else return false
+  not @demand.has_holder(@sample, slot, sent)
+}

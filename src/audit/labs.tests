@@ -98,3 +98,24 @@ pub fn long_slot_lab(seed: Int) -> Lab {
   text.add("network loses {rng.below(51)}%\nnetwork delays 0 to {rng.below(60)} seconds\n")
   parse(text)
 }
+
+// A lab in which each sample's oven breaks at the same time, so that their rescues compete for the
+// spares. Other samples have some of the spares' time.
+pub fn rescue_lab(seed: Int) -> Lab {
+  var rng = random.new(seed), text = "instrument press can press\n"
+  broken_at = rng.between(7, 9)  // The heating is due at minute 8 or a little later.
+  for id in 0..rng.between(2, 3) {
+    text.add("instrument m{id} can mix{id}\ninstrument o{id} can heat{id}\n")
+    text.add("instrument x{id} can heat0 heat1 heat2 bake{id}\nbreak o{id} at {broken_at}\n")
+    text.add("recipe r{id}\nstep mix{id} 4\nwait 2 to {[3, 4, 5, 12][rng.below(4)]}\n")
+    if rng.below(3) == 0 { text.add("step mix{id} 1\nwait 0 to {rng.below(3)}\n") }
+    text.add("step heat{id} {rng.between(2, 12)}\nsample s{id} r{id}\n")
+    if rng.below(2) == 0 { continue }
+    text.add("recipe b{id}\nstep press 1\nwait {rng.below(16)} to 15\nstep bake{id} 8\n")
+    text.add("sample t{id} b{id}\n")
+  }
+
+  max_delay = [0, 1, 10, 15, 40][rng.below(5)]
+  text.add("network delays {max_delay * rng.below(2)} to {max_delay} seconds\n")
+  parse(text)
+}

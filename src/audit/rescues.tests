@@ -1,15 +1,18 @@
-// Checks that a sample in danger is rescued whenever a working, reachable instrument is free in
-// time. It judges only networks that lose no message, since on others bad luck can stop any rescue.
+// Checks that a sample in danger asks for slots whenever its keeper knows of any. If the network
+// loses no message, it also has to get them. On other networks, bad luck can stop any rescue.
 import /src/card { Card }
 import /src/lab { Lab }
 import /src/network { Second }
-import /src/recipe { InstrumentId, SampleId }
+import /src/recipe { InstrumentId, Minute, SampleId, Slot }
 import /src/sample { Sample }
 import /src/simulation { Simulation }
 import ./demand { Demand, has_room }
 import ./facts {
-  Span, able_to, instant, is_reachable, rest_of_chain, silence, tick, works_throughout,
+  Span, able_to, all_instruments, instant, is_reachable, rest_of_chain, silence, tick,
+  works_throughout,
 }
+import ./knowledge { Knowledge }
+import ./wiretap { Wiretap }
 
 data Chance { sample: SampleId, step: Int, keeper: InstrumentId }
 
@@ -24,8 +27,7 @@ pub type Rescues {
 pub fn Rescues.new() -> Rescues { Rescues {} }
 
 // Called after each tick.
-pub fn Rescues.check(edit self, run: Simulation, demand: Demand, now: Second) {
-  if run.lab.network.loss > 0 { return }
+pub fn Rescues.check(edit self, run: Simulation, wiretap: Wiretap, demand: Demand, now: Second) {
   round_trip = 2 * run.lab.network.max_delay + tick
   var due = Map<Chance, Second>()
   for keeper in run.instruments {
@@ -37,12 +39,26 @@ pub fn Rescues.check(edit self, run: Simulation, demand: Demand, now: Second) {
         @record_collision(sample, now)
       }
 
-      if @collisions.get(card.sample) is some(collisions) {
-        scale = 1 << min(collisions.revisions.size - 1, 2)  // NOTES.md gives this limit.
-        if now - collisions.last <= scale * (round_trip + tick) + tick { continue }
+      if not is_in_danger(run.lab, keeper.id, card, now) { continue }
+      known = Knowledge {
+        lab: run.lab,
+        wiretap,
+        demand,
+        sample: card.sample,
+        keeper: keeper.id,
+        now,
       }
 
-      if not is_in_danger(run.lab, keeper.id, card, now) { continue }
+      if @collisions.get(card.sample) is some(collisions) {
+        scale = 1 << min(collisions.revisions.size - 1, 2)  // NOTES.md gives this limit.
+        may_be_waiting = now - collisions.last <= scale * (round_trip + tick) + tick
+        if may_be_waiting and has_later_chance(known, card) { continue }
+      }
+
+      expect not card.proposal.is_empty()
+        or not has_room_for_rest(run.lab, card, slot => known.is_known_free(slot))
+
+      if run.lab.network.loss > 0 { continue }
       if not can_be_rescued(run.lab, demand, keeper.id, card, now) { continue }
 
       // An attempt that's already under way may fail, but the next one mustn't.
@@ -79,6 +95,34 @@ fn is_in_danger(lab: Lab, keeper: InstrumentId, card: Card, now: Second) -> Bool
   card.route.is_empty() or card.route.any(slot => is_known_gone(lab, keeper, slot.instrument, now))
 }
 
+fn has_room_for_rest(lab: Lab, card: Card, is_open: fn(Slot) -> Bool) -> Bool {
+  chain = rest_of_chain(card.steps, card.begun.size)
+  has_room(lab, chain, card.begun[card.begun.size - 1].end, is_open)
+}
+
+// For all the keeper knows, a request on the next beat would still be answered in time.
+fn has_later_chance(known: Knowledge, card: Card) -> Bool {
+  lab = known.lab
+  asked = known.now + tick
+  gone = all_instruments(lab).filter(id => is_known_gone(lab, known.keeper, id, known.now))
+
+  // Once the sample has set out on a route that breaks off further on, it may be too late.
+  if card.route.first() is some(first) and not is_answered_by(lab, asked, first.start) {
+    if card.route[1..].any(slot => gone.has(slot.instrument)) { return false }
+  }
+
+  has_room_for_rest(lab, card, slot => {
+    is_answered_by(lab, asked, slot.start)
+      and not gone.has(slot.instrument)
+      and known.may_seem_free(slot)
+  })
+}
+
+// A minute's steps begin once its messages have arrived, and before its requests go out.
+fn is_answered_by(lab: Lab, asked: Second, minute: Minute) -> Bool {
+  asked < minute * 60 and asked + 2 * lab.network.max_delay <= minute * 60
+}
+
 fn can_be_rescued(lab: Lab, demand: Demand, keeper: InstrumentId, card: Card, now: Second) -> Bool {
   delay = lab.network.max_delay
   lately = Span { first: now - delay - tick, last: now }  // Long enough for news to arrive.
@@ -89,7 +133,7 @@ fn can_be_rescued(lab: Lab, demand: Demand, keeper: InstrumentId, card: Card, no
     is_reachable(lab, keeper, id, lately) or is_known_gone(lab, keeper, id, now)
   }))
 
-  is_clear and has_room(lab, chain, card.begun[card.begun.size - 1].end, slot => {
+  is_clear and has_room_for_rest(lab, card, slot => {
     slot.start * 60 > now + 2 * delay
       and is_reachable(lab, keeper, slot.instrument, lately)
       and not demand.has_rival(card.sample, slot, lately.first - tick)
