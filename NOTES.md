@@ -8,6 +8,8 @@
 4. A step that may have happened to my sample is never done to it again.
 5. A bad network can delay my sample, but only a breakdown can spoil it.
 6. If my sample spoils, I'm told which limit it missed, and it's never worked on afterward.
+7. My sample never spoils because it sat out its last chance to ask for a slot.
+8. Two samples never block each other for good.
 
 ## Other rules that a user would notice
 - Carrying a sample takes no time, racks have no limit, and all the instruments share one clock.
@@ -36,6 +38,11 @@
 - A refusal is followed by a random wait of up to a round trip and 30 seconds. That doubles with each
   refusal until there's a booking, to at most 4 times for a rescue and 16 for a stable sample. The
   stable samples on a rack all wait together.
+- A refused rescue sits out a 15-second beat only if it knows of slots that it could still ask for on
+  the next one, and be granted in time at the network's longest delay. So it tries again by the last
+  such beat before its limit, or sooner if the free slots would go by first.
+- Nor does it sit out its last such beat before setting out on an old route that has a silent
+  instrument further on.
 - A rescue rebooks all of the rest of a chain, or none of it. It's counted even if the silent
   instrument turns out to have been working.
 - A slot that's given back is freed even if the same request asks for new time and is refused.

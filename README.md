@@ -47,7 +47,7 @@ They all follow the same rules (src/instrument.stet), and none is in charge.
    to the next stable point, and asks for them until it's answered.
 3. Each instrument grants its own time to whoever asks first. Requests are numbered, so a late or
    repeated one does no harm. A sample that's refused waits for a random time, which grows until it
-   and its rival no longer ask at once.
+   and its rival no longer ask at once. A rescue stops waiting when its last chance to ask comes.
 4. Once every slot is granted, the route goes on the card, and a robot carries the sample along it.
    That needs no more messages.
 5. If an instrument on the route goes silent or is found broken, the one that has the sample books
@@ -94,7 +94,7 @@ Checked on every call:
 
 Only tested:
 - The planner finds slots whenever there are any. It's compared with a search of every start time.
-- The rest is checked in random labs (src/audit.tests). They have one to five instruments, and some
+- The rest is checked in random labs (src/audit.tests). They have one to ten instruments, and some
   have breakdowns and cuts that never end.
   - Samples that compete for the same instruments all finish, with delays of up to an hour. Chance
     decides which goes first, so there's no fixed limit on how long that takes.
@@ -105,9 +105,12 @@ Only tested:
   - Each alarm, and each reason for not booking, agrees with what the instrument had been told.
   - If at most half the messages are lost, a sample is left waiting only when a step of its next
     chain has no working instrument within reach of its rack.
-  - If no message is lost, a sample in danger is rescued within two round trips whenever working,
-    reachable instruments stay free for it. That time doesn't count while it collides with another
-    sample's request or waits afterward, or while a fault is too new to have been noticed.
+  - However many messages are lost, a sample in danger asks for slots as soon as the instrument that
+    has it knows of any. It may wait after colliding with another sample's request, but never
+    through its last chance to ask.
+  - If no message is lost, it's rescued within two round trips whenever working, reachable
+    instruments stay free for it. That time doesn't count during such a collision or wait, or while
+    a fault is too new to have been noticed.
   - A slot that's no longer wanted is always on its way to being freed. If no message is lost, it's
     freed as soon as news can get to its instrument.
 

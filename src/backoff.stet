@@ -26,4 +26,6 @@ pub fn Backoff.record_refusal(edit self, now: Second, round_trip: Second, edit r
   @scale = min(2 * @scale, @max_scale)
 }
 
+pub fn Backoff.cut_short(edit self, now: Second) { @until = min(@until, now) }
+
 pub fn Backoff.record_booking(edit self) { @scale = 1 }

@@ -2,7 +2,7 @@
 import ./calendar { Booking }
 import ./card { Card }
 import ./network { Second }
-import ./peers { Peers }
+import ./peers { Peers, tick_seconds }
 import ./planner { Availability, Window, forever, plan }
 import ./recipe { InstrumentId, Minute, Slot, Step, chain_from }
 import ./sample { Sample }
@@ -82,7 +82,7 @@ pub fn propose_for_rack(edit rack: [Sample], peers: Peers, now: Second, may_depa
 fn needs_proposal(sample: Sample, peers: Peers, now: Second) -> Bool {
   card = sample.card
   if not card.has_steps_to_begin() or not card.proposal.is_empty() { return false }
-  if not sample.rescue_backoff.is_over(now) { return false }
+  if card.is_stable() and not sample.rescue_backoff.is_over(now) { return false }
   card.route.is_empty() or first_silent(card.route, peers, now) is not none
 }
 
@@ -137,12 +137,29 @@ fn Round.propose_departure(edit self, edit sample: Sample) {
   }
 }
 
+// Whether a rescue that sits out this tick could still be granted its slots if it asks on the next.
+fn Round.can_put_off_rescue(self, card: Card, deadline: Minute) -> Bool {
+  // Even with no delay, a request that's sent as a minute begins is too late for that minute.
+  answered = (@now + tick_seconds + max(@peers.round_trip(), 1)).ceil_div(60)
+
+  // Setting out on the old route fixes when the later steps have to start.
+  if card.route.first() is some(slot) and slot.start < answered {
+    if first_silent(card.route[1..], @peers, @now) is not none { return false }
+  }
+
+  window = Window { first: max(card.earliest_start(), answered), last: deadline }
+  plan(chain_from(card.steps, card.begun.size), window, @availability(card)) is :found(_)
+}
+
 // Proposes new slots for the rest of a chain that's under way. It leaves as much of the usual time
 // for collecting grants as the limits allow, down to what's left of this minute.
 fn Round.propose_rescue(edit self, edit sample: Sample, deadline: Minute) {
   claim if @now >= 0 and (old sample).card.starts_after(@now / 60) {
     sample.card.starts_after(@now / 60)
   }
+
+  is_waiting = not sample.rescue_backoff.is_over(@now)
+  if is_waiting and @can_put_off_rescue(sample.card, deadline) { return }
 
   if @lacks_instrument(edit sample) { return }
   next = sample.card.begun.size
@@ -155,7 +172,10 @@ fn Round.propose_rescue(edit self, edit sample: Sample, deadline: Minute) {
     invariant first >= soonest
 
     match plan(chain, Window { first, last: deadline }, availability) {
-      :found(slots) => return @propose(edit sample.card, slots)
+      :found(slots) => {
+        sample.rescue_backoff.cut_short(@now)
+        return @propose(edit sample.card, slots)
+      }
       :blocked(_) if first > soonest => first -= 1
       // Just after a repair, the others may be free and not yet have been heard from.
       :blocked(offset) if not chain[offset].capable.any(id => @answering.has(id)) => return
