@@ -1,10 +1,17 @@
+import random
 import ./fixtures { mixer, new_sample, oven, slot, spare_oven }
+import ./network { Delay }
 import ./peers { Bulletin }
 import ./recipe { SampleId }
 
 // Peers that were all heard at `now`, and have promised these slots to some other sample.
-fn heard(instruments: [InstrumentId], now: Second, taken: [Slot] = []) -> Peers {
-  var peers = Peers.new(1)
+fn heard(
+  instruments: [InstrumentId],
+  now: Second,
+  taken: [Slot] = [],
+  max_delay: Delay = 1,
+) -> Peers {
+  var peers = Peers.new(max_delay)
   for id in instruments {
     own = taken.filter(slot => slot.instrument == id)
     bookings = own.map(slot => Booking { sample: SampleId(99), slot })
@@ -66,6 +73,20 @@ test "the rescue with the nearest deadline chooses first, and a stable sample la
   var rack = [new_sample(0), stranded(1, 10), stranded(2, 5)]
   propose_for_rack(edit rack, heard([mixer, spare_oven], 1200), 1200)
   expect rack.map(sample => sample.card.proposal.last()?.start) == [none, none, 22]
+}
+
+test "however long its wait, a rescue asks on the last beat that can be answered by its limit" {
+  // The limit is minute 35, which is second 2100.
+  (max_delay, last_beat) =
+    each((0, 2085), (7, 2085), (8, 2070), (15, 2070), (16, 2055), (300, 1500))
+  var rack = [stranded(0, 5)], rng = random.new(1)
+  rack[0].rescue_backoff.record_refusal(1200, round_trip: 1_000_000, edit rng)
+  for now in 1200..=last_beat by 15 {
+    expect rack[0].card.proposal.is_empty()
+    propose_for_rack(edit rack, heard([mixer, spare_oven], now, [], max_delay), now)
+  }
+
+  expect rack[0].card.proposal == [slot(spare_oven, 35, 55)]
 }
 
 test "an instrument that goes silent isn't blamed for not confirming, as it may have" {
