@@ -236,3 +236,18 @@ test "a refused rescue asks again before its sample sets out on a route that lea
     + "recipe r3;step bake 22;sample s3 r3"
   expect endings(lines, each(0..20)) == [:finished, :finished, :finished]
 }
+
+test "a crowd of rescues with a spare for each loses no sample" {
+  set_time_limit(120s)
+  (size, delay, broken_at) = each((3, 10, 15), (5, 1, 14))
+  var lines = "network delays {delay} to {delay} seconds"
+  for id in 1..=size {
+    lines.add(";instrument mixer-{id} can mix{id};instrument oven-{id} can heat{id}")
+    lines.add(";recipe r{id};step mix{id} 10;wait 2 to 5;step heat{id} 10;sample s{id} r{id}")
+    lines.add(";break oven-{id} at {broken_at}")
+  }
+
+  any_heat = List.filled_by(size, at => "heat{at + 1}").join(" ")
+  for id in 1..=size { lines.add(";instrument spare-{id} can {any_heat}") }
+  for seed in 1..=200 { expect endings(lines, seed).all(state => state == :finished) }
+}
