@@ -94,7 +94,7 @@ Checked on every call:
 
 Only tested:
 - The planner finds slots whenever there are any. It's compared with a search of every start time.
-- The rest is checked in random labs (src/audit.tests). They have one to ten instruments, and some
+- The rest is checked in random labs (src/audit.tests). They have 1 to 13 instruments, and some
   have breakdowns and cuts that never end.
   - Samples that compete for the same instruments all finish, with delays of up to an hour. Chance
     decides which goes first, so there's no fixed limit on how long that takes.

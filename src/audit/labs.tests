@@ -104,12 +104,12 @@ pub fn long_slot_lab(seed: Int) -> Lab {
 pub fn rescue_lab(seed: Int) -> Lab {
   var rng = random.new(seed), text = "instrument press can press\n"
   broken_at = rng.between(7, 9)  // The heating is due at minute 8 or a little later.
-  for id in 0..rng.between(2, 3) {
+  for id in 0..rng.between(2, 4) {
     text.add("instrument m{id} can mix{id}\ninstrument o{id} can heat{id}\n")
-    text.add("instrument x{id} can heat0 heat1 heat2 bake{id}\nbreak o{id} at {broken_at}\n")
+    text.add("instrument x{id} can heat0 heat1 heat2 heat3 bake{id}\nbreak o{id} at {broken_at}\n")
     text.add("recipe r{id}\nstep mix{id} 4\nwait 2 to {[3, 4, 5, 12][rng.below(4)]}\n")
     if rng.below(3) == 0 { text.add("step mix{id} 1\nwait 0 to {rng.below(3)}\n") }
-    text.add("step heat{id} {rng.between(2, 12)}\nsample s{id} r{id}\n")
+    text.add("step heat{id} {rng.between(2, 20)}\nsample s{id} r{id}\n")
     if rng.below(2) == 0 { continue }
     text.add("recipe b{id}\nstep press 1\nwait {rng.below(16)} to 15\nstep bake{id} 8\n")
     text.add("sample t{id} b{id}\n")

@@ -16,8 +16,14 @@ import ./wiretap { Wiretap }
 
 data Chance { sample: SampleId, step: Int, keeper: InstrumentId }
 
-// The proposals that have collided since a sample's last booking, and when one last did.
-data Collisions { bookings: Size, revisions: List<Int> = [], last: Second = 0 }
+// The proposals that have collided on each instrument since a sample's last booking, and when one
+// last did.
+data Collisions { bookings: Size, proposals: Map<InstrumentId, List<Int>> = Map(), last: Second = 0 }
+
+// NOTES.md says that the wait doubles only on a return to the same instrument, and at most twice.
+fn Collisions.max_scale(self) -> Int {
+  1 << min(@proposals.values().sum(proposals => proposals.size - 1), 2)
+}
 
 pub type Rescues {
   due: Map<Chance, Second> = Map(),  // When each chance that's still open has to be taken by.
@@ -35,8 +41,10 @@ pub fn Rescues.check(edit self, run: Simulation, wiretap: Wiretap, demand: Deman
       card = sample.card
 
       // Two samples may ask for the same time. The loser has to hear of it, and then backs off.
-      if card.proposal.any(slot => demand.has_rival(card.sample, slot, now - round_trip)) {
-        @record_collision(sample, now)
+      for slot in card.proposal {
+        if demand.has_rival(card.sample, slot, now - round_trip) {
+          @record_collision(sample, slot.instrument, now)
+        }
       }
 
       if not is_in_danger(run.lab, keeper.id, card, now) { continue }
@@ -50,9 +58,8 @@ pub fn Rescues.check(edit self, run: Simulation, wiretap: Wiretap, demand: Deman
       }
 
       if @collisions.get(card.sample) is some(collisions) {
-        scale = 1 << min(collisions.revisions.size - 1, 2)  // NOTES.md gives this limit.
-        may_be_waiting = now - collisions.last <= scale * (round_trip + tick) + tick
-        if may_be_waiting and has_later_chance(known, card) { continue }
+        longest_wait = collisions.max_scale() * (round_trip + tick) + tick
+        if now - collisions.last <= longest_wait and has_later_chance(known, card) { continue }
       }
 
       expect not card.proposal.is_empty()
@@ -71,11 +78,11 @@ pub fn Rescues.check(edit self, run: Simulation, wiretap: Wiretap, demand: Deman
   @due = due
 }
 
-fn Rescues.record_collision(edit self, sample: Sample, now: Second) {
+fn Rescues.record_collision(edit self, sample: Sample, instrument: InstrumentId, now: Second) {
   bookings = sample.journal.count(entry => entry.event is :booked(_) | :rescued(_))
   edit collisions = @collisions.get_or_insert(sample.card.sample, Collisions { bookings })
   if collisions.bookings != bookings { collisions = Collisions { bookings } }
-  collisions.revisions.push_unique(sample.card.revision)
+  collisions.proposals.get_or_insert(instrument, []).push_unique(sample.card.proposed_in)
   collisions.last = now
 }
 
