@@ -38,6 +38,8 @@
 - A refusal is followed by a random wait of up to a round trip and 30 seconds. That doubles with each
   refusal until there's a booking, to at most 4 times for a rescue and 16 for a stable sample. The
   stable samples on a rack all wait together.
+- A rescue's wait starts short again whenever it's refused by an instrument that hasn't refused it
+  since its last booking.
 - A refused rescue sits out a 15-second beat only if it knows of slots that it could still ask for on
   the next one, and be granted in time at the network's longest delay. So it tries again by the last
   such beat before its limit, or sooner if the free slots would go by first.

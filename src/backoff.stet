@@ -6,11 +6,13 @@
 import random
 import ./network { Second }
 import ./peers { tick_seconds }
+import ./recipe { InstrumentId }
 
 pub type Backoff {
   max_scale: Int,  // The longest wait, as a multiple of the first one.
   scale: Int = 1,
   until: Second = 0,
+  refusers: List<InstrumentId> = [],  // Those that have refused a rescue since the last booking.
 }
 
 // Stable samples can afford to wait until even a crowd of rivals has thinned out.
@@ -26,6 +28,23 @@ pub fn Backoff.record_refusal(edit self, now: Second, round_trip: Second, edit r
   @scale = min(2 * @scale, @max_scale)
 }
 
+// Rivals that block each other keep meeting on the same instruments. A rescue that's refused by a
+// new one has only lost a race, and a longer wait would use up its time for nothing.
+pub fn Backoff.record_rescue_refusal(
+  edit self,
+  refuser: InstrumentId,
+  now: Second,
+  round_trip: Second,
+  edit rng: random.Rng,
+) {
+  if not @refusers.has(refuser) { @scale = 1 }
+  @refusers.push_unique(refuser)
+  @record_refusal(now, round_trip, edit rng)
+}
+
 pub fn Backoff.cut_short(edit self, now: Second) { @until = min(@until, now) }
 
-pub fn Backoff.record_booking(edit self) { @scale = 1 }
+pub fn Backoff.record_booking(edit self) {
+  @scale = 1
+  @refusers.clear()
+}

@@ -25,3 +25,19 @@ test "a booking makes the wait short again" {
   backoff.record_booking()
   expect longest_waits(backoff) == longest_waits(for_departures())
 }
+
+test "a rescue's wait grows only while it's refused by instruments that have refused it before" {
+  refusers = [0, 1, 2, 2, 0, 1, 3].map(id => InstrumentId(id))
+  var backoff = for_rescue(), rng = random.new(1), longest = List.filled(refusers.size, 0)
+  for _ in 0..5000 {
+    for at, refuser in refusers {
+      now = backoff.until
+      backoff.record_rescue_refusal(refuser, now, 2, edit rng)
+      longest[at] = max(longest[at], backoff.until - now)
+    }
+
+    backoff.record_booking()
+  }
+
+  expect longest == [31, 31, 31, 63, 127, 127, 31]
+}

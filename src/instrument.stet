@@ -198,11 +198,13 @@ fn Instrument.record_answer(edit self, now: Second, from: InstrumentId, answer: 
 
   // Only the answer that settles a proposal, one way or the other, changes the wait.
   if not was_asking or not sample.card.proposal.is_empty() { return }
-  edit wait = if sample.card.is_stable() { @departure_backoff } else { sample.rescue_backoff }
   if answer.is_granted {
-    wait.record_booking()
+    sample.rescue_backoff.record_booking()
+    if sample.card.is_stable() { @departure_backoff.record_booking() }
+  } else if sample.card.is_stable() {
+    @departure_backoff.record_refusal(now, @peers.round_trip(), edit @rng)
   } else {
-    wait.record_refusal(now, @peers.round_trip(), edit @rng)
+    sample.rescue_backoff.record_rescue_refusal(from, now, @peers.round_trip(), edit @rng)
   }
 }
 

@@ -18,7 +18,11 @@ data Chance { sample: SampleId, step: Int, keeper: InstrumentId }
 
 // The proposals that have collided on each instrument since a sample's last booking, and when one
 // last did.
-data Collisions { bookings: Size, proposals: Map<InstrumentId, List<Int>> = Map(), last: Second = 0 }
+data Collisions {
+  bookings: Size,
+  proposals: Map<InstrumentId, List<Int>> = Map(),
+  last: Second = 0,
+}
 
 // NOTES.md says that the wait doubles only on a return to the same instrument, and at most twice.
 fn Collisions.max_scale(self) -> Int {
