@@ -9,7 +9,8 @@
 5. A bad network can delay my sample, but only a breakdown can spoil it.
 6. If my sample spoils, I'm told which limit it missed, and it's never worked on afterward.
 7. My sample never spoils because it sat out its last chance to ask for a slot.
-8. Two samples never block each other for good.
+8. A lost message never delays my sample's next request for a rescue.
+9. Two samples never block each other for good.
 
 ## Other rules that a user would notice
 - Carrying a sample takes no time, racks have no limit, and all the instruments share one clock.

@@ -107,7 +107,7 @@ Only tested:
     chain has no working instrument within reach of its rack.
   - However many messages are lost, a sample in danger asks for slots as soon as the instrument that
     has it knows of any. It may wait after colliding with another sample's request, but never
-    through its last chance to ask.
+    through its last chance to ask. It repeats each request on every beat until it's answered.
   - If no message is lost, it's rescued within two round trips whenever working, reachable
     instruments stay free for it. That time doesn't count during such a collision or wait, or while
     a fault is too new to have been noticed.

@@ -9,6 +9,7 @@ import ./audit/labs { Shape, long_slot_lab, random_lab, rescue_lab, rival_lab }
 import ./audit/printed { check_report }
 import ./audit/reasons { Reasons }
 import ./audit/releases { Releases }
+import ./audit/requests { check_requests }
 import ./audit/rescues { Rescues }
 import ./audit/wiretap { Wiretap }
 import ./lab { Lab }
@@ -33,6 +34,7 @@ fn audited_run(lab: Lab, seed: Int) -> Simulation {
     check_promises(run)
     reasons.check(run, wiretap, demand, now)
     if run.is_over { break }
+    check_requests(run)
     releases.check(run, now)
     rescues.check(run, wiretap, demand, now)
   }
@@ -231,6 +233,13 @@ test "on a fast network, no rescue is missed even when there's only a minute or 
 test "rescues that compete for the same spares never sit out their last chance to ask" (seed: u32) {
   set_time_limit(120s)
   for offset in 0..20 { _ = audited_run(rescue_lab(Int(seed) * 20 + offset), seed) }
+}
+
+test "a lost message never delays a rescue's next request" (seed: u32) {
+  set_time_limit(120s)
+  for loss in [10, 20, 35, 50, 65] {
+    _ = audited_run(rescue_lab(Int(seed) * 100 + loss, loss), seed)
+  }
 }
 
 test "a network that barely works spoils nothing" (seed: u32) {

@@ -258,3 +258,44 @@ test "a rescue never takes a slot that's promised to another sample" with scenar
       """
   })
 }
+
+// A lab whose oven breaks just as the sample is due there.
+fn hurried_rescue(max_wait: Int, loss: Int) -> Text {
+  "instrument mixer can mix;instrument oven can heat;instrument spare can heat;"
+    + "recipe paste;step mix 10;wait 2 to {max_wait};step heat 10;sample a paste;"
+    + "network loses {loss}%;break oven at 14"
+}
+
+test "a rescue with one minute to spare outlasts a lost message" with scenarios {
+  with_tool(() => {
+    expect printed_in_full(hurried_rescue(max_wait: 3, loss: 20), seed: 4) == """
+      a (paste): finished at minute 25
+           0  loaded at mixer
+           0  booked mix on mixer 2-12, heat on oven 14-24
+           2  ran mix on mixer 2-12
+          14  missed heat on oven 14-24, as oven is broken
+          14  RESCUED: rebooked heat on spare 15-25
+          15  ran heat on spare 15-25, after 3 minutes (limit: 2 to 3)
+
+      At minute 25: 1 finished, 0 lost, 0 in doubt, 0 waiting.
+      Rescues: 1. Messages: 522 sent, 100 lost.
+      """
+  })
+}
+
+test "a rescue gets through though half the messages are lost" with scenarios {
+  with_tool(() => {
+    expect printed_in_full(hurried_rescue(max_wait: 5, loss: 50), seed: 1) == """
+      a (paste): finished at minute 26
+           0  loaded at mixer
+           0  booked mix on mixer 2-12, heat on oven 14-24
+           2  ran mix on mixer 2-12
+          14  missed heat on oven 14-24, as oven is broken
+          15  RESCUED: rebooked heat on spare 16-26
+          16  ran heat on spare 16-26, after 4 minutes (limit: 2 to 5)
+
+      At minute 26: 1 finished, 0 lost, 0 in doubt, 0 waiting.
+      Rescues: 1. Messages: 542 sent, 266 lost.
+      """
+  })
+}

@@ -19,8 +19,9 @@ pub type Simulation {
   pub readonly now: Second = 0,
   pub readonly instruments: List<Instrument>,
   pub readonly network: Network<Message>,
-  expected: List<SampleId>,    // The samples that have yet to arrive, last first.
-  settled: List<Sample> = [],  // Those that need nothing more from any instrument.
+  pub readonly outbox: Outbox = [],  // What was sent on the latest tick, even if it was then lost.
+  expected: List<SampleId>,          // The samples that have yet to arrive, last first.
+  settled: List<Sample> = [],        // Those that need nothing more from any instrument.
   pub readonly is_over: Bool = false,
   next_review: Minute = 0,
   last_stranded: Minute = 0,  // The latest minute at which a slot was stranded.
@@ -107,9 +108,9 @@ pub fn Simulation.advance(edit self) {
   if @now % 60 == 0 { @begin_minute(@now / 60) }
   if @is_over { return }
 
-  var outbox: Outbox = []
-  for edit instrument in @instruments { instrument.tick(@now, edit outbox) }
-  for envelope in take outbox { @network.send(@now, envelope) }
+  @outbox.clear()
+  for edit instrument in @instruments { instrument.tick(@now, edit @outbox) }
+  for envelope in @outbox { @network.send(@now, envelope) }
   @now += tick_seconds
 }
 

@@ -101,7 +101,7 @@ pub fn long_slot_lab(seed: Int) -> Lab {
 
 // A lab in which each sample's oven breaks at the same time, so that their rescues compete for the
 // spares. Other samples have some of the spares' time.
-pub fn rescue_lab(seed: Int) -> Lab {
+pub fn rescue_lab(seed: Int, loss: Int = 0) -> Lab {
   var rng = random.new(seed), text = "instrument press can press\n"
   broken_at = rng.between(7, 9)  // The heating is due at minute 8 or a little later.
   for id in 0..rng.between(2, 4) {
@@ -115,6 +115,7 @@ pub fn rescue_lab(seed: Int) -> Lab {
     text.add("sample t{id} b{id}\n")
   }
 
+  text.add("network loses {loss}%\n")
   max_delay = [0, 1, 10, 15, 40][rng.below(5)]
   text.add("network delays {max_delay * rng.below(2)} to {max_delay} seconds\n")
   parse(text)
