@@ -77,6 +77,9 @@ Proved:
 - An instrument asks only for what a card wants. It answers the sender with its calendar's verdict,
   for that sample and revision, and credits a grant only to the instrument that sent it. The network
   never makes up or changes a message.
+- On every beat, a working instrument asks again for each slot that its samples are waiting to be
+  granted, whatever has been lost, unless it counts the other as silent. Judging silence is only
+  tested.
 
 Proved of a model:
 - A calendar keeps each slot that a card calls confirmed until that slot ends, however messages are

@@ -35,6 +35,12 @@ pub unique type Card {
   claim @route.is_empty() or is_route(@steps, @begun.size, last_end(@arrived, @begun), @route)
   claim @proposal.is_empty() or is_route(@steps, @begun.size, last_end(@arrived, @begun), @proposal)
 
+  // An instrument counts as unanswered for as long as the proposal lacks its grant.
+  claim @proposed_in <= @revision
+  claim every slot in @proposal {
+    if @awaits(slot.instrument) { @unanswered.has(slot.instrument) }
+  }
+
   // A sample that's under way keeps a route, unless it was turned away from its next step.
   claim if @route.is_empty() and @state != :in_doubt and not is_stable_after(@steps, @begun.size) {
     @missed is some(slot) and fits(@steps[@begun.size], last_end(@arrived, @begun), slot)
@@ -165,9 +171,9 @@ pub fn Card.propose(edit self, slots: [Slot]) {
   // Asking for a slot doesn't make it count as granted.
   claim @proposal == slots and every slot in slots { @awaits(slot.instrument) }
 
+  @revise(slots)
   @proposal = copy slots
   @awaited = slots.map(slot => slot.instrument)
-  @revise(slots)
   @proposed_in = @revision
 }
 
@@ -192,10 +198,10 @@ pub fn Card.miss_slot(edit self) {
 pub fn Card.record_grant(edit self, instrument: InstrumentId, revision: Int) -> Bool {
   claim @route == if result { old @proposal } else { old @route }
 
+  is_for_proposal = @is_proposed_in(revision)
+  if is_for_proposal { @awaited.retain(other => other != instrument) }
   if revision == @revision { @unanswered.retain(other => other != instrument) }
-  if not @is_proposed_in(revision) { return false }
-  @awaited.retain(other => other != instrument)
-  if @proposal.any(slot => @awaits(slot.instrument)) { return false }
+  if not is_for_proposal or @proposal.any(slot => @awaits(slot.instrument)) { return false }
 
   replaced = replace(edit @route, replace(edit @proposal, []))
   @revise(replaced)

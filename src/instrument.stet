@@ -66,6 +66,12 @@ pub fn Instrument.new(
   Instrument { id, calendar: Calendar.new(), lab_size, peers: Peers.new(max_delay), rng }
 }
 
+spec fn asks(outbox: [Envelope<Message>], card: Card, peer: InstrumentId) -> Bool {
+  any sent in outbox {
+    sent.to == peer and sent.message == :request(card.request_for(peer))
+  }
+}
+
 // Called every `tick_seconds`.
 pub fn Instrument.tick(edit self, now: Second, edit outbox: Outbox) {
   // It sends only its bulletins, and what its samples' cards ask of each instrument.
@@ -74,6 +80,15 @@ pub fn Instrument.tick(edit self, now: Second, edit outbox: Outbox) {
       :bulletin(_) => true
       :request(request) => any sample in @rack { request == sample.card.request_for(sent.to) }
       :answer(_) => false
+    }
+  }
+
+  // Whatever has been lost, each unanswered request goes out again, unless its peer is silent.
+  claim if @is_working {
+    every sample in @rack {
+      every peer in sample.card.unanswered {
+        @peers.is_silent(peer, now) or asks(outbox[(old outbox).size..], sample.card, peer)
+      }
     }
   }
 
@@ -94,8 +109,20 @@ pub fn Instrument.tick(edit self, now: Second, edit outbox: Outbox) {
 
   @watch_routes(now)
   booking.propose_for_rack(edit @rack, @peers, now, may_depart: @departure_backoff.is_over(now))
-  for sample in @rack {
-    for peer in sample.card.unanswered {
+  for at, sample in @rack {
+    invariant every done in @rack[..at] {
+      every peer in done.card.unanswered {
+        @peers.is_silent(peer, now) or asks(outbox[(old outbox).size..], done.card, peer)
+      }
+    }
+
+    spec before = outbox
+    for i, peer in sample.card.unanswered {
+      invariant before.is_prefix_of(outbox)
+      invariant every done in sample.card.unanswered[..i] {
+        @peers.is_silent(done, now) or asks(outbox[(old outbox).size..], sample.card, done)
+      }
+
       if @peers.is_silent(peer, now) { continue }
       outbox.push(@envelope(peer, :request(sample.card.request_for(peer))))
     }
