@@ -36,16 +36,16 @@
 - A rescue never takes a slot that's promised to another sample, even a stable one.
 - A rescue's new route uses no silent instrument, even one on which it has a confirmed slot.
 - Requests go out every 15 seconds until they're answered, and no more often.
-- A refusal is followed by a random wait of up to a round trip and 30 seconds. That doubles with each
-  refusal until there's a booking, to at most 4 times for a rescue and 16 for a stable sample. The
-  stable samples on a rack all wait together.
-- A rescue's wait starts short again whenever it's refused by an instrument that hasn't refused it
-  since its last booking.
-- A refused rescue sits out a 15-second beat only if it knows of slots that it could still ask for on
-  the next one, and be granted in time at the network's longest delay. So it tries again by the last
-  such beat before its limit, or sooner if the free slots would go by first.
-- Nor does it sit out its last such beat before setting out on an old route that has a silent
-  instrument further on.
+- A refusal is followed by a random wait of up to a round trip and 30 seconds. That doubles with
+  each refusal until there's a booking, to at most 4 times for a rescue and 16 for a stable sample.
+  The stable samples on a rack all wait together. A rescue's wait starts short again whenever it's
+  refused by an instrument that hasn't refused it since its last booking.
+- A refused rescue sits out a 15-second beat only if it knows of slots that it could still ask for
+  on the next one, and be granted in time at the network's longest delay. So it tries again by the
+  last such beat before its limit, or sooner if the free slots would go by first. With no such beat
+  left, it doesn't wait at all.
+- A refused rescue also tries again by the last such beat before its sample sets out on an old route
+  that has a silent instrument further on.
 - A rescue rebooks all of the rest of a chain, or none of it. It's counted even if the silent
   instrument turns out to have been working.
 - A slot that's given back is freed even if the same request asks for new time and is refused.

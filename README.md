@@ -55,7 +55,8 @@ They all follow the same rules (src/instrument.stet), and none is in charge.
    slots until the new ones are confirmed.
 
 Requests go out every 15 seconds, and no more often. So heavy loss can defeat a rescue that has only
-a few minutes to spare, even while an instrument stands free.
+a few minutes to spare, even while an instrument stands free. And two rescues that need each other's
+instruments may both ask on their last beat and both be lost, if there's too little time to part.
 
 ## What's proved and what's tested
 The proofs are about a lab once it's been read, and stop at the samples' cards. Reading the file, the

@@ -82,6 +82,8 @@ pub fn propose_for_rack(edit rack: [Sample], peers: Peers, now: Second, may_depa
 fn needs_proposal(sample: Sample, peers: Peers, now: Second) -> Bool {
   card = sample.card
   if not card.has_steps_to_begin() or not card.proposal.is_empty() { return false }
+
+  // A rescue's wait may be cut short, so `propose_rescue` judges it.
   if card.is_stable() and not sample.rescue_backoff.is_over(now) { return false }
   card.route.is_empty() or first_silent(card.route, peers, now) is not none
 }
