@@ -5,20 +5,33 @@
 2. Every slot booked for my sample is on a capable instrument, for the step's whole length, and
    every gap between them is within my minimum and maximum.
 3. No instrument is promised to two samples at once.
-4. A step that may have happened to my sample is never done to it again.
+4. A step that may have happened to my sample is done again only after a chemist's `redo` for that
+   sample and action, and once for each such ruling.
 5. A bad network can delay my sample, but only a breakdown can spoil it.
 6. If my sample spoils, I'm told which limit it missed, and it's never worked on afterward.
 7. My sample never spoils because it sat out its last chance to ask for a slot.
 8. A lost message never delays my sample's next request for a rescue.
 9. Two samples never block each other for good.
+10. No ruling stretches a limit: my sample goes on only within its gaps, and with confirmed slots
+    through to a stable point.
+11. With the same seed, adding a ruling at the lab's end changes nothing that happens before it's
+    given.
 
 ## Other rules that a user would notice
 - Carrying a sample takes no time, racks have no limit, and all the instruments share one clock.
 - A new sample goes on the rack of the first listed instrument that can do its first step.
 - The samples on a broken instrument's rack go to the first listed one that works.
 - A breakdown comes with no warning, and leaves the instrument's calendar and rack intact.
-- Only a chemist may settle a step that may have happened, so the sample is set aside. The run
-  doesn't simulate the chemist's answer.
+- Only a chemist may settle a step that may have happened. Until then the sample is set aside and
+  gives its slots back. Its limits keep running, but it isn't called lost while it's in doubt.
+- A ruling is given after its minute's breakdowns, repairs, arrivals and moves off broken racks, and
+  before that minute's steps begin or its requests go out. Rulings in the same minute go in the
+  order of the `sample` lines.
+- The chemist puts the sample last on the rack of the first listed instrument that works, or of the
+  first listed if none does. No line is printed for that, and the instrument is told of no breakdown.
+- After `happened` or `redo`, a sample at a stable point books as usual, and any other needs a rescue.
+  If the ruling comes at or after its limit, it spoils in the ruling's minute.
+- A ruling isn't a booking. It doesn't end a wait after a refusal, or show a reason a second time.
 - The robot doesn't move a sample off a rack that's only cut off. So for as long as the cut lasts,
   the sample can't be booked or rescued on other instruments.
 - A cut loses each message that's sent to or from the instrument during it, or arrives there then.
@@ -35,6 +48,8 @@
   arrival. Between racks, the first request to arrive wins.
 - A rescue never takes a slot that's promised to another sample, even a stable one.
 - A rescue's new route uses no silent instrument, even one on which it has a confirmed slot.
+- Two rescues that need each other's instruments may both ask on their last beat and both be lost.
+  The owner accepts that, and wants no tie-break.
 - Requests go out every 15 seconds until they're answered, and no more often.
 - A refusal is followed by a random wait of up to a round trip and 30 seconds. That doubles with
   each refusal until there's a booking, to at most 4 times for a rescue and 16 for a stable sample.
@@ -54,3 +69,5 @@
 - A reason for not booking is shown once between one booking and the next.
 - A run ends when no sample can go further, or a day after the last thing that was due to happen.
   On a network so slow that 200 round trips take more than a day, it waits for that long.
+- A run waits for a ruling that's on its way, however long, but not for an unused one. The ruling
+  counts as a thing that was due to happen, and other samples keep trying to book in the meantime.
