@@ -1,6 +1,7 @@
-// Reads a lab file, which lists the instruments, recipes, samples and faults of one run.
+// Reads a lab file, which lists the instruments, recipes, samples, faults and rulings of one run.
+import ./chemist { Decision, Doubt, Ruling }
 import ./network { Conditions, Delay, Outage, Percent }
-import ./recipe { Gap, InstrumentId, Minute, Minutes, Step }
+import ./recipe { Gap, InstrumentId, Minute, Minutes, SampleId, Step }
 
 pub data InstrumentSpec { name: Text, actions: List<Text> }
 pub data SampleSpec { name: Text, recipe: Text, steps: List<Step>, arrives: Minute }
@@ -11,6 +12,7 @@ pub data Lab {
   samples: List<SampleSpec> = [],
   network: Conditions = Conditions {},
   breakdowns: List<Outage> = [],
+  rulings: List<Ruling> = [],
 }
 
 pub fn Lab.name_of(self, instrument: InstrumentId) -> Str { @instruments[Int(instrument)].name }
@@ -77,6 +79,10 @@ fn Reader.read_line(edit self, words: [Str], line: Int) {
     ["stable", "at", "least", low] => @add_gap(Gap { min: minutes(low) })
     ["sample", name, recipe] => @add_sample(name, recipe, 0)
     ["sample", name, recipe, "at", time] => @add_sample(name, recipe, minutes(time))
+    ["ruling", name, action, word, "after", time] => {
+      decision = Decision.from_name(word) else fail usage("ruling")
+      @lab.rulings.push(Ruling { doubt: @doubt(name, action), decision, after: minutes(time) })
+    }
     ["network", "loses", share] => {
       @declare("network loses")
       @lab.network.loss = percent(share)
@@ -100,9 +106,10 @@ fn usage(keyword: Str) -> Problem {
     "wait" => "`wait MIN to MAX`"
     "stable" => "`stable [at least MINUTES]`"
     "sample" => "`sample NAME RECIPE [at MINUTE]`"
+    "ruling" => "`ruling SAMPLE ACTION happened|redo|discard after MINUTES`"
     "network" => "`network loses N%`, `network repeats N%` or `network delays MIN to MAX seconds`"
     "break" | "cut" => "`{keyword} INSTRUMENT at MINUTE [until MINUTE]`"
-    else => "instrument, recipe, step, wait, stable, sample, network, break or cut"
+    else => "instrument, recipe, step, wait, stable, sample, ruling, network, break or cut"
   }
 
   problem("expected {form}")
@@ -153,6 +160,17 @@ fn Reader.add_sample(edit self, name: Str, recipe: Str, arrives: Minute) {
   @declare("sample {name}")
   steps = @recipes.get(recipe) else fail problem("there's no recipe {recipe} above this line")
   @lab.samples.push(SampleSpec { name, recipe, steps, arrives })
+}
+
+fn Reader.doubt(self, name: Str, action: Str) -> Doubt {
+  id = @lab.samples.find_where(sample => sample.name == name)
+    else fail problem("there's no sample {name} above this line")
+  listed = @lab.samples[id]
+  if not listed.steps.any(step => step.action == action) {
+    fail problem("recipe {listed.recipe} has no step {action}")
+  }
+
+  Doubt { sample: SampleId(id), action }
 }
 
 fn Reader.set_delays(edit self, min_delay: Delay, max_delay: Delay) {

@@ -24,6 +24,7 @@ const every_kind_of_line = """
   network delays 2 to 9 seconds
   break oven at 12
   cut mixer at 3 until 8
+  ruling b dry redo after 4
   """
 
 test "every kind of line is read" {
@@ -35,6 +36,8 @@ test "every kind of line is read" {
   expect lab.breakdowns == [Outage { instrument: oven, from: 12, until: none }]
   cuts: List<Outage> = [Outage { instrument: mixer, from: 3, until: 8 }]
   expect lab.network == Conditions { loss: 20, repeats: 5, min_delay: 2, max_delay: 9, cuts }
+  doubt = Doubt { sample: SampleId(1), action: "dry" }
+  expect lab.rulings == [Ruling { doubt, decision: :redo, after: 4 }]
 }
 
 test "a file from Windows reads the same" {
@@ -75,4 +78,25 @@ test complaint {
   "step mix 1;network loses 101%"            => "4: expected 0% to 100%, not `101%`"
   "step mix 1;network delays 2 to 1 seconds" => "4: the minimum is above the maximum"
   "step mix 1;sample \u{1b}[2J r"            => "4: the line has a control character"
+}
+
+// What's wrong with a ruling on line 6, between the samples s and t. Only t's recipe dries.
+fn complaint_about_ruling(words: Str) -> Text {
+  later = "recipe q;step dry 1;sample t q"
+  complaint("step mix 1;instrument d can dry;sample s r;ruling {words};{later}")
+}
+
+const ruling_form = "6: expected `ruling SAMPLE ACTION happened|redo|discard after MINUTES`"
+
+test complaint_about_ruling {
+  "s mix happened after 0"      => "none"
+  "s mix discard after 1000000" => "none"
+  "s mix redo after 1000001"    => "6: expected whole minutes from 0 to 1000000, not `1000001`"
+  "s mix redo after -1"         => "6: expected whole minutes from 0 to 1000000, not `-1`"
+  "t dry redo after 1"          => "6: there's no sample t above this line"
+  "s dry redo after 1"          => "6: recipe r has no step dry"
+  "s mix repeat after 1"        => ruling_form
+  "s mix redo at 1"             => ruling_form
+  "s mix redo"                  => ruling_form
+  "s mix redo after 1 minute"   => ruling_form
 }
