@@ -8,6 +8,7 @@
 // send, answer and credit messages as these methods do.
 import ./calendar { Calendar, Request }
 import ./card { Card }
+import ./chemist { Ruling }
 import ./recipe { InstrumentId, Minute, SampleId, Slot, Step }
 
 pub type Agreement {
@@ -152,7 +153,8 @@ pub fn Agreement.withdraw(edit self) {
 pub fn Agreement.miss_slot(edit self) { @card.miss_slot() }
 pub fn Agreement.begin_step(edit self) { @card.begin_step(@now) }
 pub fn Agreement.end_step_if_due(edit self) { @card.end_step_if_due(@now) }
-pub fn Agreement.interrupt(edit self) { @card.interrupt() }
+pub fn Agreement.interrupt(edit self) { @card.interrupt(@now) }
+pub fn Agreement.follow_ruling(edit self, ruling: Ruling) { @card.follow_ruling(ruling) }
 
 pub fn Agreement.spoil_if_overdue(edit self) {
   if @card.route.is_empty() or @card.route[0].start > @now { _ = @card.spoil_if_overdue(@now) }

@@ -3,22 +3,26 @@
 // There's one card for each sample, and it's never sent over the network. So only the instrument
 // that has the sample can book for it, and no lost or repeated message can start a step.
 import ./calendar { Request }
+import ./chemist { Doubt, Ruling }
 import ./recipe { InstrumentId, Minute, SampleId, Slot, Step }
-import ./recipe { all_fit, check_route, fits, is_route, is_stable_after }
+import ./recipe { all_began_in_time, all_fit, check_route, fits, is_route, is_stable_after }
 
 pub type State =
   | resting
   | running
   | finished
-  | spoiled   // Its next step didn't begin within the maximum gap.
-  | in_doubt  // The instrument broke down during its last step, which may or may not have worked.
+  | spoiled    // Its next step didn't begin within the maximum gap.
+  | in_doubt   // The instrument broke down during its last step, which may or may not have worked.
+  | discarded  // A chemist threw it out while it was in doubt.
 
 pub unique type Card {
   pub readonly sample: SampleId,
   pub readonly steps: List<Step>,
   pub readonly arrived: Minute,
   pub readonly state: State = :resting,
-  pub readonly begun: List<Slot> = [],     // A slot for each step that has or may have happened.
+  // A slot for each step that has or may have happened. One that a chemist has ruled to have
+  // happened ends at its breakdown.
+  pub readonly begun: List<Slot> = [],
   pub readonly route: List<Slot> = [],     // Confirmed slots for the steps that come next.
   pub readonly proposal: List<Slot> = [],  // Slots that replace the route once all are granted.
   pub readonly revision: Int = 0,
@@ -27,11 +31,14 @@ pub unique type Card {
   awaited: List<InstrumentId> = [],  // The instruments that have yet to grant the proposal.
   // The instruments that have yet to grant the latest change to their slots.
   pub readonly unanswered: List<InstrumentId> = [],
+  pub readonly interrupted_at: Minute = 0,  // When it was last put in doubt.
   // The latest slot that it was turned away from.
   pub readonly missed: ProofOnly<Slot?> = proof_only(none),
+  // A chemist has ruled on it, and it hasn't been booked since.
+  pub readonly is_back_from_chemist: ProofOnly<Bool> = proof_only(false),
 }
   // What has been done and what is booked both keep to the recipe, and a booking is never partial.
-  claim all_fit(@steps, 0, @arrived, @begun)
+  claim all_began_in_time(@steps, @arrived, @begun)
   claim @route.is_empty() or is_route(@steps, @begun.size, last_end(@arrived, @begun), @route)
   claim @proposal.is_empty() or is_route(@steps, @begun.size, last_end(@arrived, @begun), @proposal)
 
@@ -41,26 +48,43 @@ pub unique type Card {
     if @awaits(slot.instrument) { @unanswered.has(slot.instrument) }
   }
 
-  // A sample that's under way keeps a route, unless it was turned away from its next step.
+  // A sample that's under way keeps a route, unless it was set aside for a chemist or turned away
+  // from its next step.
   claim if @route.is_empty() and @state != :in_doubt and not is_stable_after(@steps, @begun.size) {
-    @missed is some(slot) and fits(@steps[@begun.size], last_end(@arrived, @begun), slot)
+    @is_back_from_chemist
+      or (@missed is some(slot) and fits(@steps[@begun.size], last_end(@arrived, @begun), slot))
   }
 
   // Only such a sample can spoil.
   claim if @state == :spoiled {
-    @missed is not none and not is_stable_after(@steps, @begun.size)
+    (@is_back_from_chemist or @missed is not none) and not is_stable_after(@steps, @begun.size)
   }
   claim every method except [miss_slot] { @missed == old @missed }
+  claim every method except [follow_ruling] {
+    if @is_back_from_chemist { old @is_back_from_chemist }
+  }
+  claim if @is_back_from_chemist { @route.is_empty() and @state is not :running | :in_doubt }
 
-  // A sample that's finished, spoiled or in doubt has no slots, and stays as it is.
+  // A step is in doubt from a minute inside its slot.
+  claim if @state == :in_doubt {
+    @begun.last() is some(slot) and slot.start < @interrupted_at < slot.end
+  }
+  claim every method except [interrupt] { @interrupted_at == old @interrupted_at }
+
+  // A sample that's finished, spoiled, in doubt or discarded has no slots. It stays as it is, but
+  // for a ruling on one that's in doubt.
   claim @state is :resting | :running or (@route.is_empty() and @proposal.is_empty())
-  claim every method {
+  claim every method except [follow_ruling] {
     old @state is :resting | :running or (@state == old @state and @begun == old @begun)
   }
 
-  // The record of begun steps only grows, so no step's turn comes twice.
-  claim every method {
-    @begun.size >= (old @begun).size and @begun[..(old @begun).size] == old @begun
+  // But for a ruling, the record of begun steps only grows, so no step's turn comes twice. Each is
+  // begun for its whole length.
+  claim every method except [follow_ruling] {
+    done = (old @begun).size
+    @begun.size >= done
+      and @begun[..done] == old @begun
+      and all_fit(@steps, done, (old self).ready(), @begun[done..])
   }
 
   // A running step either lasts until its slot ends, or is put in doubt.
@@ -116,6 +140,12 @@ pub fn Card.has_steps_to_begin(self) -> Bool { @is_in_progress() and @begun.size
 
 pub fn Card.running_slot(self) -> Slot? {
   if @state == :running { @begun.last() } else { none }
+}
+
+// What a chemist has to settle before the sample can go on.
+pub fn Card.doubt(self) -> Doubt? {
+  if @state != :in_doubt { return none }
+  Doubt { sample: @sample, action: @steps[@begun.size - 1].action }
 }
 
 // Every slot that the sample needs kept. The running one counts, or a request would give it away.
@@ -203,6 +233,7 @@ pub fn Card.record_grant(edit self, instrument: InstrumentId, revision: Int) -> 
   if revision == @revision { @unanswered.retain(other => other != instrument) }
   if not is_for_proposal or @proposal.any(slot => @awaits(slot.instrument)) { return false }
 
+  @is_back_from_chemist = proof_only(false)
   replaced = replace(edit @route, replace(edit @proposal, []))
   @revise(replaced)
   true
@@ -236,14 +267,44 @@ pub fn Card.end_step_if_due(edit self, now: Minute) {
 }
 
 // Nobody can tell how far the running step got, so neither repeating it nor going on is safe.
-pub fn Card.interrupt(edit self) {
-  require @state == :running
-  claim @state == :in_doubt
+pub fn Card.interrupt(edit self, now: Minute) {
+  require @running_slot() is some(slot) and slot.start < now < slot.end
+  claim @state == :in_doubt and @interrupted_at == now
 
   @revise([@begun[@begun.size - 1]])
   @drop_proposal()
+  @interrupted_at = now
   @state = :in_doubt
   @revise(replace(edit @route, []))
+}
+
+// Settles the step that's in doubt. It books nothing and moves no limit, so the sample may be
+// overdue.
+pub fn Card.follow_ruling(edit self, ruling: Ruling) {
+  require @doubt() == ruling.doubt
+
+  // Only a redo brings the step's turn again, and only that step's.
+  claim @begun.size == (old @begun).size - if ruling.decision == :redo { 1 } else { 0 }
+  claim @begun[..(old @begun).size - 1] == (old @begun)[..(old @begun).size - 1]
+  claim @steps == old @steps and @route.is_empty() and @proposal.is_empty()
+  claim match ruling.decision {
+    :happened => @ready() == old @interrupted_at and @state is :resting | :finished
+    :redo => @state == :resting
+    :discard => @state == :discarded
+  }
+
+  @is_back_from_chemist = proof_only(true)
+  match ruling.decision {
+    :happened => {
+      @begun[@begun.size - 1].end = @interrupted_at
+      @state = if @begun.size == @steps.size { :finished } else { :resting }
+    }
+    :redo => {
+      _ = @begun.pop()
+      @state = :resting
+    }
+    :discard => @state = :discarded
+  }
 }
 
 // Called once this minute's steps have begun, so a sample at its deadline has had its last chance.

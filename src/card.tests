@@ -1,3 +1,4 @@
+import ./chemist { Decision }
 import ./fixtures { mix_heat_mix, mixer, oven, slot, spare_oven }
 import ./recipe { Gap }
 
@@ -123,8 +124,47 @@ test "a stable sample never spoils" {
 
 test "an interrupted step is neither finished nor offered again" {
   var card = mixing_card()
-  card.interrupt()
+  card.interrupt(3)
   card.end_step_if_due(5)
   expect card.state == :in_doubt and not card.has_steps_to_begin()
   expect card.unanswered == [mixer, oven] and card.wanted().is_empty()
+}
+
+// A card whose heating, due to last from 15 to 35, was interrupted at 20 and then ruled on.
+fn ruled_card(decision: Decision) -> Card {
+  var card = mixing_card()
+  card.end_step_if_due(5)
+  card.begin_step(15)
+  card.interrupt(20)
+  card.follow_ruling(Ruling {
+    doubt: Doubt { sample: SampleId(0), action: "heat" },
+    decision,
+    after: 4,
+  })
+
+  card
+}
+
+test "a step that's ruled to have happened ended at its breakdown" {
+  card = ruled_card(:happened)
+  expect card.begun == [slot(mixer, 0, 5), slot(oven, 15, 20)]
+  expect card.state == :resting and card.is_stable() and card.earliest_start() == 20
+}
+
+test "a step that's to be done again has no slot, and the limit that it had before" {
+  var card = ruled_card(:redo)
+  expect card.begun == [slot(mixer, 0, 5)] and card.wanted().is_empty()
+  expect not card.spoil_if_overdue(34) and card.spoil_if_overdue(35)
+}
+
+test "a discarded sample begins nothing more" {
+  card = ruled_card(:discard)
+  expect card.state == :discarded and not card.has_steps_to_begin()
+}
+
+test "a ruling settles its doubt, and the slots that were given up are still given back" {
+  card = ruled_card(each(Decision.all))
+  expect card.doubt() is none
+    and card.unanswered == [oven]
+    and card.request_for(oven).slots.is_empty()
 }

@@ -37,18 +37,30 @@ pub fn chain_from(steps: [Step], first: Size) -> [Step] {
   steps[first..end]
 }
 
-// The slot is on a capable instrument, is as long as the step, and keeps the gap before it.
-pub spec fn fits(step: Step, previous_end: Int, slot: Slot) -> Bool {
+// The slot is on a capable instrument, and keeps the gap before it.
+spec fn begins_in_time(step: Step, previous_end: Int, slot: Slot) -> Bool {
   step.capable.has(slot.instrument)
-    and slot.end - slot.start == step.minutes
     and slot.start - previous_end >= step.gap_before.min
     and if step.gap_before.max is some(max) { slot.start - previous_end <= max }
+}
+
+// It's also as long as the step.
+pub spec fn fits(step: Step, previous_end: Int, slot: Slot) -> Bool {
+  begins_in_time(step, previous_end, slot) and slot.end - slot.start == step.minutes
 }
 
 // The slots fit the steps from `first` on, one each, for a sample whose last step ended at `ready`.
 pub spec fn all_fit(steps: [Step], first: Int, ready: Int, slots: [Slot]) -> Bool {
   0 <= first and first + slots.size <= steps.size and every i in 0..slots.size {
     fits(steps[first + i], if i == 0 { ready } else { slots[i - 1].end }, slots[i])
+  }
+}
+
+// Each slot began as one that fits its step, though a breakdown may have ended it early.
+pub spec fn all_began_in_time(steps: [Step], arrived: Int, slots: [Slot]) -> Bool {
+  slots.size <= steps.size and every i in 0..slots.size {
+    begins_in_time(steps[i], if i == 0 { arrived } else { slots[i - 1].end }, slots[i])
+      and 0 < slots[i].end - slots[i].start <= steps[i].minutes
   }
 }
 

@@ -27,6 +27,7 @@ fn outcome(card: Card) -> Text {
     :resting => "WAITING at a stable point, as {next_action(card)} wasn't booked"
     :spoiled => "LOST, as {broken_limit(card)}"
     :in_doubt => "IN DOUBT, as {last_action(card)} may have happened"
+    :discarded => "DISCARDED, as {last_action(card)} may have happened"
     :running => panic("a run doesn't end during a step")
   }
 }

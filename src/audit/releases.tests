@@ -16,7 +16,7 @@ pub fn slots_in_use(card: Card) -> List<Slot> {
   match card.state {
     :resting => card.route + card.proposal
     :running => card.route + card.proposal + card.begun.last_items(1)
-    :finished | :spoiled | :in_doubt => []
+    :finished | :spoiled | :in_doubt | :discarded => []
   }
 }
 
