@@ -119,7 +119,10 @@ fn check_journal(lab: Lab, sample: Sample) {
         is_in_doubt = broken_at(lab, slot) is not none
         done.push(confirmed.remove(0))
       }
-      :interrupted => expect broken_at(lab, done[done.size - 1]) == entry.at
+      :interrupted(broken) => {
+        slot = done[done.size - 1]
+        expect broken == slot.instrument and broken_at(lab, slot) == entry.at
+      }
       :spoiled => {
         expect confirmed.is_empty()  // So a broken instrument turned it away.
         expect steps[done.size].gap_before.max == entry.at - done[done.size - 1].end
@@ -136,7 +139,7 @@ fn check_journal(lab: Lab, sample: Sample) {
   }
 
   expect sample.journal.map(entry => entry.at).is_sorted() and sample.card.begun == done
-  expect sample.journal.any(entry => entry.event == :interrupted) == is_in_doubt
+  expect sample.journal.any(entry => entry.event is :interrupted(_)) == is_in_doubt
   expect (sample.card.state == :in_doubt) == is_in_doubt
   expect (sample.card.state == :spoiled) == is_spoiled
   expect (sample.card.state == :finished) == (done.size == steps.size and not is_in_doubt)
@@ -263,7 +266,7 @@ test "the random labs reach rescues, losses, doubts and refusals" {
     for sample in ended.samples() {
       rescues += sample.journal.count(entry => entry.event is :rescued(_))
       losses += sample.journal.count(entry => entry.event is :spoiled)
-      doubts += sample.journal.count(entry => entry.event is :interrupted)
+      doubts += sample.journal.count(entry => entry.event is :interrupted(_))
       refusals += sample.journal.count(entry => entry.event is :setback(:refused(_)))
     }
   }

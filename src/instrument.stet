@@ -362,7 +362,7 @@ pub fn Instrument.break_down(edit self, now: Minute) {
   @is_working = false
   edit sample = @rack.first_where(sample => sample.card.state == :running) else return
   sample.card.interrupt(now)
-  sample.note(now, :interrupted)
+  sample.note(now, :interrupted(@id))
 }
 
 pub fn Instrument.repair(edit self, now: Minute) {

@@ -61,9 +61,9 @@ fn describe_entry(lab: Lab, card: Card, entry: Entry) -> Text {
       missed = describe_slots(lab, card, entry.step, [slot])
       "missed {missed}, as {lab.name_of(slot.instrument)} is broken"
     }
-    :interrupted => {
-      broken = lab.name_of(card.begun[entry.step - 1].instrument)
-      "{broken} broke down during {last_action(card)}, so the sample is set aside for a chemist"
+    :interrupted(broken) => {
+      action = card.steps[entry.step - 1].action
+      "{lab.name_of(broken)} broke down during {action}, so the sample is set aside for a chemist"
     }
     :spoiled =>
       "spoiled: {last_action(card)} ended at {card.ready()}, and {next_action(card)} hasn't begun"

@@ -21,7 +21,7 @@ pub type Event =
   | setback(Setback)
   | moved(from: InstrumentId, to: InstrumentId)  // The instrument whose rack it was on is broken.
   | turned_away(Slot)                            // The slot came, and its instrument was broken.
-  | interrupted
+  | interrupted(InstrumentId)
   | spoiled
 
 // `step` is the position of the step that was next to begin.

@@ -48,7 +48,7 @@ fn Story.limit_before(self, step: Int) -> Text {
 fn Story.ending(self, journal: [Entry]) -> Text {
   if journal.any(entry => entry.event == :spoiled) {
     "LOST, as {@next_action()} had to start {@limit_before(@done.size)}"
-  } else if journal.any(entry => entry.event == :interrupted) {
+  } else if journal.any(entry => entry.event is :interrupted(_)) {
     "IN DOUBT, as {@last_action()} may have happened"
   } else if @done.size < @steps.size {
     "WAITING at a stable point, as {@next_action()} wasn't booked"
@@ -84,7 +84,7 @@ fn Story.line_for(self, event: Event) -> Text {
     :setback(setback) => "couldn't book: {@reason(setback)}"
     :moved(from, to) => "moved to {@name(to)}'s rack, as {@name(from)} is broken"
     :turned_away(slot) => "missed {@route([slot])}, as {@name(slot.instrument)} is broken"
-    :interrupted => "{@name(@last_slot().instrument)} broke down during {@last_action()}, "
+    :interrupted(_) => "{@name(@last_slot().instrument)} broke down during {@last_action()}, "
       + "so the sample is set aside for a chemist"
     :spoiled =>
       "spoiled: {@last_action()} ended at {@last_slot().end}, and {@next_action()} hasn't begun"
