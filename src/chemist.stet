@@ -1,5 +1,5 @@
 // The chemist's rulings on steps that may have happened.
-import ./recipe { Minutes, SampleId }
+import ./recipe { Minute, Minutes, SampleId }
 
 // A sample's step of this action, which a breakdown has interrupted.
 pub data Doubt { sample: SampleId, action: Text }
@@ -8,3 +8,34 @@ pub type Decision = happened | redo | discard
 
 // `after` counts from the breakdown.
 pub data Ruling { doubt: Doubt, decision: Decision, after: Minutes }
+
+data Pending { due: Minute, ruling: Ruling }
+
+pub type Chemist {
+  pub readonly unused: List<Ruling>,  // In the order written.
+  pending: List<Pending> = [],
+  pub readonly given: List<Ruling> = [],
+  pub readonly last_due: Minute = 0,  // The minute of the last ruling that's given or on its way.
+}
+
+pub fn Chemist.new(take rulings: List<Ruling>) -> Chemist { Chemist { unused: rulings } }
+
+pub fn Chemist.has_ruling_on_its_way(self) -> Bool { not @pending.is_empty() }
+
+// Sends the next ruling for this doubt on its way, if there's one left.
+pub fn Chemist.ask(edit self, now: Minute, doubt: Doubt) {
+  at = @unused.find_where(ruling => ruling.doubt == doubt) else return
+  ruling = @unused.remove(at)
+  due = now + ruling.after
+  @pending.push(Pending { due, ruling })
+  @last_due = max(@last_due, due)
+}
+
+// Gives one of the rulings that are due, in the order of the lab's samples.
+pub fn Chemist.give_ruling(edit self, now: Minute) -> Ruling? {
+  at = try @pending.find_min_by(next => (next.due, Int(next.ruling.doubt.sample)))
+  if @pending[at].due > now { return none }
+  ruling = @pending.remove(at).ruling
+  @given.push(ruling)
+  ruling
+}
