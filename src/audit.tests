@@ -135,6 +135,7 @@ fn check_journal(lab: Lab, sample: Sample) {
       }
       :alarm(_, silent) => expect confirmed.any(slot => slot.instrument == silent)
       :setback(_) => {}
+      :ruled(_) => panic("the random labs have no rulings")
     }
   }
 

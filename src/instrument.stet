@@ -8,6 +8,7 @@ import ./backoff { Backoff }
 import ./booking
 import ./calendar { Calendar, Request }
 import ./card { Card }
+import ./chemist { Doubt }
 import ./network { Delay, Envelope, Second }
 import ./peers { Bulletin, Peers }
 import ./recipe { InstrumentId, Minute, SampleId }
@@ -353,16 +354,18 @@ pub fn Instrument.expire(edit self, now: Minute) {
 }
 
 // The instrument stops, and sends no warning. It keeps its calendar, and honors it once repaired.
-pub fn Instrument.break_down(edit self, now: Minute) {
+// Returns the step that this puts in doubt.
+pub fn Instrument.break_down(edit self, now: Minute) -> Doubt? {
   // The sample that it was working on is put in doubt, and no other is.
   claim not @is_working and @rack.size == (old @rack).size and every i, was in old @rack {
     @rack[i].card.state == if was.card.state == :running { :in_doubt } else { was.card.state }
   }
 
   @is_working = false
-  edit sample = @rack.first_where(sample => sample.card.state == :running) else return
+  edit sample = @rack.first_where(sample => sample.card.state == :running) else return none
   sample.card.interrupt(now)
   sample.note(now, :interrupted(@id))
+  sample.card.doubt()
 }
 
 pub fn Instrument.repair(edit self, now: Minute) {

@@ -1,7 +1,7 @@
 // Words a run's result: how each sample ended, what happened to it on the way, and the totals.
 import ./card { Card }
 import ./lab { Lab }
-import ./recipe { Gap, Slot }
+import ./recipe { Gap, Minute, Slot }
 import ./sample { Entry, Sample, Setback }
 import ./simulation { Simulation }
 
@@ -9,7 +9,7 @@ pub fn describe(ended: Simulation) -> Text {
   var text = ""
   for sample in ended.samples() {
     listed = ended.lab.samples[Int(sample.card.sample)]
-    text.add("{listed.name} ({listed.recipe}): {outcome(sample.card)}\n")
+    text.add("{listed.name} ({listed.recipe}): {outcome(sample)}\n")
     for entry in sample.journal {
       minute = "{entry.at}".pad_start(6)
       text.add("{minute}  {describe_entry(ended.lab, sample.card, entry)}\n")
@@ -21,15 +21,22 @@ pub fn describe(ended: Simulation) -> Text {
   text + totals(ended)
 }
 
-fn outcome(card: Card) -> Text {
+fn outcome(sample: Sample) -> Text {
+  card = sample.card
   match card.state {
-    :finished => "finished at minute {card.ready()}"
+    :finished => "finished at minute {finished_at(sample)}"
     :resting => "WAITING at a stable point, as {next_action(card)} wasn't booked"
     :spoiled => "LOST, as {broken_limit(card)}"
     :in_doubt => "IN DOUBT, as {last_action(card)} may have happened"
     :discarded => "DISCARDED, as {last_action(card)} may have happened"
     :running => panic("a run doesn't end during a step")
   }
+}
+
+// If its last step was in doubt, a sample isn't finished until the ruling.
+fn finished_at(sample: Sample) -> Minute {
+  if sample.journal.last() is some(entry) and entry.event is :ruled(_) { return entry.at }
+  sample.card.ready()
 }
 
 fn last_action(card: Card) -> Str { card.steps[card.begun.size - 1].action }
@@ -65,6 +72,12 @@ fn describe_entry(lab: Lab, card: Card, entry: Entry) -> Text {
       action = card.steps[entry.step - 1].action
       "{lab.name_of(broken)} broke down during {action}, so the sample is set aside for a chemist"
     }
+    :ruled(:happened) => {
+      ended = card.begun[entry.step - 1].end
+      "a chemist rules that {card.steps[entry.step - 1].action} happened, and ended at {ended}"
+    }
+    :ruled(:redo) => "a chemist rules that {card.steps[entry.step - 1].action} is to be done again"
+    :ruled(:discard) => "a chemist discards the sample"
     :spoiled =>
       "spoiled: {last_action(card)} ended at {card.ready()}, and {next_action(card)} hasn't begun"
   }
@@ -104,9 +117,15 @@ fn totals(ended: Simulation) -> Text {
   in_doubt = states.count(state => state == :in_doubt)
   waiting = states.count(state => state == :resting)
   rescues = ended.samples().sum(sample => sample.journal.count(entry => entry.event is :rescued(_)))
+  counts = "{finished} finished, {lost} lost, {in_doubt} in doubt, {waiting} waiting"
+  traffic = "Rescues: {rescues}. Messages: {ended.network.sent} sent, {ended.network.lost} lost."
+  if ended.lab.rulings.is_empty() { return "At minute {ended.now / 60}: {counts}.\n{traffic}\n" }
+
+  discarded = states.count(state => state == :discarded)
   """
-    At minute {ended.now / 60}: {finished} finished, {lost} lost, {in_doubt} in doubt, {waiting} waiting.
-    Rescues: {rescues}. Messages: {ended.network.sent} sent, {ended.network.lost} lost.
+    At minute {ended.now / 60}: {counts}, {discarded} discarded.
+    {traffic}
+    Rulings: {ended.chemist.given.size} given, {ended.chemist.unused.size} unused.
 
     """
 }

@@ -1,6 +1,7 @@
 // A sample: its card, and a journal of what happened to it. The journal decides nothing.
 import ./backoff { Backoff }
 import ./card { Card }
+import ./chemist { Decision, Ruling }
 import ./recipe { InstrumentId, Minute, Slot }
 
 // Why an attempt to book came to nothing. A Size is a step's position in the recipe.
@@ -22,6 +23,7 @@ pub type Event =
   | moved(from: InstrumentId, to: InstrumentId)  // The instrument whose rack it was on is broken.
   | turned_away(Slot)                            // The slot came, and its instrument was broken.
   | interrupted(InstrumentId)
+  | ruled(Decision)
   | spoiled
 
 // `step` is the position of the step that was next to begin.
@@ -70,6 +72,11 @@ fn Sample.expire_proposal(edit self, now: Minute) {
 pub fn Sample.turn_away(edit self, now: Minute) {
   @note(now, :turned_away(@card.route[0]))
   @card.miss_slot()
+}
+
+pub fn Sample.follow_ruling(edit self, now: Minute, ruling: Ruling) {
+  @note(now, :ruled(ruling.decision))
+  @card.follow_ruling(ruling)
 }
 
 // Ends whatever has run out of time, once this minute's steps have begun.

@@ -1,8 +1,9 @@
-// The world around the instruments: the clock, the network, and a robot that carries samples where
-// their cards say. It makes no bookings.
+// The world around the instruments: the clock, the network, a chemist, and a robot that carries
+// samples where their cards say. It makes no bookings.
 import random
 import ./calendar { Calendar }
 import ./card { Card }
+import ./chemist { Chemist }
 import ./instrument { Instrument, Message, Outbox }
 import ./lab { Lab }
 import ./network { Network, Second }
@@ -19,6 +20,7 @@ pub type Simulation {
   pub readonly now: Second = 0,
   pub readonly instruments: List<Instrument>,
   pub readonly network: Network<Message>,
+  pub readonly chemist: Chemist,
   pub readonly outbox: Outbox = [],  // What was sent on the latest tick, even if it was then lost.
   expected: List<SampleId>,          // The samples that have yet to arrive, last first.
   settled: List<Sample> = [],        // Those that need nothing more from any instrument.
@@ -30,7 +32,8 @@ pub type Simulation {
 
   // A sample stays on a rack until it has no slots, and none left to give back.
   claim every sample in @settled {
-    sample.card.state is :finished | :spoiled | :in_doubt and sample.card.unanswered.is_empty()
+    sample.card.state is :finished | :spoiled | :in_doubt | :discarded
+      and sample.card.unanswered.is_empty()
   }
 
   // No slot goes by unnoticed, so a sample that has a route can't spoil.
@@ -54,7 +57,7 @@ pub fn Simulation.new(take lab: Lab, seed: Int) -> Simulation {
   ids = List.filled_by(lab.samples.size, id => SampleId(id))
   expected = ids.sorted_by(id => lab.samples[Int(id)].arrives).reversed()
   links = network.new<Message>(lab.network, random.stream(seed, 0))
-  Simulation { lab, instruments, network: links, expected }
+  Simulation { chemist: Chemist.new(lab.rulings), lab, instruments, network: links, expected }
 }
 
 pub fn run(take lab: Lab, seed: Int) -> Simulation {
@@ -134,6 +137,7 @@ fn Simulation.begin_minute(edit self, now: Minute) {
   @apply_breakdowns(now)
   @load_arrivals(now)
   @clear_broken_racks(now)
+  @give_rulings(now)
   @carry_samples(now)
   for edit instrument in @instruments {
     instrument.expire(now)
@@ -142,7 +146,7 @@ fn Simulation.begin_minute(edit self, now: Minute) {
     }))
   }
 
-  @is_over = @is_all_done() or @has_gone_quiet(now)
+  @is_over = not @chemist.has_ruling_on_its_way() and (@is_all_done() or @has_gone_quiet(now))
 }
 
 fn Simulation.apply_breakdowns(edit self, now: Minute) {
@@ -151,7 +155,10 @@ fn Simulation.apply_breakdowns(edit self, now: Minute) {
 
   for edit instrument in @instruments {
     is_broken = @lab.breakdowns.any(outage => outage.covers(instrument.id, now))
-    if is_broken and instrument.is_working { instrument.break_down(now) }
+    if is_broken and instrument.is_working {
+      if instrument.break_down(now) is some(doubt) { @chemist.ask(now, doubt) }
+    }
+
     if not is_broken and not instrument.is_working { instrument.repair(now) }
   }
 }
@@ -181,6 +188,31 @@ fn Simulation.load_arrivals(edit self, now: Minute) {
     sample.note(now, :loaded(first))
     @instruments[Int(first)].put_on_rack(sample)
   }
+}
+
+// The chemist puts each sample back on the first instrument that works, or else on the first of
+// all.
+fn Simulation.give_rulings(edit self, now: Minute) {
+  claim if (old self).has_ended_steps(now) { @has_ended_steps(now) }
+
+  while @chemist.give_ruling(now) is some(ruling) {
+    var sample = @fetch(ruling.doubt.sample)
+    sample.follow_ruling(now, ruling)
+    keeper = @instruments.find_where(instrument => instrument.is_working) else 0
+    @instruments[keeper].put_on_rack(sample)
+  }
+}
+
+// A sample that was set aside is still on a rack if it has slots to give back.
+fn Simulation.fetch(edit self, id: SampleId) -> Sample {
+  for edit instrument in @instruments {
+    var found = instrument.take_from_rack(sample => sample.card.sample == id)
+    if found.pop() is some(sample) { return sample }
+  }
+
+  at = @settled.find_where(sample => sample.card.sample == id)
+    else panic("a sample that has arrived is on a rack or settled")
+  @settled.remove(at)
 }
 
 fn Simulation.carry_samples(edit self, now: Minute) {
@@ -240,9 +272,10 @@ fn Simulation.has_stranded_slot(self, now: Minute) -> Bool {
   false
 }
 
-// The time of the last arrival, fault, repair or slot that's known of, whether past or to come.
+// The time of the last arrival, fault, repair, ruling or slot that's known of, whether past or to
+// come.
 fn Simulation.last_thing_due(self) -> Minute {
-  var last = @last_stranded
+  var last = max(@last_stranded, @chemist.last_due)
   for sample in @lab.samples { last = max(last, sample.arrives) }
   for outage in @lab.breakdowns + @lab.network.cuts {
     last = max(last, outage.until else outage.from)

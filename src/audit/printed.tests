@@ -86,6 +86,7 @@ fn Story.line_for(self, event: Event) -> Text {
     :turned_away(slot) => "missed {@route([slot])}, as {@name(slot.instrument)} is broken"
     :interrupted(_) => "{@name(@last_slot().instrument)} broke down during {@last_action()}, "
       + "so the sample is set aside for a chemist"
+    :ruled(_) => panic("the random labs have no rulings")
     :spoiled =>
       "spoiled: {@last_action()} ended at {@last_slot().end}, and {@next_action()} hasn't begun"
   }
