@@ -1,6 +1,7 @@
 import ./card { State }
 import ./fixtures { mixer, oven, slot, spare_oven }
 import ./lab { parse }
+import ./report
 import ./sample { Setback }
 
 const bench = """
@@ -250,4 +251,73 @@ test "a crowd of rescues with a spare for each loses no sample" {
   any_heat = List.filled_by(size, at => "heat{at + 1}").join(" ")
   for id in 1..=size { lines.add(";instrument spare-{id} can {any_heat}") }
   for seed in 1..=200 { expect endings(lines, seed).all(state => state == :finished) }
+}
+
+// The sample's heating, from 17 to 37, is put in doubt at minute 20.
+const doubted = "sample a paste;break oven at 20"
+
+test "a redo can use the last minute of the limit, but no more" {
+  // The limit is minute 37.
+  after = each(16, 17, 18)
+  ended = run_bench("{doubted};ruling a heat redo after {after}")
+  card = ended.samples()[0].card
+  expect card.begun.get(1) == if after == 16 { slot(spare_oven, 37, 57) } else { none }
+  expect if after == 16 {
+    card.state == :finished
+  } else {
+    card.state == :spoiled and ended.now == (20 + after) * 60
+  }
+}
+
+test "a sample that's discarded after its limit isn't called lost" {
+  ended = run_bench("{doubted};ruling a heat discard after 99")
+  expect ended.samples()[0].card.state == :discarded and ended.now == 119 * 60
+}
+
+test "a sample that's ruled on in time still spoils at its limit if no rescue comes" {
+  ended = run_bench("{doubted};break spare at 0;ruling a heat redo after 1")
+  expect ended.samples()[0].card.state == :spoiled and ended.now == 37 * 60
+}
+
+test "a redo's gap counts from the breakdown, if the step before was ruled to have happened" {
+  rulings = "ruling a mix happened after 0;ruling a heat redo after 15"
+  ended = run_bench("{doubted};break mixer at 4 until 5;{rulings}")
+  expect report.describe(ended).contains("35  spoiled: mix ended at 4, and heat hasn't begun")
+}
+
+test "a ruling names an action, so it serves whichever step of that action is in doubt" {
+  ended = run_bench("sample a paste;break mixer at 39 until 40;ruling a mix redo after 1")
+  expect ended.samples()[0].card.begun
+    == [slot(mixer, 2, 7), slot(oven, 17, 37), slot(mixer, 42, 47)]
+}
+
+test "the chemist puts samples last on the rack, after that minute's arrivals and in their order" {
+  // b is put in doubt before a is, and the mixer is repaired in the minute of the rulings.
+  samples = "recipe dry;step heat 50;sample a dry at 1;sample b dry;sample c paste at 30"
+  faults = "break mixer at 0 until 30;break oven at 10;break spare at 20"
+  rulings = "ruling b heat redo after 20;ruling a heat redo after 10"
+  ended = run_bench("{samples};{faults};{rulings}")
+  expect ended.instruments[0].rack.map(sample => Int(sample.card.sample)) == [2, 0, 1]
+}
+
+test "if nothing works, the chemist uses the first rack, and the robot takes it from there" {
+  faults = "break mixer at 18;break spare at 18 until 25"
+  sample = run_bench("{doubted};{faults};ruling a heat redo after 2").samples()[0]
+  expect sample.journal
+      .filter(entry => entry.event is :moved(_, _))
+      .map(entry => (entry.at, entry.event))
+    == [(25, :moved(mixer, spare_oven))]
+  expect sample.card.begun[1].instrument == spare_oven
+}
+
+test "a run gives a stable sample a day to book, however late its ruling comes" {
+  (outage, state, last) =
+    each(("at 4 until 5", State.finished, 5046), ("at 4", State.resting, 5004 + 1440))
+  ended = run_bench("sample a paste;break mixer {outage};ruling a mix redo after 5000")
+  expect ended.samples()[0].card.state == state and ended.now == last * 60
+}
+
+test "a run doesn't wait for a ruling that's unused" {
+  expect run_bench("sample a paste;ruling a heat redo after 1000000").now == 42 * 60
+  expect run_bench("{doubted};ruling a mix redo after 1000000").now == 20 * 60
 }
