@@ -3,7 +3,7 @@
 import ./audit/demand { Demand }
 import ./audit/departures { check_departures }
 import ./audit/facts {
-  able_to, all_instruments, instant, is_reachable, rest_of_chain, works_throughout,
+  able_to, first_working, instant, is_reachable, keeper_after, rest_of_chain, works_throughout,
 }
 import ./audit/labs { Shape, long_slot_lab, random_lab, rescue_lab, rival_lab }
 import ./audit/printed { check_report }
@@ -12,10 +12,11 @@ import ./audit/releases { Releases }
 import ./audit/requests { check_requests }
 import ./audit/rescues { Rescues }
 import ./audit/wiretap { Wiretap }
+import ./chemist { Decision }
 import ./lab { Lab }
 import ./recipe { InstrumentId, Slot, Step }
 import ./report
-import ./sample { Sample }
+import ./sample { Event, Sample }
 import ./simulation { Simulation }
 
 fn audit_random_lab(seed: Int, shape: Shape) -> Simulation {
@@ -32,6 +33,7 @@ fn audited_run(lab: Lab, seed: Int) -> Simulation {
     run.advance()
     demand.record(run, now)
     check_promises(run)
+    check_racks(run)
     reasons.check(run, wiretap, demand, now)
     if run.is_over { break }
     check_requests(run)
@@ -63,6 +65,16 @@ fn check_promises(run: Simulation) {
   }
 }
 
+// A sample that may still go on is where its journal last put it.
+fn check_racks(run: Simulation) {
+  for keeper in run.instruments {
+    for sample in keeper.rack {
+      if sample.card.state is not :resting | :running { continue }
+      expect keeper_after(run.lab, sample.journal) == keeper.id
+    }
+  }
+}
+
 // The first minute of the slot at which its instrument was broken.
 fn broken_at(lab: Lab, slot: Slot) -> Int? {
   lab.breakdowns
@@ -76,12 +88,14 @@ fn steps_run(sample: Sample) -> List<Slot> {
   sample.journal.filter_map(entry => if entry.event is :began(slot) { slot } else { none })
 }
 
-// The slots take the recipe from its start to a stable point, within every limit.
-fn check_limits(lab: Lab, steps: [Step], slots: [Slot]) {
+// The slots take the recipe from its start to a stable point, within every limit. Those that are
+// done had their length checked when they were booked.
+fn check_limits(lab: Lab, steps: [Step], done: [Slot], booked: [Slot]) {
+  slots = done + booked
   expect slots.size == steps.size or steps[slots.size].gap_before.max is none
   for i, slot in slots {
     expect lab.instruments[Int(slot.instrument)].actions.has(steps[i].action)
-    expect slot.end == slot.start + steps[i].minutes
+    expect i < done.size or slot.end == slot.start + steps[i].minutes
     if i == 0 { continue }
     gap = slot.start - slots[i - 1].end
     expect steps[i].gap_before.min <= gap <= (steps[i].gap_before.max else gap)
@@ -92,15 +106,17 @@ fn check_journal(lab: Lab, sample: Sample) {
   listed = lab.samples[Int(sample.card.sample)]
   steps = listed.steps
   var done = List<Slot>(), confirmed = List<Slot>(), is_in_doubt = false, is_spoiled = false
+  var unused = lab.rulings.filter(ruling => ruling.doubt.sample == sample.card.sample)
+  var ruled_at = 0, is_discarded = false
   for entry in sample.journal {
-    expect entry.step == done.size and not is_spoiled
+    expect entry.step == done.size and not is_spoiled and not is_discarded
     is_stable = done.size == steps.size or steps[done.size].gap_before.max is none
     match entry.event {
       :loaded(rack) => expect entry.at == listed.arrives and rack == able_to(lab, steps[0])[0]
       :booked(slots) | :rescued(slots) => {
         expect is_stable == (entry.event is :booked(_))
         expect listed.arrives <= entry.at <= slots[0].start
-        check_limits(lab, steps, done + slots)
+        check_limits(lab, steps, done, slots)
         confirmed = slots
       }
       :withdrawn => {
@@ -122,29 +138,53 @@ fn check_journal(lab: Lab, sample: Sample) {
       :interrupted(broken) => {
         slot = done[done.size - 1]
         expect broken == slot.instrument and broken_at(lab, slot) == entry.at
+        confirmed = []
+      }
+      :ruled(decision) => {
+        expect is_in_doubt and confirmed.is_empty()
+        breakdown = broken_at(lab, done[done.size - 1]) else panic("a doubt has a breakdown")
+        line = unused.find_where(ruling => ruling.doubt.action == steps[done.size - 1].action)
+        ruling = unused.remove(line else panic("a ruling has a line of its own"))
+        expect decision == ruling.decision and entry.at == breakdown + ruling.after
+        match decision {
+          :happened => done[done.size - 1].end = breakdown
+          :redo => _ = done.pop()
+          :discard => is_discarded = true
+        }
+
+        is_in_doubt = false
+        ruled_at = entry.at
       }
       :spoiled => {
-        expect confirmed.is_empty()  // So a broken instrument turned it away.
-        expect steps[done.size].gap_before.max == entry.at - done[done.size - 1].end
+        // So a broken instrument turned it away, or interrupted it.
+        expect confirmed.is_empty() and not is_in_doubt
+        longest = steps[done.size].gap_before.max else panic("a stable sample doesn't spoil")
+        expect entry.at == max(done[done.size - 1].end + longest, ruled_at)
         is_spoiled = true
       }
       :moved(from, to) => {
-        working =
-          all_instruments(lab).filter(id => works_throughout(lab, id, instant(entry.at * 60)))
-        expect not working.has(from) and working.first() == to
+        expect not works_throughout(lab, from, instant(entry.at * 60))
+        expect first_working(lab, entry.at) == to
       }
       :alarm(_, silent) => expect confirmed.any(slot => slot.instrument == silent)
       :setback(_) => {}
-      :ruled(_) => panic("the random labs have no rulings")
     }
   }
 
   expect sample.journal.map(entry => entry.at).is_sorted() and sample.card.begun == done
-  expect sample.journal.any(entry => entry.event is :interrupted(_)) == is_in_doubt
+  doubts = sample.journal.count(entry => entry.event is :interrupted(_))
+  expect doubts
+    == sample.journal.count(entry => entry.event is :ruled(_)) + if is_in_doubt { 1 } else { 0 }
+  if is_in_doubt {
+    expect unused.all(ruling => ruling.doubt.action != steps[done.size - 1].action)
+  }
+
+  expect (sample.card.state == :discarded) == is_discarded
   expect (sample.card.state == :in_doubt) == is_in_doubt
   expect (sample.card.state == :spoiled) == is_spoiled
-  expect (sample.card.state == :finished) == (done.size == steps.size and not is_in_doubt)
-  if sample.card.state == :resting { check_limits(lab, steps, done) }
+  expect (sample.card.state == :finished)
+    == (done.size == steps.size and not is_in_doubt and not is_discarded)
+  if sample.card.state == :resting { check_limits(lab, steps, done, []) }
 }
 
 fn check_no_shared_instrument(run: Simulation) {
@@ -301,4 +341,44 @@ test "the random labs print every kind of ending, mishap and reason" {
     "went silent",
   ]
   expect phrases.filter(phrase => text.count(phrase) < 5) == []
+}
+
+test "with rulings, the rules hold and no sample is left waiting" (seed: u32) {
+  set_time_limit(120s)
+  shape = Shape { min_instruments: 1, breakdowns: 10, max_rulings: 3 }
+  for max_loss in [0, 50] {
+    ended = audit_random_lab(seed, Shape { ..shape, max_loss })
+    expect ended.samples().all(sample => sample.card.state != :resting)
+  }
+}
+
+test "with rulings and faults that never end, a sample waits only for what's out of reach" (
+  seed: u32,
+) {
+  set_time_limit(120s)
+  shape = Shape { min_instruments: 1, endless_percent: 30, max_rulings: 3 }
+  check_waiting_is_forced(audit_random_lab(seed, shape))
+}
+
+test "the random labs reach every kind of ruling, and all that can follow one" {
+  set_time_limit(120s)
+  var sequels = List<(Decision, Event?)>()
+  for seed in 0..400 {
+    for sample in audit_random_lab(seed, Shape { breakdowns: 10, max_rulings: 3 }).samples() {
+      for i, entry in sample.journal {
+        if entry.event is :ruled(decision) {
+          sequels.push((decision, sample.journal.get(i + 1)?.event))
+        }
+      }
+    }
+  }
+
+  for decision in [Decision.happened, :redo] {
+    next = sequels.filter(sequel => sequel.0 == decision).filter_map(sequel => sequel.1)
+    expect next.count(event => event is :booked(_)) >= 3
+    expect next.count(event => event is :rescued(_)) >= 3
+    expect next.count(event => event is :spoiled) >= 3
+  }
+
+  expect sequels.has((:happened, none)) and sequels.has((:discard, none))
 }

@@ -14,7 +14,7 @@ pub fn check_departures(ended: Simulation) {
     for i in 1..sample.journal.size {
       entry = sample.journal[i]
       at = entry.at
-      keeper = keeper_after(sample.journal[..i])
+      keeper = keeper_after(ended.lab, sample.journal[..i])
       match entry.event {
         :booked(slots) => route = slots
         :moved(from, to) => seen_broken.push(Contact { at, keeper: to, other: from })

@@ -1,7 +1,7 @@
 // What's true of a lab, whatever its instruments believe. It comes from the lab file and journals.
 import /src/lab { Lab }
 import /src/network { Outage, Second }
-import /src/recipe { InstrumentId, Step }
+import /src/recipe { InstrumentId, Minute, Step }
 import /src/sample { Entry }
 
 // README.md says that the instruments send their news this often.
@@ -47,11 +47,16 @@ pub fn rest_of_chain(steps: [Step], first: Int) -> [Step] {
   steps[first..first + 1 + (later.find_where(step => step.gap_before.max is none) else later.size)]
 }
 
+pub fn first_working(lab: Lab, now: Minute) -> InstrumentId? {
+  all_instruments(lab).first_where(id => works_throughout(lab, id, instant(now * 60)))
+}
+
 // The instrument that has a sample, once this much of its journal has happened.
-pub fn keeper_after(journal: [Entry]) -> InstrumentId {
+pub fn keeper_after(lab: Lab, journal: [Entry]) -> InstrumentId {
   for entry in reverse journal {
     if entry.event is :loaded(rack) | :moved(_, rack) { return rack }
     if entry.event is :began(slot) { return slot.instrument }
+    if entry.event is :ruled(_) { return first_working(lab, entry.at) else InstrumentId(0) }
   }
 
   panic("a journal begins with its sample's loading")

@@ -10,7 +10,8 @@ pub data Shape {
   min_loss: Int = 0,
   max_loss: Int = 50,
   max_delays: List<Int> = [2, 40, 200],
-  max_slack: Int = 14,  // The most that a maximum gap is above its minimum.
+  max_slack: Int = 14,   // The most that a maximum gap is above its minimum.
+  max_rulings: Int = 0,  // For each sample and action.
 }
 
 // A small, crowded lab with tight limits.
@@ -42,7 +43,24 @@ pub fn random_lab(seed: Int, shape: Shape) -> Lab {
   text.add("network repeats {rng.below(50)}%\n")
   max_delay = shape.max_delays[rng.below(shape.max_delays.size)]
   text.add("network delays {max_delay * rng.below(2)} to {max_delay} seconds\n")
-  parse(text)
+  parse(text + random_rulings(edit rng, parse(text), shape.max_rulings))
+}
+
+// Most come soon enough for a rescue. The lines are in no order.
+fn random_rulings(edit rng: random.Rng, lab: Lab, max_rulings: Int) -> Text {
+  var lines = List<Text>()
+  for sample in lab.samples {
+    for action in Set.of(sample.steps.map(step => step.action)) {
+      for _ in 0..rng.between(0, max_rulings) {
+        decision = ["happened", "happened", "redo", "redo", "discard"][rng.below(5)]
+        after = rng.below([1, 4, 12, 60][rng.below(4)])
+        lines.push("ruling {sample.name} {action} {decision} after {after}\n")
+      }
+    }
+  }
+
+  rng.shuffle(edit lines)
+  lines.join("")
 }
 
 fn random_steps(edit rng: random.Rng, max_slack: Int) -> Text {

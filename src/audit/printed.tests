@@ -1,6 +1,6 @@
 // Checks each line of the printed report against the lab file and the audited journals.
 import /src/lab { Lab }
-import /src/recipe { InstrumentId, Slot, Step }
+import /src/recipe { InstrumentId, Minute, Slot, Step }
 import /src/report
 import /src/sample { Entry, Event, Setback }
 import /src/simulation { Simulation }
@@ -17,22 +17,55 @@ pub fn check_report(ended: Simulation) {
     var story = Story { lab: ended.lab, steps: listed.steps }
     for i, entry in sample.journal {
       expect lines[1 + i].trim_start() == "{entry.at}  {story.line_for(entry.event)}"
-      if entry.event is :began(slot) { story.done.push(slot) }
+      story.follow(entry)
     }
 
-    expect lines[0] == "{listed.name} ({listed.recipe}): {story.ending(sample.journal)}"
+    expect lines[0] == "{listed.name} ({listed.recipe}): {story.ending()}"
   }
 
   // The totals add up what's printed above them.
-  expect sections[sections.size - 1].lines() == [
+  written = ended.lab.rulings.size
+  given = text.count("  a chemist ")
+  discarded = if written > 0 { ", {text.count("): DISCARDED")} discarded" } else { "" }
+  var totals: List<Text> = [
     "At minute {ended.now / 60}: {text.count("): finished")} finished, {text.count("): LOST")} lost, "
-      + "{text.count("): IN DOUBT")} in doubt, {text.count("): WAITING")} waiting.",
+      + "{text.count("): IN DOUBT")} in doubt, {text.count("): WAITING")} waiting{discarded}.",
     "Rescues: {text.count("RESCUED")}. Messages: {ended.network.sent} sent, {ended.network.lost} lost.",
   ]
+
+  if written > 0 {
+    totals.push("Rulings: {given} given, {written - given} unused.")
+  }
+
+  expect sections[sections.size - 1] == totals.join("\n") + "\n"
 }
 
 // A recipe as the lab file gives it, and the slots that the report has so far said were run.
-data Story { lab: read Lab, steps: [Step], done: List<Slot> = [] }
+data Story {
+  lab: read Lab,
+  steps: [Step],
+  done: List<Slot> = [],
+  last: Event? = none,
+  broke_down_at: Minute = 0,
+  known_done_at: Minute = 0,  // When the last step ended, or was ruled to have happened.
+}
+
+fn Story.follow(edit self, entry: Entry) {
+  @last = entry.event
+  match entry.event {
+    :began(slot) => {
+      @done.push(slot)
+      @known_done_at = slot.end
+    }
+    :interrupted(_) => @broke_down_at = entry.at
+    :ruled(:happened) => {
+      @done[@done.size - 1].end = @broke_down_at
+      @known_done_at = entry.at
+    }
+    :ruled(:redo) => _ = @done.pop()
+    else => {}
+  }
+}
 
 fn Story.name(self, id: InstrumentId) -> Str { @lab.instruments[Int(id)].name }
 fn Story.last_slot(self) -> Slot { @done[@done.size - 1] }
@@ -45,15 +78,17 @@ fn Story.limit_before(self, step: Int) -> Text {
   "{gap.min} to {longest} minutes after {@steps[step - 1].action}"
 }
 
-fn Story.ending(self, journal: [Entry]) -> Text {
-  if journal.any(entry => entry.event == :spoiled) {
+fn Story.ending(self) -> Text {
+  if @last is some(:spoiled) {
     "LOST, as {@next_action()} had to start {@limit_before(@done.size)}"
-  } else if journal.any(entry => entry.event is :interrupted(_)) {
+  } else if @last is some(:interrupted(_)) {
     "IN DOUBT, as {@last_action()} may have happened"
+  } else if @last is some(:ruled(:discard)) {
+    "DISCARDED, as {@last_action()} may have happened"
   } else if @done.size < @steps.size {
     "WAITING at a stable point, as {@next_action()} wasn't booked"
   } else {
-    "finished at minute {@last_slot().end}"
+    "finished at minute {@known_done_at}"
   }
 }
 
@@ -86,7 +121,10 @@ fn Story.line_for(self, event: Event) -> Text {
     :turned_away(slot) => "missed {@route([slot])}, as {@name(slot.instrument)} is broken"
     :interrupted(_) => "{@name(@last_slot().instrument)} broke down during {@last_action()}, "
       + "so the sample is set aside for a chemist"
-    :ruled(_) => panic("the random labs have no rulings")
+    :ruled(:happened) =>
+      "a chemist rules that {@last_action()} happened, and ended at {@broke_down_at}"
+    :ruled(:redo) => "a chemist rules that {@last_action()} is to be done again"
+    :ruled(:discard) => "a chemist discards the sample"
     :spoiled =>
       "spoiled: {@last_action()} ended at {@last_slot().end}, and {@next_action()} hasn't begun"
   }

@@ -50,7 +50,7 @@ pub fn Reasons.check(self, run: Simulation, wiretap: Wiretap, demand: Demand, no
     before = @before.get(card.sample) else Standing {}
     for at in before.entries..sample.journal.size {
       entry = sample.journal[at]
-      keeper = keeper_after(sample.journal[..=at])
+      keeper = keeper_after(run.lab, sample.journal[..=at])
       known = Knowledge { lab: run.lab, wiretap, demand, sample: card.sample, keeper, now }
       if entry.event is :alarm(listener, silent) {
         expect listener == keeper and not known.is_in_touch(silent)
