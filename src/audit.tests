@@ -12,7 +12,7 @@ import ./audit/releases { Releases }
 import ./audit/requests { check_requests }
 import ./audit/rescues { Rescues }
 import ./audit/wiretap { Wiretap }
-import ./chemist { Decision }
+import ./chemist { Decision, Doubt, Ruling }
 import ./lab { Lab }
 import ./recipe { InstrumentId, Slot, Step }
 import ./report
@@ -381,4 +381,39 @@ test "the random labs reach every kind of ruling, and all that can follow one" {
   }
 
   expect sequels.has((:happened, none)) and sequels.has((:discard, none))
+}
+
+// Runs a lab with and without one more ruling, side by side, until the minute when that's given.
+fn check_same_until(lab: Lab, seed: Int, ruling: Ruling, given_at: Int) {
+  var without = Simulation.new(lab, seed)
+  var added = Simulation.new(Lab { ..lab, rulings: lab.rulings + [ruling] }, seed)
+  while without.now < given_at * 60 {
+    without.advance()
+    added.advance()
+    expect added.samples().map(sample => sample.journal)
+      == without.samples().map(sample => sample.journal)
+    if without.is_over { return }
+    expect not added.is_over and added.outbox == without.outbox
+    expect added.network.sent == without.network.sent and added.network.lost == without.network.lost
+  }
+}
+
+test "adding a ruling at the lab's end changes nothing before it's given" (
+  seed: u32,
+  decision: Decision,
+  after: u8,
+) {
+  set_time_limit(120s)
+  lab = random_lab(seed, Shape { breakdowns: 10, endless_percent: 10, max_rulings: 1 })
+  ended = simulation.run(lab, seed)
+  for sample in ended.samples() {
+    card = sample.card
+    if card.doubt() is some(doubt) {
+      check_same_until(lab, seed, Ruling { doubt, decision, after }, card.interrupted_at + after)
+    } else if Int(card.sample) == 0 {
+      // This one is never given, so the whole run is the same.
+      doubt = Doubt { sample: card.sample, action: card.steps[0].action }
+      check_same_until(lab, seed, Ruling { doubt, decision, after }, ended.now / 60 + 1)
+    }
+  }
 }
