@@ -12,13 +12,25 @@ pub data Ruling { doubt: Doubt, decision: Decision, after: Minutes }
 data Pending { due: Minute, ruling: Ruling }
 
 pub type Chemist {
+  pub readonly written: ProofOnly<List<Ruling>>,
   pub readonly unused: List<Ruling>,  // In the order written.
   pending: List<Pending> = [],
   pub readonly given: List<Ruling> = [],
   pub readonly last_due: Minute = 0,  // The minute of the last ruling that's given or on its way.
 }
+  // Each line is unused, on its way or given. So none is given twice, and none is made up.
+  claim every line: Ruling {
+    @unused.count(ruling => ruling == line)
+        + @pending.count(next => next.ruling == line)
+        + @given.count(ruling => ruling == line)
+      == @written.count(ruling => ruling == line)
+  }
+  claim every method { @written == old @written }
+  claim every method except [give_ruling] { @given == old @given }
 
-pub fn Chemist.new(take rulings: List<Ruling>) -> Chemist { Chemist { unused: rulings } }
+pub fn Chemist.new(take rulings: List<Ruling>) -> Chemist {
+  Chemist { written: proof_only(rulings), unused: rulings }
+}
 
 pub fn Chemist.has_ruling_on_its_way(self) -> Bool { not @pending.is_empty() }
 
@@ -33,6 +45,8 @@ pub fn Chemist.ask(edit self, now: Minute, doubt: Doubt) {
 
 // Gives one of the rulings that are due, in the order of the lab's samples.
 pub fn Chemist.give_ruling(edit self, now: Minute) -> Ruling? {
+  claim @given == if result is some(ruling) { old @given + [ruling] } else { old @given }
+
   at = try @pending.find_min_by(next => (next.due, Int(next.ruling.doubt.sample)))
   if @pending[at].due > now { return none }
   ruling = @pending.remove(at).ruling

@@ -30,6 +30,8 @@ pub type Simulation {
 }
   claim every i, instrument in @instruments { Int(instrument.id) == i }
 
+  claim @chemist.written == @lab.rulings
+
   // A sample stays on a rack until it has no slots, and none left to give back.
   claim every sample in @settled {
     sample.card.state is :finished | :spoiled | :in_doubt | :discarded
@@ -101,6 +103,11 @@ pub fn Simulation.advance(edit self) {
   // Steps begin and end by the lab's clock.
   claim before Card.begin_step(_, minute) { minute * 60 == old @now }
   claim before Card.end_step_if_due(_, minute) { minute * 60 == old @now }
+  claim before Card.interrupt(_, minute) { minute * 60 == old @now }
+
+  // Only a ruling settles a step in doubt, and the run waits for any that's on its way.
+  claim never uses Card.follow_ruling except [Simulation.give_rulings]
+  claim if @is_over and not old @is_over { not @chemist.has_ruling_on_its_way() }
 
   // A sample is turned away only from an instrument that's broken when its slot comes.
   claim before Card.miss_slot(card) {
@@ -194,6 +201,13 @@ fn Simulation.load_arrivals(edit self, now: Minute) {
 // all.
 fn Simulation.give_rulings(edit self, now: Minute) {
   claim if (old self).has_ended_steps(now) { @has_ended_steps(now) }
+
+  // Each ruling that a card follows is one that the chemist has just given, and it's followed once.
+  claim before Card.follow_ruling(_, ruling) {
+    last Chemist.give_ruling(_, _) returned some(ruling)
+  }
+
+  claim Card.follow_ruling.calls.size == @chemist.given.size - (old @chemist).given.size
 
   while @chemist.give_ruling(now) is some(ruling) {
     var sample = @fetch(ruling.doubt.sample)
