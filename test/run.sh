@@ -59,3 +59,23 @@ network delays 3600 to 3600 seconds
 END
 expect_exit 0 "$PROGRAM" largest.lab
 expect_text out 'a (slow): finished at minute 4000122'
+
+# The latest ruling that a lab file allows.
+cat > late.lab <<'END'
+instrument mixer can mix
+recipe slow
+  step mix 1000000
+sample a slow
+break mixer at 999999 until 1000000
+ruling a mix redo after 1000000
+END
+expect_exit 0 "$PROGRAM" late.lab
+expect_text out 'a (slow): finished at minute 3000001'
+
+# The backlog again, with a ruling ready for every sample. None is left in doubt.
+{
+  cat backlog.lab
+  seq 500 | sed 's/.*/ruling s& heat happened after 30/'
+} > ruled.lab
+expect_exit 0 "$PROGRAM" ruled.lab
+expect_text out ' 0 in doubt, 0 waiting, 0 discarded.'
