@@ -29,6 +29,7 @@
   order of the `sample` lines.
 - The chemist puts the sample last on the rack of the first listed instrument that works, or of the
   first listed if none does. No line is printed for that, and the instrument is told of no breakdown.
+  A sample that's finished or discarded goes there too, and gives back any slots left from there.
 - After `happened` or `redo`, a sample at a stable point books as usual, and any other needs a rescue.
   If the ruling comes at or after its limit, it spoils in the ruling's minute.
 - A ruling isn't a booking. It doesn't end a wait after a refusal, or show a reason a second time.

@@ -19,9 +19,10 @@ The first run begins like this, and goes on to a loss:
         10  RESCUED: rebooked react on reactor-2 18-38, quench on reactor-2 38-42
         18  ran react on reactor-2 18-38, after 10 minutes (limit: 10 to 30)
 
-A sample ends as finished, LOST (it spoiled), IN DOUBT (an instrument broke down during its step) or
-WAITING (it's safe at a stable point, but couldn't be booked). With no file, the lab is read from
-standard input. The exit code is 0 for any completed run, 2 for bad input and 3 if output was lost.
+A sample ends as finished, LOST (it spoiled), IN DOUBT (an instrument broke down during its step, and
+no chemist ruled on it), DISCARDED (by a chemist) or WAITING (it's safe at a stable point, but
+couldn't be booked). With no file, the lab is read from standard input. The exit code is 0 for any
+completed run, 2 for bad input and 3 if output was lost.
 
 ## A lab file
 Times are whole minutes from 0 to 1,000,000, and `#` starts a comment.
@@ -34,10 +35,25 @@ Times are whole minutes from 0 to 1,000,000, and `#` starts a comment.
 | `wait MIN to MAX` | The next step has to start this long after the last one ends, or the sample spoils. |
 | `stable [at least MINUTES]` | The sample keeps for any time here, as it does before and after its recipe. |
 | `sample NAME RECIPE [at MINUTE]` | A sample of a recipe that's listed above it, and when it arrives. |
+| `ruling SAMPLE ACTION happened\|redo\|discard after MINUTES` | A chemist's answer, for a sample that's listed above it and an action in its recipe. |
 | `break INSTRUMENT at MINUTE [until MINUTE]` | The instrument stops and goes silent. |
 | `cut INSTRUMENT at MINUTE [until MINUTE]` | The instrument works, but can't send to or hear from the others. |
 | `network loses N%`, `network repeats N%` | The share of messages that are lost or doubled. The default is none. |
 | `network delays MIN to MAX seconds` | How long a message takes, up to 3,600. The default is one second. |
+
+## Rulings
+A `ruling` is given that many minutes after a breakdown puts that sample's step of that action in
+doubt. Each line is used once at most, and lines for the same sample and action are used in the order
+written. With none left, the sample stays IN DOUBT.
+
+- `happened`: the step counts as done, and the next gap counts from the breakdown. If it was the last
+  step, the sample is finished at the ruling's minute.
+- `redo`: the step is booked again in full, on any capable instrument. Its gap still counts from the
+  end of the step before.
+- `discard`: the sample ends as DISCARDED.
+
+The sample's limits keep running while it waits, so a late ruling can find it spoiled. If the lab has
+any `ruling` line, the totals also count the samples discarded, and the rulings given and unused.
 
 ## How the instruments agree
 They all follow the same rules (src/instrument.stet), and none is in charge.
@@ -68,13 +84,18 @@ Proved:
   through to the next stable point.
 - A calendar never promises the same time to two samples, and an instrument runs one step at a time.
   One sample's old and new slots may overlap during a rescue, and only one of them is used.
-- A card's steps begin in the recipe's order, each at most once. A card that's marked spoiled or in
-  doubt never begins another.
+- A card's steps begin in the recipe's order. One begins again only after a `redo`, and once for each.
+  A card that's marked spoiled or discarded never begins another, and nor does one in doubt until
+  there's a ruling.
+- Each ruling that a card follows is one of the lab's lines, and no line is used twice. A run doesn't
+  end while one is on its way. Which line is chosen, and when it's given, are only tested.
+- No ruling stretches a limit. Every step begins within its gap, which counts from the breakdown if
+  the step before was ruled to have happened, and isn't restarted by a `redo`.
 - An instrument is broken in just the minutes that the lab gives. A breakdown puts the sample that it
   was working on in doubt, and no other. No step runs on a broken instrument.
 - A sample that's under way keeps a route to the next stable point, unless its step is interrupted or
-  an instrument is broken when its slot comes. It can spoil only after missing a slot in that way, so
-  the network alone spoils nothing.
+  an instrument is broken when its slot comes. It can spoil only after one of those, so the network
+  alone spoils nothing.
 - An instrument asks only for what a card wants. It answers the sender with its calendar's verdict,
   for that sample and revision, and credits a grant only to the instrument that sent it. The network
   never makes up or changes a message.
@@ -95,6 +116,7 @@ Checked on every call:
   It's proved that this check is right, and that a card holds no other kind of route.
 - An instrument begins a step only if it's working, is idle and has the slot in its calendar. The
   proofs that it runs one step at a time, and none while broken, rest on this check.
+- A card follows a ruling only if it's in doubt, and the ruling names its sample and that step's action.
 
 Only tested:
 - The planner finds slots whenever there are any. It's compared with a search of every start time.
@@ -104,8 +126,10 @@ Only tested:
     decides which goes first, so there's no fixed limit on how long that takes.
   - A stable sample never sets out on a route through an instrument that has gone silent, or has
     just been found broken from the sample's rack.
-  - A loss comes exactly at its limit. Every line of the report agrees with the lab and the run,
-    including the limit that's named for a loss.
+  - A loss comes exactly at its limit, or at the ruling if that's later. Every line of the report
+    agrees with the lab and the run, including the limit that's named for a loss.
+  - Each doubt gets the next ruling that's written for it, on time, and the sample goes on the right
+    rack. Adding a ruling at the lab's end changes no message or event before it's given.
   - Each alarm, and each reason for not booking, agrees with what the instrument had been told.
   - If at most half the messages are lost, a sample is left waiting only when a step of its next
     chain has no working instrument within reach of its rack.
@@ -120,4 +144,5 @@ Only tested:
 
 A backlog of 1,000 eight-step samples on 12 instruments takes about five seconds to simulate. The
 time grows with the square of the backlog. Idle time is simulated too, at a cost that grows with the
-square of the instruments: a second for two weeks on 12, and ten seconds for a day on 100.
+square of the instruments: a second for two weeks on 12, and ten seconds for a day on 100. That
+includes the wait for a ruling, so one after 1,000,000 minutes takes half a minute on 12.
