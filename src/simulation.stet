@@ -210,6 +210,8 @@ fn Simulation.give_rulings(edit self, now: Minute) {
   claim Card.follow_ruling.calls.size == @chemist.given.size - (old @chemist).given.size
 
   while @chemist.give_ruling(now) is some(ruling) {
+    invariant if (old self).has_ended_steps(now) { @has_ended_steps(now) }
+
     var sample = @fetch(ruling.doubt.sample)
     sample.follow_ruling(now, ruling)
     keeper = @instruments.find_where(instrument => instrument.is_working) else 0
@@ -219,6 +221,10 @@ fn Simulation.give_rulings(edit self, now: Minute) {
 
 // A sample that was set aside is still on a rack if it has slots to give back.
 fn Simulation.fetch(edit self, id: SampleId) -> Sample {
+  claim every minute: Int {
+    if (old self).has_ended_steps(minute) { @has_ended_steps(minute) }
+  }
+
   for edit instrument in @instruments {
     var found = instrument.take_from_rack(sample => sample.card.sample == id)
     if found.pop() is some(sample) { return sample }
