@@ -1,5 +1,9 @@
 # Notes
 
+## Open questions
+- Should the report say so when a hold is what keeps a sample from being rescued? The ticket adds no
+  such line, so today the reason reads "no free slot", even if an instrument stands free.
+
 ## Rules that must always hold
 1. My sample leaves a stable point only with confirmed slots all the way to the next one.
 2. Every slot booked for my sample is on a capable instrument, for the step's whole length, and
@@ -16,6 +20,7 @@
     through to a stable point.
 11. With the same seed, adding a ruling at the lab's end changes nothing that happens before it's
     given.
+12. None of my sample's steps starts while it's on hold.
 
 ## Other rules that a user would notice
 - Carrying a sample takes no time, racks have no limit, and all the instruments share one clock.
@@ -45,6 +50,11 @@
   leaves later time free for rescues.
 - A sample gets the plan that ends its chain soonest, and then the one with the shortest gaps,
   counting from the last step back. Ties go to the instrument that's listed first.
+- A hold rules out start times for every step of a chain. So a sample stays at its stable point until
+  the whole chain fits, and it may set out before a hold if a step or a gap can span it.
+- A hold doesn't stop a sample's limits, and a rescue has to keep to it too. So after a breakdown, a
+  sample can spoil while it's on hold. A rescue books at once, even for a time after the hold.
+- A stable sample whose next step is on hold shows no reason for not booking until it's time to book.
 - On one rack, rescues choose first, in order of their deadlines. Other samples choose in order of
   arrival. Between racks, the first request to arrive wins.
 - A rescue never takes a slot that's promised to another sample, even a stable one.
@@ -66,9 +76,13 @@
   instrument turns out to have been working.
 - A slot that's given back is freed even if the same request asks for new time and is refused.
 - A slot that a cut keeps from being given back stays taken until it ends, and the run waits for it.
-- "No free slot" counts only the instruments that are answering, going by their latest calendars.
+- "No free slot" counts only the instruments that are answering, going by their latest calendars,
+  and only the start times at which the sample isn't on hold.
 - A reason for not booking is shown once between one booking and the next.
 - A run ends when no sample can go further, or a day after the last thing that was due to happen.
   On a network so slow that 200 round trips take more than a day, it waits for that long.
 - A run waits for a ruling that's on its way, however long, but not for an unused one. The ruling
   counts as a thing that was due to happen, and other samples keep trying to book in the meantime.
+- The end of a hold counts as a thing that's due to happen for as long as its sample has steps to
+  begin, even if the hold is yet to start and the sample can't be booked anyway. It doesn't count for
+  a sample that's finished, lost, discarded, or in doubt with no ruling on its way.
