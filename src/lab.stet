@@ -1,10 +1,18 @@
-// Reads a lab file, which lists the instruments, recipes, samples, faults and rulings of one run.
+// Reads a lab file, which lists the instruments, recipes, samples, holds, faults and rulings.
 import ./chemist { Decision, Doubt, Ruling }
+import ./hold { Hold }
 import ./network { Conditions, Delay, Outage, Percent }
 import ./recipe { Gap, InstrumentId, Minute, Minutes, SampleId, Step }
 
 pub data InstrumentSpec { name: Text, actions: List<Text> }
-pub data SampleSpec { name: Text, recipe: Text, steps: List<Step>, arrives: Minute }
+
+pub data SampleSpec {
+  name: Text,
+  recipe: Text,
+  steps: List<Step>,
+  arrives: Minute,
+  holds: List<Hold> = [],  // In the order written.
+}
 
 // An InstrumentId or a SampleId is a position in these lists.
 pub data Lab {
@@ -79,6 +87,7 @@ fn Reader.read_line(edit self, words: [Str], line: Int) {
     ["stable", "at", "least", low] => @add_gap(Gap { min: minutes(low) })
     ["sample", name, recipe] => @add_sample(name, recipe, 0)
     ["sample", name, recipe, "at", time] => @add_sample(name, recipe, minutes(time))
+    ["hold", name, "at", from, "until", until] => @add_hold(name, minutes(from), minutes(until))
     ["ruling", name, action, word, "after", time] => {
       decision = Decision.from_name(word) else fail usage("ruling")
       @lab.rulings.push(Ruling { doubt: @doubt(name, action), decision, after: minutes(time) })
@@ -106,10 +115,11 @@ fn usage(keyword: Str) -> Problem {
     "wait" => "`wait MIN to MAX`"
     "stable" => "`stable [at least MINUTES]`"
     "sample" => "`sample NAME RECIPE [at MINUTE]`"
+    "hold" => "`hold SAMPLE at MINUTE until MINUTE`"
     "ruling" => "`ruling SAMPLE ACTION happened|redo|discard after MINUTES`"
     "network" => "`network loses N%`, `network repeats N%` or `network delays MIN to MAX seconds`"
     "break" | "cut" => "`{keyword} INSTRUMENT at MINUTE [until MINUTE]`"
-    else => "instrument, recipe, step, wait, stable, sample, ruling, network, break or cut"
+    else => "instrument, recipe, step, wait, stable, sample, hold, ruling, network, break or cut"
   }
 
   problem("expected {form}")
@@ -162,9 +172,19 @@ fn Reader.add_sample(edit self, name: Str, recipe: Str, arrives: Minute) {
   @lab.samples.push(SampleSpec { name, recipe, steps, arrives })
 }
 
-fn Reader.doubt(self, name: Str, action: Str) -> Doubt {
-  id = @lab.samples.find_where(sample => sample.name == name)
+fn Reader.find_sample(self, name: Str) -> Size {
+  @lab.samples.find_where(sample => sample.name == name)
     else fail problem("there's no sample {name} above this line")
+}
+
+fn Reader.add_hold(edit self, name: Str, from: Minute, until: Minute) {
+  id = @find_sample(name)
+  if until <= from { fail problem("`until` has to be later than `at`") }
+  @lab.samples[id].holds.push(Hold { from, until })
+}
+
+fn Reader.doubt(self, name: Str, action: Str) -> Doubt {
+  id = @find_sample(name)
   listed = @lab.samples[id]
   if not listed.steps.any(step => step.action == action) {
     fail problem("recipe {listed.recipe} has no step {action}")

@@ -25,6 +25,8 @@ const every_kind_of_line = """
   break oven at 12
   cut mixer at 3 until 8
   ruling b dry redo after 4
+  hold b at 20 until 40
+  hold b at 5 until 25
   """
 
 test "every kind of line is read" {
@@ -38,6 +40,7 @@ test "every kind of line is read" {
   expect lab.network == Conditions { loss: 20, repeats: 5, min_delay: 2, max_delay: 9, cuts }
   doubt = Doubt { sample: SampleId(1), action: "dry" }
   expect lab.rulings == [Ruling { doubt, decision: :redo, after: 4 }]
+  expect lab.samples[1].holds == [Hold { from: 20, until: 40 }, Hold { from: 5, until: 25 }]
 }
 
 test "a file from Windows reads the same" {
@@ -99,4 +102,30 @@ test complaint_about_ruling {
   "s mix redo at 1"             => ruling_form
   "s mix redo"                  => ruling_form
   "s mix redo after 1 minute"   => ruling_form
+}
+
+// What's wrong with a hold on line 5, between the samples s and t.
+fn complaint_about_hold(words: Str) -> Text {
+  complaint("step mix 1;sample s r;hold {words};sample t r")
+}
+
+const hold_form = "5: expected `hold SAMPLE at MINUTE until MINUTE`"
+
+test complaint_about_hold {
+  "s at 0 until 1"            => "none"
+  "s at 999999 until 1000000" => "none"
+  "s at 0 until 1000001"      => "5: expected whole minutes from 0 to 1000000, not `1000001`"
+  "s at -1 until 5"           => "5: expected whole minutes from 0 to 1000000, not `-1`"
+  "s at 5 until 5"            => "5: `until` has to be later than `at`"
+  "s at 5 until 4"            => "5: `until` has to be later than `at`"
+  "t at 0 until 5"            => "5: there's no sample t above this line"
+  "s at 5"                    => hold_form
+  "s until 5"                 => hold_form
+  "s at 0 to 5"               => hold_form
+  "s at 0 until 5 minutes"    => hold_form
+}
+
+test "the complaint about an unknown keyword lists every keyword" {
+  expect complaint("step mix 1;pause s")
+    == "4: expected instrument, recipe, step, wait, stable, sample, hold, ruling, network, break or cut"
 }
