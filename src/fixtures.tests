@@ -1,5 +1,6 @@
 // A small lab that several modules' tests share.
 import ./card { Card }
+import ./hold { Hold }
 import ./recipe { Gap, InstrumentId, SampleId, Slot, Step }
 import ./sample { Sample }
 
@@ -23,5 +24,7 @@ pub fn mix_heat_mix() -> List<Step> {
 pub fn slot(instrument: InstrumentId, start: Int, end: Int) -> Slot {
   Slot { instrument, start, end }
 }
+
+pub fn held(from: Int, until: Int) -> Hold { Hold { from, until } }
 
 pub fn new_sample(id: Int) -> Sample { Sample.new(Card.new(SampleId(id), mix_heat_mix(), 0)) }

@@ -3,6 +3,7 @@
 // Taking the first free slot for each step isn't enough, since a maximum gap can force an earlier
 // step to wait. So a forward pass works out every time at which each step could start, and a
 // backward pass picks from those. If there's a way to meet the limits, it's found.
+import ./hold { Hold, during }
 import ./recipe { InstrumentId, Minute, Slot, Step }
 
 // The start times from `first` to `last`, inclusive.
@@ -11,8 +12,9 @@ pub data Window { first: Minute, last: Minute }
 // Stands for no upper limit. It's far beyond any run, and leaves room to add a recipe's minutes.
 pub const forever = 1 << 60
 
-// The instruments that can be asked, and the slots that other samples have on them.
-pub data Availability { instruments: List<InstrumentId>, taken: List<Slot> }
+// The instruments that can be asked, the slots that other samples have on them, and this sample's
+// holds, merged.
+pub data Availability { instruments: List<InstrumentId>, taken: List<Slot>, holds: [Hold] = [] }
 
 // `blocked` holds the position in the chain of the first step that has no slot.
 pub type Plan = found(List<Slot>) | blocked(Size)
@@ -27,7 +29,7 @@ pub fn plan(chain: [Step], start: Window, availability: Availability) -> Plan {
   var openings = List<List<Opening>>()
   for i, step in chain {
     windows = if i == 0 { [start] } else { windows_after(openings[i - 1], chain[i - 1], step) }
-    openings.push(openings_for(step, windows, availability))
+    openings.push(openings_for(step, outside_holds(windows, availability.holds), availability))
     if openings[i].is_empty() { return :blocked(i) }
   }
 
@@ -50,6 +52,26 @@ fn windows_after(openings: [Opening], step: Step, next: Step) -> List<Window> {
   }
 
   windows
+}
+
+// What's left of the windows once the holds are cut out of them.
+fn outside_holds(windows: [Window], holds: [Hold]) -> List<Window> {
+  claim every part in result {
+    any window in windows { window.first <= part.first }
+  }
+
+  var parts = List<Window>()
+  for window in windows {
+    var first = window.first
+    for hold in during(holds, window.first, window.last) {
+      if first < hold.from { parts.push(Window { first, last: hold.from - 1 }) }
+      first = max(first, hold.until)
+    }
+
+    if first <= window.last { parts.push(Window { first, last: window.last }) }
+  }
+
+  parts
 }
 
 fn openings_for(step: Step, windows: [Window], availability: Availability) -> List<Opening> {

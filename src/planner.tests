@@ -1,5 +1,6 @@
 import random
-import ./fixtures { mix_heat_mix, mixer, oven, slot, spare_oven }
+import ./fixtures { held, mix_heat_mix, mixer, oven, slot, spare_oven }
+import ./hold { merge }
 import ./recipe { Gap, check_route }
 
 const any_time = Window { first: 0, last: forever }
@@ -27,7 +28,21 @@ test "a plan that fails names the step that has no slot" {
   expect plan_mix_and_heat([mixer, oven], [slot(oven, 0, 35)], now) is :found(_)
 }
 
+fn plan_around(holds: [Hold]) -> Plan {
+  plan(mix_heat_mix()[..2], any_time, Availability { instruments: [mixer, oven], taken: [], holds })
+}
+
+test "a step may run into a hold, and start in the minute that it ends" {
+  expect plan_around([held(1, 15), held(16, 99)]) == :found([slot(mixer, 0, 5), slot(oven, 15, 35)])
+}
+
+test "a chain spans a hold if its gap can, and otherwise waits for the hold to end" {
+  expect plan_around([held(10, 44)]) == :found([slot(mixer, 9, 14), slot(oven, 44, 64)])
+  expect plan_around([held(10, 45)]) == :found([slot(mixer, 45, 50), slot(oven, 60, 80)])
+}
+
 fn is_open(availability: Availability, wanted: Slot) -> Bool {
+  if availability.holds.any(hold => hold.from <= wanted.start < hold.until) { return false }
   availability.instruments.has(wanted.instrument) and availability.taken.all(other => {
     other.instrument != wanted.instrument or other.end <= wanted.start or wanted.end <= other.start
   })
@@ -66,19 +81,28 @@ fn random_slot(edit rng: random.Rng) -> Slot {
   slot(InstrumentId(rng.below(3)), start, start + 1 + rng.below(8))
 }
 
+fn random_hold(edit rng: random.Rng) -> Hold {
+  from = rng.below(30)
+  held(from, from + 1 + rng.below(4))
+}
+
 test "the planner agrees with a search of every start time" (seed: u64) {
   var rng = random.new(seed)
+  max_holds = each(0, 6)
   for _ in 0..50 {
+    holds = List.filled_by(rng.between(0, max_holds), _ => random_hold(edit rng))
     chain = List.filled_by(1 + rng.below(4), _ => random_step(edit rng))
     availability = Availability {
       instruments: rng.sample([mixer, oven, spare_oven], 2 + rng.below(2)),
       taken: List.filled_by(rng.below(12), _ => random_slot(edit rng)),
+      holds,
     }
 
     gap = chain[0].gap_before
     start = Window { first: gap.min, last: gap.max else 0 }
     expected = soonest_end(chain, start.first, start.last, availability)
-    match plan(chain, start, availability) {
+    merged = merge(holds)
+    match plan(chain, start, Availability { ..availability, holds: merged }) {
       :blocked(_) => expect expected is none
       :found(slots) => {
         expect slots.last()?.end == expected and check_route(chain, 0, 0, slots)
