@@ -9,6 +9,7 @@
 import ./calendar { Calendar, Request }
 import ./card { Card }
 import ./chemist { Ruling }
+import ./hold { Hold }
 import ./recipe { InstrumentId, Minute, SampleId, Slot, Step }
 
 pub type Agreement {
@@ -105,13 +106,14 @@ pub fn Agreement.new(
   sample: SampleId,
   steps: [Step],
   arrived: Minute,
+  holds: [Hold],
   instrument: InstrumentId,
   take calendar: Calendar,
 ) -> Agreement {
   require calendar.revision(sample) == 0
   proved require every held in calendar.bookings { held.sample != sample }
 
-  Agreement { card: Card.new(sample, copy steps, arrived), instrument, calendar }
+  Agreement { card: Card.new(sample, copy steps, arrived, copy holds), instrument, calendar }
 }
 
 pub fn Agreement.send_request(edit self) { @requests.push(@card.request_for(@instrument)) }

@@ -167,7 +167,7 @@ fn check_journal(lab: Lab, sample: Sample) {
         expect first_working(lab, entry.at) == to
       }
       :alarm(_, silent) => expect confirmed.any(slot => slot.instrument == silent)
-      :setback(_) => {}
+      :on_hold(_) | :setback(_) => {}
     }
   }
 

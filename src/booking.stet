@@ -1,6 +1,7 @@
 // How an instrument chooses which slots to ask for, for the samples on its rack.
 import ./calendar { Booking }
 import ./card { Card }
+import ./hold { Hold, first_free }
 import ./network { Second }
 import ./peers { Peers, tick_seconds }
 import ./planner { Availability, Window, forever, plan }
@@ -24,8 +25,8 @@ type Round {
   put_off: List<Need> = [],
 }
 
-// A chain, and the first minute at which it could start.
-data Need { chain: List<Step>, first: Minute }
+// A chain, the first minute at which it could start, and the holds that it has to fit around.
+data Need { chain: List<Step>, first: Minute, holds: List<Hold> }
 
 // Reacts to any silent instrument that the sample is counting on.
 pub fn watch(edit sample: Sample, keeper: InstrumentId, peers: Peers, now: Second) {
@@ -105,9 +106,9 @@ fn Round.propose(edit self, edit card: Card, slots: [Slot]) {
   @add(card, slots)
 }
 
-fn Round.availability(self, card: Card) -> Availability {
+fn Round.availability(self, card: Card, holds: [Hold]) -> Availability {
   others = @bookings.filter(booking => booking.sample != card.sample)
-  Availability { instruments: @answering, taken: others.map(booking => booking.slot) }
+  Availability { instruments: @answering, taken: others.map(booking => booking.slot), holds }
 }
 
 // Whether some step of the sample's chain has only silent instruments. If so, that's noted.
@@ -126,21 +127,26 @@ fn Round.propose_departure(edit self, edit sample: Sample) {
     sample.card.starts_after(@now / 60)
   }
 
-  first = max(sample.card.earliest_start(), @unhurried_start())
+  holds = sample.merged_holds
+  first = first_free(holds, max(sample.card.earliest_start(), @unhurried_start()))
   if first > @latest_start() or @lacks_instrument(edit sample) { return }
 
   // Once one sample has been put off, there's no use in planning for others with the same need.
   chain = chain_from(sample.card.steps, sample.card.begun.size)
-  if @put_off.any(need => need.first == first and need.chain == chain) { return }
+  if @put_off.any(need => need.first == first and need.holds == holds and need.chain == chain) {
+    return
+  }
 
-  match plan(chain, Window { first, last: forever }, @availability(sample.card)) {
+  match plan(chain, Window { first, last: forever }, @availability(sample.card, holds)) {
     :found(slots) if slots[0].start <= @latest_start() => @propose(edit sample.card, slots)
-    else => @put_off.push(Need { chain, first })
+    else => @put_off.push(Need { chain, first, holds })
   }
 }
 
 // Whether a rescue that sits out this tick could still be granted its slots if it asks on the next.
-fn Round.can_put_off_rescue(self, card: Card, deadline: Minute) -> Bool {
+fn Round.can_put_off_rescue(self, sample: Sample, deadline: Minute) -> Bool {
+  card = sample.card
+
   // Even with no delay, a request that's sent as a minute begins is too late for that minute.
   answered = (@now + tick_seconds + max(@peers.round_trip(), 1)).ceil_div(60)
 
@@ -150,7 +156,8 @@ fn Round.can_put_off_rescue(self, card: Card, deadline: Minute) -> Bool {
   }
 
   window = Window { first: max(card.earliest_start(), answered), last: deadline }
-  plan(chain_from(card.steps, card.begun.size), window, @availability(card)) is :found(_)
+  availability = @availability(card, sample.merged_holds)
+  plan(chain_from(card.steps, card.begun.size), window, availability) is :found(_)
 }
 
 // Proposes new slots for the rest of a chain that's under way. It leaves as much of the usual time
@@ -161,12 +168,12 @@ fn Round.propose_rescue(edit self, edit sample: Sample, deadline: Minute) {
   }
 
   is_waiting = not sample.rescue_backoff.is_over(@now)
-  if is_waiting and @can_put_off_rescue(sample.card, deadline) { return }
+  if is_waiting and @can_put_off_rescue(sample, deadline) { return }
 
   if @lacks_instrument(edit sample) { return }
   next = sample.card.begun.size
   chain = chain_from(sample.card.steps, next)
-  availability = @availability(sample.card)
+  availability = @availability(sample.card, sample.merged_holds)
   soonest = max(sample.card.earliest_start(), @now / 60 + 1)
 
   var first = max(soonest, min(@unhurried_start(), deadline))

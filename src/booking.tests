@@ -1,5 +1,5 @@
 import random
-import ./fixtures { mixer, new_sample, oven, slot, spare_oven }
+import ./fixtures { held, mixer, new_sample, oven, slot, spare_oven }
 import ./network { Delay }
 import ./peers { Bulletin }
 import ./recipe { SampleId }
@@ -49,9 +49,23 @@ test "nothing is proposed while a later step has no instrument, and that's noted
   expect rack[0].journal.map(entry => entry.event) == [:setback(:no_instrument(1))]
 }
 
+test "a sample that's put off by its hold doesn't keep those behind it waiting" {
+  // The second hold leaves the mixing free to start, but not the heating.
+  var rack = [new_sample(0, [each(held(0, 100), held(14, 100))]), new_sample(1)]
+  propose_for_rack(edit rack, heard([mixer, oven], 600), 600)
+  expect rack.map(sample => sample.card.proposal.first()?.start) == [none, 12]
+}
+
+test "a sample on hold gives no reason for not booking until it's time to book" {
+  var rack = [new_sample(0, [held(0, 16)])]
+  for now in [600, 660] { propose_for_rack(edit rack, heard([mixer], now), now) }
+  expect rack[0].journal.map(entry => (entry.at, entry.event))
+    == [(11, :setback(:no_instrument(1)))]
+}
+
 // A sample whose mixing ended at this minute, and which has since lost its slot in the oven.
-fn stranded(id: Int, mixed_at: Minute) -> Sample {
-  var sample = new_sample(id)
+fn stranded(id: Int, mixed_at: Minute, holds: [Hold] = []) -> Sample {
+  var sample = new_sample(id, holds)
   sample.card.propose([
     slot(mixer, mixed_at - 5, mixed_at),
     slot(oven, mixed_at + 10, mixed_at + 30),
@@ -87,6 +101,17 @@ test "however long its wait, a rescue asks on the last beat that can be answered
   }
 
   expect rack[0].card.proposal == [slot(spare_oven, 35, 55)]
+}
+
+test "a waiting rescue asks on the last beat before a hold that outlasts its limit" {
+  var rack = [stranded(0, 5, [held(26, 99)])], rng = random.new(1)
+  rack[0].rescue_backoff.record_refusal(1200, round_trip: 1_000_000, edit rng)
+  for now in 1200..25 * 60 by 15 {
+    expect rack[0].card.proposal.is_empty()
+    propose_for_rack(edit rack, heard([mixer, spare_oven], now), now)
+  }
+
+  expect rack[0].card.proposal == [slot(spare_oven, 25, 45)]
 }
 
 test "an instrument that goes silent isn't blamed for not confirming, as it may have" {

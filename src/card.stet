@@ -4,6 +4,7 @@
 // that has the sample can book for it, and no lost or repeated message can start a step.
 import ./calendar { Request }
 import ./chemist { Doubt, Ruling }
+import ./hold { Hold, all_start_outside, check_starts, is_on_hold }
 import ./recipe { InstrumentId, Minute, SampleId, Slot, Step }
 import ./recipe { all_began_in_time, all_fit, check_route, fits, is_route, is_stable_after }
 
@@ -19,6 +20,7 @@ pub unique type Card {
   pub readonly sample: SampleId,
   pub readonly steps: List<Step>,
   pub readonly arrived: Minute,
+  pub readonly holds: List<Hold>,  // As the lab gives them.
   pub readonly state: State = :resting,
   // A slot for each step that has or may have happened. One that a chemist has ruled to have
   // happened ends at its breakdown.
@@ -41,6 +43,11 @@ pub unique type Card {
   claim all_began_in_time(@steps, @arrived, @begun)
   claim @route.is_empty() or is_route(@steps, @begun.size, last_end(@arrived, @begun), @route)
   claim @proposal.is_empty() or is_route(@steps, @begun.size, last_end(@arrived, @begun), @proposal)
+
+  // No step has started during a hold, and none is booked or asked for that would.
+  claim all_start_outside(@holds, @begun)
+  claim all_start_outside(@holds, @route) and all_start_outside(@holds, @proposal)
+  claim every method { @holds == old @holds }
 
   // An instrument counts as unanswered for as long as the proposal lacks its grant.
   claim @proposed_in <= @revision
@@ -110,11 +117,16 @@ pub unique type Card {
 
 fn last_end(arrived: Minute, begun: [Slot]) -> Minute { begun.last()?.end else arrived }
 
-pub fn Card.new(sample: SampleId, take steps: List<Step>, arrived: Minute) -> Card {
+pub fn Card.new(
+  sample: SampleId,
+  take steps: List<Step>,
+  arrived: Minute,
+  take holds: List<Hold>,
+) -> Card {
   require is_stable_after(steps, 0)
-  claim result.missed is none
+  claim result.missed is none and result.holds == old holds
 
-  Card { sample, steps, arrived }
+  Card { sample, steps, arrived, holds }
 }
 
 // The time that the next step's gap is measured from. It's in the future while a step is running.
@@ -197,6 +209,7 @@ fn Card.revise(edit self, changed: [Slot]) {
 pub fn Card.propose(edit self, slots: [Slot]) {
   require @has_steps_to_begin() and @proposal.is_empty()
   require check_route(@steps, @begun.size, @ready(), slots)
+  require check_starts(@holds, slots)
 
   // Asking for a slot doesn't make it count as granted.
   claim @proposal == slots and every slot in slots { @awaits(slot.instrument) }
@@ -253,6 +266,7 @@ pub fn Card.begin_step(edit self, now: Minute) {
   claim @begun == old @begun + [(old @route)[0]] and @route == (old @route)[1..]
   claim is_stable_after(@steps, @begun.size + @route.size)
   claim (old @route)[0].start == now and @state == :running
+  claim not is_on_hold(@holds, now)
 
   @drop_proposal()  // It included this step.
   @begun.push(@route.remove(0))

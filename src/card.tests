@@ -9,7 +9,7 @@ fn Card.grant_all(edit self) {
 }
 
 fn proposing_card() -> Card {
-  var card = Card.new(SampleId(0), mix_heat_mix(), 0)
+  var card = Card.new(SampleId(0), mix_heat_mix(), 0, [])
   card.propose(first_chain)
   card
 }
@@ -63,7 +63,7 @@ test "a rescue is confirmed just when each of its instruments has granted a requ
 ) {
   var steps = mix_heat_mix()
   steps[2].gap_before = Gap { max: 0 }
-  var card = Card.new(SampleId(0), steps, 0)
+  var card = Card.new(SampleId(0), steps, 0, [])
   card.propose(first_chain + [slot(mixer, 35, 40)])
   card.grant_all()
   card.begin_step(0)

@@ -27,4 +27,6 @@ pub fn slot(instrument: InstrumentId, start: Int, end: Int) -> Slot {
 
 pub fn held(from: Int, until: Int) -> Hold { Hold { from, until } }
 
-pub fn new_sample(id: Int) -> Sample { Sample.new(Card.new(SampleId(id), mix_heat_mix(), 0)) }
+pub fn new_sample(id: Int, holds: [Hold] = []) -> Sample {
+  Sample.new(Card.new(SampleId(id), mix_heat_mix(), 0, copy holds))
+}

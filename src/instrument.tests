@@ -98,7 +98,7 @@ test "when a sample is turned away as its rescue runs out, the instrument that w
   var steps = mix_heat_mix()
   steps[2].gap_before = Gap { max: 0 }
   steps[2].capable.push(spare_oven)
-  var sample = Sample.new(Card.new(SampleId(0), steps, 0)), pair = Pair()
+  var sample = Sample.new(Card.new(SampleId(0), steps, 0, [])), pair = Pair()
   sample.card.propose([slot(mixer, 0, 5), slot(oven, 15, 35), slot(mixer, 35, 40)])
   for granter in [mixer, oven] { sample.record_grant(0, granter, sample.card.revision) }
   sample.card.begin_step(0)

@@ -50,6 +50,7 @@ fn broken_limit(card: Card) -> Text {
 fn describe_entry(lab: Lab, card: Card, entry: Entry) -> Text {
   match entry.event {
     :loaded(instrument) => "loaded at {lab.name_of(instrument)}"
+    :on_hold(hold) => "on hold {hold.from}-{hold.until}"
     :booked(slots) => "booked {describe_slots(lab, card, entry.step, slots)}"
     :rescued(slots) => "RESCUED: rebooked {describe_slots(lab, card, entry.step, slots)}"
     :alarm(keeper, silent) => "{lab.name_of(keeper)} has lost touch with {lab.name_of(silent)}"

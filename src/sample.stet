@@ -2,6 +2,7 @@
 import ./backoff { Backoff }
 import ./card { Card }
 import ./chemist { Decision, Ruling }
+import ./hold { Hold, merge }
 import ./recipe { InstrumentId, Minute, Slot }
 
 // Why an attempt to book came to nothing. A Size is a step's position in the recipe.
@@ -14,6 +15,7 @@ pub type Setback =
 
 pub type Event =
   | loaded(InstrumentId)
+  | on_hold(Hold)  // Noted as it's loaded, whenever the hold begins.
   | booked(List<Slot>)
   | began(Slot)
   | alarm(keeper: InstrumentId, silent: InstrumentId)  // An instrument on its route went silent.
@@ -31,12 +33,14 @@ pub data Entry { at: Minute, step: Size, event: Event }
 
 pub type Sample {
   pub card: Card,
+  // For planning. The card checks each plan against its own.
+  pub readonly merged_holds: List<Hold>,
   pub rescue_backoff: Backoff = backoff.for_rescue(),
   pub readonly journal: List<Entry> = [],
   noted: List<Event> = [],  // What `note_once` has written since the last booking.
 }
 
-pub fn Sample.new(take card: Card) -> Sample { Sample { card } }
+pub fn Sample.new(take card: Card) -> Sample { Sample { merged_holds: merge(card.holds), card } }
 
 pub fn Sample.note(edit self, now: Minute, take event: Event) {
   @journal.push(Entry { at: now, step: @card.begun.size, event })

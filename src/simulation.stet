@@ -191,8 +191,10 @@ fn Simulation.load_arrivals(edit self, now: Minute) {
     _ = @expected.pop()
     steps = @lab.samples[Int(id)].steps
     first = steps[0].capable[0]
-    var sample = Sample.new(Card.new(id, steps, now))
+    holds = @lab.samples[Int(id)].holds
+    var sample = Sample.new(Card.new(id, steps, now, holds))
     sample.note(now, :loaded(first))
+    for hold in holds { sample.note(now, :on_hold(hold)) }
     @instruments[Int(first)].put_on_rack(sample)
   }
 }

@@ -111,6 +111,7 @@ fn Story.gap_before(self, slot: Slot) -> Text {
 fn Story.line_for(self, event: Event) -> Text {
   match event {
     :loaded(rack) => "loaded at {@name(rack)}"
+    :on_hold(hold) => "on hold {hold.from}-{hold.until}"
     :booked(slots) => "booked {@route(slots)}"
     :rescued(slots) => "RESCUED: rebooked {@route(slots)}"
     :began(slot) => "ran {@route([slot])}{@gap_before(slot)}"
