@@ -585,3 +585,19 @@ test "a hold above its sample, or one that lasts no time, is bad input" with sce
       == CommandResult { exit_code: 2, stderr: "samples: {complaint}\n" }
   })
 }
+
+test "a run waits out a hold of more than a day" with scenarios {
+  with_tool(() => {
+    lines = "instrument oven can heat;recipe r;step heat 20;sample S r;hold S at 0 until 3000"
+    expect printed_in_full(lines, seed: 1) == """
+      S (r): finished at minute 3020
+           0  loaded at oven
+           0  on hold 0-3000
+        2994  booked heat on oven 3000-3020
+        3000  ran heat on oven 3000-3020
+
+      At minute 3020: 1 finished, 0 lost, 0 in doubt, 0 waiting.
+      Rescues: 0. Messages: 0 sent, 0 lost.
+      """
+  })
+}

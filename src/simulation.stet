@@ -273,7 +273,7 @@ fn Simulation.is_all_done(self) -> Bool {
 fn Simulation.has_gone_quiet(edit self, now: Minute) -> Bool {
   if @has_stranded_slot(now) { @last_stranded = now }
   if now < @next_review { return false }
-  @next_review = @last_thing_due() + quiet_minutes(@lab)
+  @next_review = @last_thing_due(now) + quiet_minutes(@lab)
   now >= @next_review
 }
 
@@ -295,8 +295,9 @@ fn Simulation.has_stranded_slot(self, now: Minute) -> Bool {
 }
 
 // The time of the last arrival, fault, repair, ruling or slot that's known of, whether past or to
-// come.
-fn Simulation.last_thing_due(self) -> Minute {
+// come. A hold counts only up to now, so that it's reviewed again: its sample may end before it
+// does.
+fn Simulation.last_thing_due(self, now: Minute) -> Minute {
   var last = max(@last_stranded, @chemist.last_due)
   for sample in @lab.samples { last = max(last, sample.arrives) }
   for outage in @lab.breakdowns + @lab.network.cuts {
@@ -306,7 +307,9 @@ fn Simulation.last_thing_due(self) -> Minute {
   for sample in @samples() {
     card = sample.card
     last = max(last, card.route.last()?.end else card.ready())
-    if card.has_steps_to_begin() { last = max(last, card.deadline() else card.earliest_start()) }
+    if not card.has_steps_to_begin() { continue }
+    last = max(last, card.deadline() else card.earliest_start())
+    for hold in card.holds { last = max(last, min(hold.until, now)) }
   }
 
   last

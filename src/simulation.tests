@@ -337,3 +337,40 @@ test "a sample on hold is moved off a broken rack, and takes its holds along" {
   expect sample.journal[2].at == 5 and sample.journal[2].event == :moved(mixer, oven)
   expect sample.card.begun[0] == slot(mixer, 50, 55)
 }
+
+test "a run gives a sample a day to book once its last hold ends" {
+  hold = each("at 0 until 5000", "at 4000 until 5000")
+  ended = run_bench("sample a paste;break mixer at 0;hold a {hold};hold a at 10 until 20")
+  expect ended.samples()[0].card.state == :resting and ended.now == (5000 + 1440) * 60
+}
+
+test "a run waits out a hold that follows a late arrival or a late ruling" {
+  lines = each(
+    "sample a paste at 2000",
+    "sample a paste;break mixer at 4 until 5;ruling a mix redo after 2000",
+  )
+
+  ended = run_bench("{lines};hold a at 1000 until 9000")
+  expect ended.samples()[0].card.begun[0] == slot(mixer, 9000, 9005)
+}
+
+test "a run doesn't wait out the hold of a sample that has ended, though another is left waiting" {
+  (faults, state) = each(
+    ("", State.finished),
+    ("break oven at 17;break spare at 17", State.spoiled),
+    ("break oven at 20", State.in_doubt),
+    ("break oven at 20;ruling a heat discard after 2000", State.discarded),
+  )
+
+  stuck = "instrument kiln can bake;break kiln at 0;recipe brick;step bake 5;sample b brick"
+  lines = "sample a paste;{stuck};{faults}"
+  ended = run_bench("{lines};hold a at 100 until 9000")
+  expect ended.samples().map(sample => sample.card.state) == [state, :resting]
+  expect ended.now == run_bench(lines).now
+}
+
+test "nor does it for a sample that ends after waiting out an earlier hold" {
+  stuck = "instrument kiln can bake;break kiln at 0;recipe brick;step bake 5;sample b brick"
+  ended = run_bench("sample a paste;{stuck};hold a at 0 until 3000;hold a at 4000 until 9000")
+  expect ended.samples()[0].card.ready() == 3040 and ended.now == (3040 + 1440) * 60
+}
