@@ -1,12 +1,12 @@
 // How an instrument chooses which slots to ask for, for the samples on its rack.
 import ./calendar { Booking }
 import ./card { Card }
-import ./hold { Hold, first_free }
+import ./hold { Hold, during, first_free }
 import ./network { Second }
 import ./peers { Peers, tick_seconds }
 import ./planner { Availability, Window, forever, plan }
-import ./recipe { InstrumentId, Minute, Slot, Step, chain_from }
-import ./sample { Sample }
+import ./recipe { InstrumentId, Minute, Slot, Step, chain_from, longest_lead }
+import ./sample { Sample, Setback }
 
 // The time allowed for repeating lost requests, beyond one round trip.
 const retry_seconds = 90
@@ -111,14 +111,12 @@ fn Round.availability(self, card: Card, holds: [Hold]) -> Availability {
   Availability { instruments: @answering, taken: others.map(booking => booking.slot), holds }
 }
 
-// Whether some step of the sample's chain has only silent instruments. If so, that's noted.
-fn Round.lacks_instrument(self, edit sample: Sample) -> Bool {
-  next = sample.card.begun.size
-  chain = chain_from(sample.card.steps, next)
-  offset =
-    chain.find_where(step => step.capable.all(id => @peers.is_silent(id, @now))) else return false
-  sample.note_once(@now / 60, :setback(:no_instrument(next + offset)))
-  true
+// The setback, if some step of the sample's chain has only silent instruments.
+fn Round.lack_of_instrument(self, card: Card) -> Setback? {
+  next = card.begun.size
+  chain = chain_from(card.steps, next)
+  offset = try chain.find_where(step => step.capable.all(id => @peers.is_silent(id, @now)))
+  :no_instrument(next + offset)
 }
 
 // Proposes a chain for a stable sample, unless it's better off waiting.
@@ -127,14 +125,20 @@ fn Round.propose_departure(edit self, edit sample: Sample) {
     sample.card.starts_after(@now / 60)
   }
 
-  holds = sample.merged_holds
-  first = first_free(holds, max(sample.card.earliest_start(), @unhurried_start()))
-  if first > @latest_start() or @lacks_instrument(edit sample) { return }
+  first = first_free(sample.merged_holds, max(sample.card.earliest_start(), @unhurried_start()))
+  if first > @latest_start() { return }
+
+  // A plan that sets out in time can't reach any later hold, and no other plan is used.
+  chain = chain_from(sample.card.steps, sample.card.begun.size)
+  holds = during(sample.merged_holds, first, @latest_start() + longest_lead(chain))
 
   // Once one sample has been put off, there's no use in planning for others with the same need.
-  chain = chain_from(sample.card.steps, sample.card.begun.size)
   if @put_off.any(need => need.first == first and need.holds == holds and need.chain == chain) {
     return
+  }
+
+  if @lack_of_instrument(sample.card) is some(setback) {
+    return sample.note_once(@now / 60, :setback(setback))
   }
 
   match plan(chain, Window { first, last: forever }, @availability(sample.card, holds)) {
@@ -170,7 +174,10 @@ fn Round.propose_rescue(edit self, edit sample: Sample, deadline: Minute) {
   is_waiting = not sample.rescue_backoff.is_over(@now)
   if is_waiting and @can_put_off_rescue(sample, deadline) { return }
 
-  if @lacks_instrument(edit sample) { return }
+  if @lack_of_instrument(sample.card) is some(setback) {
+    return sample.note_once(@now / 60, :setback(setback))
+  }
+
   next = sample.card.begun.size
   chain = chain_from(sample.card.steps, next)
   availability = @availability(sample.card, sample.merged_holds)

@@ -56,6 +56,14 @@ test "a sample that's put off by its hold doesn't keep those behind it waiting" 
   expect rack.map(sample => sample.card.proposal.first()?.start) == [none, 12]
 }
 
+test "a departure keeps clear of a hold at the farthest minute that its chain can reach" {
+  // The mixing can start by minute 15, so the heating by 50.
+  from = each(50, 51)
+  var rack = [new_sample(0, [held(16, 49), held(from, 99)])]
+  propose_for_rack(edit rack, heard([mixer, oven], 600, [slot(oven, 0, 50)]), 600)
+  expect rack[0].card.proposal.last()?.start == if from == 51 { 50 } else { none }
+}
+
 test "a sample on hold gives no reason for not booking until it's time to book" {
   var rack = [new_sample(0, [held(0, 16)])]
   for now in [600, 660] { propose_for_rack(edit rack, heard([mixer], now), now) }

@@ -37,6 +37,17 @@ pub fn chain_from(steps: [Step], first: Size) -> [Step] {
   steps[first..end]
 }
 
+// The most time there can be from the start of a chain's first step to the start of its last.
+pub fn longest_lead(chain: [Step]) -> Minute {
+  var lead = 0
+  for i in 1..chain.size {
+    max_gap = chain[i].gap_before.max else panic("a chain has no stable point inside it")
+    lead += chain[i - 1].minutes + max_gap
+  }
+
+  lead
+}
+
 // The slot is on a capable instrument, and keeps the gap before it.
 spec fn begins_in_time(step: Step, previous_end: Int, slot: Slot) -> Bool {
   step.capable.has(slot.instrument)
