@@ -3,9 +3,10 @@
 import ./audit/demand { Demand }
 import ./audit/departures { check_departures }
 import ./audit/facts {
-  able_to, first_working, instant, is_reachable, keeper_after, rest_of_chain, works_throughout,
+  able_to, first_working, instant, is_held, is_reachable, keeper_after, rest_of_chain,
+  works_throughout,
 }
-import ./audit/labs { Shape, long_slot_lab, random_lab, rescue_lab, rival_lab }
+import ./audit/labs { Shape, lone_sample_lab, long_slot_lab, random_lab, rescue_lab, rival_lab }
 import ./audit/printed { check_report }
 import ./audit/reasons { Reasons }
 import ./audit/releases { Releases }
@@ -14,7 +15,7 @@ import ./audit/rescues { Rescues }
 import ./audit/wiretap { Wiretap }
 import ./chemist { Decision, Doubt, Ruling }
 import ./lab { Lab }
-import ./recipe { InstrumentId, Slot, Step }
+import ./recipe { InstrumentId, SampleId, Slot, Step }
 import ./report
 import ./sample { Event, Sample }
 import ./simulation { Simulation }
@@ -43,7 +44,11 @@ fn audited_run(lab: Lab, seed: Int) -> Simulation {
 
   expect run.samples().map(sample => Int(sample.card.sample))
     == List.filled_by(lab.samples.size, id => id)
-  for sample in run.samples() { check_journal(lab, sample) }
+  for sample in run.samples() {
+    check_journal(lab, sample)
+    check_holds_are_shown(lab, sample)
+  }
+
   check_no_shared_instrument(run)
   check_departures(run)
   check_report(run)
@@ -117,6 +122,7 @@ fn check_journal(lab: Lab, sample: Sample) {
         expect is_stable == (entry.event is :booked(_))
         expect listed.arrives <= entry.at <= slots[0].start
         check_limits(lab, steps, done, slots)
+        expect not slots.any(slot => is_held(lab, sample.card.sample, slot.start))
         confirmed = slots
       }
       :withdrawn => {
@@ -129,7 +135,7 @@ fn check_journal(lab: Lab, sample: Sample) {
         confirmed = []
       }
       :began(slot) => {
-        expect not is_in_doubt
+        expect not is_in_doubt and not is_held(lab, sample.card.sample, entry.at)
         expect confirmed.first() == slot and entry.at == slot.start
         expect broken_at(lab, slot) != slot.start
         is_in_doubt = broken_at(lab, slot) is not none
@@ -185,6 +191,16 @@ fn check_journal(lab: Lab, sample: Sample) {
   expect (sample.card.state == :finished)
     == (done.size == steps.size and not is_in_doubt and not is_discarded)
   if sample.card.state == :resting { check_limits(lab, steps, done, []) }
+}
+
+// They come straight after the loading, in the order written, and nowhere else.
+fn check_holds_are_shown(lab: Lab, sample: Sample) {
+  listed = lab.samples[Int(sample.card.sample)]
+  expect sample.journal.count(entry => entry.event is :on_hold(_)) == listed.holds.size
+  for i, hold in listed.holds {
+    entry = sample.journal[1 + i]
+    expect entry.at == listed.arrives and entry.event == :on_hold(hold)
+  }
 }
 
 fn check_no_shared_instrument(run: Simulation) {
@@ -416,4 +432,87 @@ test "adding a ruling at the lab's end changes nothing before it's given" (
       check_same_until(lab, seed, Ruling { doubt, decision, after }, ended.now / 60 + 1)
     }
   }
+}
+
+test "with holds and no breakdown, every sample finishes" (seed: u32) {
+  set_time_limit(120s)
+  ended = audit_random_lab(seed, Shape { min_instruments: 1, breakdowns: 0, max_holds: 6 })
+  expect ended.samples().all(sample => sample.card.state == :finished)
+}
+
+test "with holds, breakdowns and rulings, the rules hold and no sample is left waiting" (
+  seed: u32,
+) {
+  set_time_limit(120s)
+  shape = Shape { min_instruments: 1, breakdowns: 10, max_rulings: 2, max_holds: 6 }
+  for max_loss in [0, 50] {
+    ended = audit_random_lab(seed, Shape { ..shape, max_loss })
+    expect ended.samples().all(sample => sample.card.state != :resting)
+  }
+}
+
+test "with holds and faults that never end, a sample waits only for what's out of reach" (
+  seed: u32,
+) {
+  set_time_limit(120s)
+  shape = Shape { min_instruments: 1, endless_percent: 30, max_rulings: 1, max_holds: 6 }
+  check_waiting_is_forced(audit_random_lab(seed, shape))
+}
+
+test "rival rescues never sit out their last chance to ask before a hold" (seed: u32) {
+  set_time_limit(120s)
+  for offset in 0..10 {
+    _ = audited_run(rescue_lab(Int(seed) * 10 + offset, max_holds: 3), seed)
+  }
+}
+
+// Tries every start for every step of a lab's only sample. It takes two minutes to book a chain,
+// from the start of the run or of the step before.
+fn soonest_finish(lab: Lab) -> Int {
+  var ends: List<Int> = [0], last_length = 0
+  for step in lab.samples[0].steps {
+    gap = step.gap_before
+    soonest = ends[0] + max(gap.min, 2 - last_length)
+    ends = List
+      .filled_by(250, start => start)
+      .filter(start => not is_held(lab, SampleId(0), start))
+      .filter(start => match gap.max {
+        some(longest) => ends.any(end => gap.min <= start - end <= longest)
+        none => start >= soonest
+      })
+      .map(start => start + step.minutes)
+    last_length = step.minutes
+  }
+
+  ends[0]
+}
+
+test "a sample on its own finishes as soon as its holds allow" (seed: u32) {
+  set_time_limit(120s)
+  for offset in 0..10 {
+    lab = lone_sample_lab(Int(seed) * 10 + offset)
+    card = simulation.run(lab, seed).samples()[0].card
+    expect card.state == :finished and card.ready() == soonest_finish(lab)
+  }
+}
+
+test "the random labs reach bookings, rescues, losses, moves and rulings during a hold" {
+  set_time_limit(120s)
+  var during_holds = List<Event>()
+  shape = Shape { breakdowns: 10, max_rulings: 2, max_holds: 6 }
+  for seed in 0..300 {
+    lab = if seed < 200 { random_lab(seed, shape) } else { rescue_lab(seed, max_holds: 3) }
+    ended = audited_run(lab, seed)
+    for sample in ended.samples() {
+      for entry in sample.journal {
+        if is_held(ended.lab, sample.card.sample, entry.at) { during_holds.push(entry.event) }
+      }
+    }
+  }
+
+  expect during_holds.count(event => event is :booked(_)) >= 3
+  expect during_holds.count(event => event is :rescued(_)) >= 3
+  expect during_holds.count(event => event is :spoiled) >= 3
+  expect during_holds.count(event => event is :moved(_, _)) >= 3
+  expect during_holds.count(event => event is :ruled(_)) >= 3
 }

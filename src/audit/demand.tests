@@ -4,7 +4,7 @@ import /src/lab { Lab }
 import /src/network { Second }
 import /src/recipe { InstrumentId, Minute, SampleId, Slot, Step }
 import /src/simulation { Simulation }
-import ./facts { able_to }
+import ./facts { able_to, is_held }
 import ./releases { slots_in_use }
 
 pub type Demand {
@@ -47,7 +47,13 @@ fn is_in_the_way(other: Booking, sample: SampleId, slot: Slot) -> Bool {
 }
 
 // Tries every start on every instrument, for the steps that follow one which ended at `ready`.
-pub fn has_room(lab: Lab, chain: [Step], ready: Minute, is_open: fn(Slot) -> Bool) -> Bool {
+pub fn has_room(
+  lab: Lab,
+  sample: SampleId,
+  chain: [Step],
+  ready: Minute,
+  is_open: fn(Slot) -> Bool,
+) -> Bool {
   var ends: List<Minute> = [ready]
   for step in chain {
     longest = step.gap_before.max else panic("the chain is under way")
@@ -58,6 +64,7 @@ pub fn has_room(lab: Lab, chain: [Step], ready: Minute, is_open: fn(Slot) -> Boo
 
     able = able_to(lab, step)
     ends = starts.keys()
+      .filter(start => not is_held(lab, sample, start))
       .filter(start => able.any(instrument => is_open(Slot {
         instrument,
         start,

@@ -1,7 +1,7 @@
 // What's true of a lab, whatever its instruments believe. It comes from the lab file and journals.
 import /src/lab { Lab }
 import /src/network { Outage, Second }
-import /src/recipe { InstrumentId, Minute, Step }
+import /src/recipe { InstrumentId, Minute, SampleId, Step }
 import /src/sample { Entry }
 
 // README.md says that the instruments send their news this often.
@@ -31,6 +31,10 @@ pub fn is_reachable(lab: Lab, from: InstrumentId, to: InstrumentId, span: Span) 
   [from, to].all(id => {
     works_throughout(lab, id, span) and (from == to or not has_outage(lab.network.cuts, id, span))
   })
+}
+
+pub fn is_held(lab: Lab, sample: SampleId, minute: Minute) -> Bool {
+  lab.samples[Int(sample)].holds.any(hold => hold.from <= minute < hold.until)
 }
 
 pub fn all_instruments(lab: Lab) -> List<InstrumentId> {

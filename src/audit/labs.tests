@@ -12,6 +12,7 @@ pub data Shape {
   max_delays: List<Int> = [2, 40, 200],
   max_slack: Int = 14,   // The most that a maximum gap is above its minimum.
   max_rulings: Int = 0,  // For each sample and action.
+  max_holds: Int = 0,    // For each sample.
 }
 
 // A small, crowded lab with tight limits.
@@ -43,7 +44,29 @@ pub fn random_lab(seed: Int, shape: Shape) -> Lab {
   text.add("network repeats {rng.below(50)}%\n")
   max_delay = shape.max_delays[rng.below(shape.max_delays.size)]
   text.add("network delays {max_delay * rng.below(2)} to {max_delay} seconds\n")
-  parse(text + random_rulings(edit rng, parse(text), shape.max_rulings))
+  text.add(random_rulings(edit rng, parse(text), shape.max_rulings))
+  parse(text + random_holds(edit rng, parse(text), shape.max_holds, within: 60))
+}
+
+// Most are short enough for a chain to span. They may overlap, and are in no order.
+fn random_holds(edit rng: random.Rng, lab: Lab, max_holds: Int, within: Int) -> Text {
+  var text = ""
+  for sample in lab.samples {
+    for _ in 0..rng.between(0, max_holds) {
+      from = rng.below(within)
+      length = rng.between(1, [1, 4, 12, 40][rng.below(4)])
+      text.add("hold {sample.name} at {from} until {from + length}\n")
+    }
+  }
+
+  text
+}
+
+// A lab with one sample, and nothing but its holds to delay it.
+pub fn lone_sample_lab(seed: Int) -> Lab {
+  var rng = random.new(seed), text = "recipe r\n{random_steps(edit rng, 8)}sample s r\n"
+  for id in 0..3 { text.add("instrument i{id} can a{id}\n") }
+  parse(text + random_holds(edit rng, parse(text), 8, within: 60))
 }
 
 // Most come soon enough for a rescue. The lines are in no order.
@@ -119,7 +142,7 @@ pub fn long_slot_lab(seed: Int) -> Lab {
 
 // A lab in which each sample's oven breaks at the same time, so that their rescues compete for the
 // spares. Other samples have some of the spares' time.
-pub fn rescue_lab(seed: Int, loss: Int = 0) -> Lab {
+pub fn rescue_lab(seed: Int, loss: Int = 0, max_holds: Int = 0) -> Lab {
   var rng = random.new(seed), text = "instrument press can press\n"
   broken_at = rng.between(7, 9)  // The heating is due at minute 8 or a little later.
   for id in 0..rng.between(2, 4) {
@@ -136,5 +159,5 @@ pub fn rescue_lab(seed: Int, loss: Int = 0) -> Lab {
   text.add("network loses {loss}%\n")
   max_delay = [0, 1, 10, 15, 40][rng.below(5)]
   text.add("network delays {max_delay * rng.below(2)} to {max_delay} seconds\n")
-  parse(text)
+  parse(text + random_holds(edit rng, parse(text), max_holds, within: 20))
 }
