@@ -47,7 +47,7 @@ pub unique type Card {
   // No step has started during a hold, and none is booked or asked for that would.
   claim all_start_outside(@holds, @begun)
   claim all_start_outside(@holds, @route) and all_start_outside(@holds, @proposal)
-  claim every method { @holds == old @holds }
+  claim every method { @sample == old @sample and @holds == old @holds }
 
   // An instrument counts as unanswered for as long as the proposal lacks its grant.
   claim @proposed_in <= @revision
@@ -124,7 +124,8 @@ pub fn Card.new(
   take holds: List<Hold>,
 ) -> Card {
   require is_stable_after(steps, 0)
-  claim result.missed is none and result.holds == old holds
+  claim result.missed is none
+  claim result.sample == sample and result.holds == old holds
 
   Card { sample, steps, arrived, holds }
 }

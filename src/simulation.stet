@@ -4,6 +4,7 @@ import random
 import ./calendar { Calendar }
 import ./card { Card }
 import ./chemist { Chemist }
+import ./hold { is_on_hold }
 import ./instrument { Instrument, Message, Outbox }
 import ./lab { Lab }
 import ./network { Network, Second }
@@ -104,6 +105,10 @@ pub fn Simulation.advance(edit self) {
   claim before Card.begin_step(_, minute) { minute * 60 == old @now }
   claim before Card.end_step_if_due(_, minute) { minute * 60 == old @now }
   claim before Card.interrupt(_, minute) { minute * 60 == old @now }
+
+  // A card carries all of its sample's holds, and no step begins during one.
+  claim before Card.new(id, _, _, holds) { holds == (old @lab).samples[Int(id)].holds }
+  claim before Card.begin_step(card, _) { not is_on_hold(card.holds, old @now / 60) }
 
   // Only a ruling settles a step in doubt, and the run waits for any that's on its way.
   claim never uses Card.follow_ruling except [Simulation.give_rulings]
