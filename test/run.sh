@@ -79,3 +79,27 @@ expect_text out 'a (slow): finished at minute 3000001'
 } > ruled.lab
 expect_exit 0 "$PROGRAM" ruled.lab
 expect_text out ' 0 in doubt, 0 waiting, 0 discarded.'
+
+# The longest hold that a lab file allows.
+{
+  cat bench.lab
+  echo 'hold a at 0 until 1000000'
+} > held.lab
+expect_exit 0 "$PROGRAM" held.lab
+expect_text out 'a (paste): finished at minute 1000035'
+
+# 20,000 holds, last first. The sample is free for one minute in 50, which never fits both its steps.
+{
+  cat bench.lab
+  seq 999950 -50 0 | awk '{ print "hold a at " $1 " until " $1 + 49 }'
+} > many-holds.lab
+expect_exit 0 "$PROGRAM" many-holds.lab
+expect_text out 'a (paste): finished at minute 1000034'
+
+# The backlog again, with a different hold for every sample. None is left waiting.
+{
+  cat backlog.lab
+  seq 500 | awk '{ print "hold s" $1 " at " $1 * 10 " until " $1 * 10 + 90 }'
+} > held-backlog.lab
+expect_exit 0 "$PROGRAM" held-backlog.lab
+expect_text out ' 0 waiting.'
