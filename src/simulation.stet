@@ -278,8 +278,21 @@ fn Simulation.is_all_done(self) -> Bool {
 fn Simulation.has_gone_quiet(edit self, now: Minute) -> Bool {
   if @has_stranded_slot(now) { @last_stranded = now }
   if now < @next_review { return false }
-  @next_review = @last_thing_due(now) + quiet_minutes(@lab)
+
+  // A hold puts off any review but the first. It can't set the time of the next, as its sample may
+  // end before it does.
+  if now > 0 and @has_hold_past(now - quiet_minutes(@lab)) { return false }
+  @next_review = @last_thing_due() + quiet_minutes(@lab)
   now >= @next_review
+}
+
+// Whether a sample that has steps to begin has a hold that ends after this minute.
+fn Simulation.has_hold_past(self, minute: Minute) -> Bool {
+  @instruments.any(keeper => keeper.rack.any(sample => {
+    sample.card.has_steps_to_begin()
+      and sample.merged_holds.last() is some(hold)
+      and hold.until > minute
+  }))
 }
 
 // A cut can keep a sample from giving a slot back. Others then have to wait until that slot ends.
@@ -300,9 +313,8 @@ fn Simulation.has_stranded_slot(self, now: Minute) -> Bool {
 }
 
 // The time of the last arrival, fault, repair, ruling or slot that's known of, whether past or to
-// come. A hold counts only up to now, so that it's reviewed again: its sample may end before it
-// does.
-fn Simulation.last_thing_due(self, now: Minute) -> Minute {
+// come.
+fn Simulation.last_thing_due(self) -> Minute {
   var last = max(@last_stranded, @chemist.last_due)
   for sample in @lab.samples { last = max(last, sample.arrives) }
   for outage in @lab.breakdowns + @lab.network.cuts {
@@ -312,9 +324,7 @@ fn Simulation.last_thing_due(self, now: Minute) -> Minute {
   for sample in @samples() {
     card = sample.card
     last = max(last, card.route.last()?.end else card.ready())
-    if not card.has_steps_to_begin() { continue }
-    last = max(last, card.deadline() else card.earliest_start())
-    for hold in card.holds { last = max(last, min(hold.until, now)) }
+    if card.has_steps_to_begin() { last = max(last, card.deadline() else card.earliest_start()) }
   }
 
   last

@@ -354,6 +354,9 @@ test "a run waits out a hold that follows a late arrival or a late ruling" {
   expect ended.samples()[0].card.begun[0] == slot(mixer, 9000, 9005)
 }
 
+// This sample is left waiting, so the run ends a day after the last thing that was due.
+const stuck = "instrument kiln can bake;break kiln at 0;recipe brick;step bake 5;sample b brick"
+
 test "a run doesn't wait out the hold of a sample that has ended, though another is left waiting" {
   (faults, state) = each(
     ("", State.finished),
@@ -362,7 +365,6 @@ test "a run doesn't wait out the hold of a sample that has ended, though another
     ("break oven at 20;ruling a heat discard after 2000", State.discarded),
   )
 
-  stuck = "instrument kiln can bake;break kiln at 0;recipe brick;step bake 5;sample b brick"
   lines = "sample a paste;{stuck};{faults}"
   ended = run_bench("{lines};hold a at 100 until 9000")
   expect ended.samples().map(sample => sample.card.state) == [state, :resting]
@@ -370,7 +372,12 @@ test "a run doesn't wait out the hold of a sample that has ended, though another
 }
 
 test "nor does it for a sample that ends after waiting out an earlier hold" {
-  stuck = "instrument kiln can bake;break kiln at 0;recipe brick;step bake 5;sample b brick"
   ended = run_bench("sample a paste;{stuck};hold a at 0 until 3000;hold a at 4000 until 9000")
   expect ended.samples()[0].card.ready() == 3040 and ended.now == (3040 + 1440) * 60
+}
+
+test "a run ends a day after a held sample does, whatever the minute at which its hold ends" {
+  until = each(1438, 1440, 2880, 3000)
+  recipe = "recipe slack;step mix 5;wait 0 to 5000;step heat 5;sample a slack"
+  expect run_bench("{recipe};{stuck};hold a at 0 until {until}").now == (until + 10 + 1440) * 60
 }
