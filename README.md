@@ -35,11 +35,23 @@ Times are whole minutes from 0 to 1,000,000, and `#` starts a comment.
 | `wait MIN to MAX` | The next step has to start this long after the last one ends, or the sample spoils. |
 | `stable [at least MINUTES]` | The sample keeps for any time here, as it does before and after its recipe. |
 | `sample NAME RECIPE [at MINUTE]` | A sample of a recipe that's listed above it, and when it arrives. |
+| `hold SAMPLE at MINUTE until MINUTE` | None of the steps of a sample that's listed above it starts in this time. |
 | `ruling SAMPLE ACTION happened\|redo\|discard after MINUTES` | A chemist's answer, for a sample that's listed above it and an action in its recipe. |
 | `break INSTRUMENT at MINUTE [until MINUTE]` | The instrument stops and goes silent. |
 | `cut INSTRUMENT at MINUTE [until MINUTE]` | The instrument works, but can't send to or hear from the others. |
 | `network loses N%`, `network repeats N%` | The share of messages that are lost or doubled. The default is none. |
 | `network delays MIN to MAX seconds` | How long a message takes, up to 3,600. The default is one second. |
+
+## Holds
+A `hold` lasts from its first minute up to, but not including, its second. A step that's already
+running goes on to its end, and the sample may still be booked, moved and ruled on. It books a few
+minutes ahead, so it can start in the very minute that the hold ends. Other samples go ahead meanwhile.
+
+A sample may have any number of holds, which may overlap or begin before it arrives. Each is shown
+after `loaded at`, as in `on hold 20-40`. The run waits out a hold, unless its sample has ended.
+
+A hold doesn't stop a sample's limits. A chain is booked only if all its steps start outside the
+holds, so a hold alone spoils nothing. But after a breakdown, a hold can leave no time for a rescue.
 
 ## Rulings
 A `ruling` is given that many minutes after a breakdown puts that sample's step of that action in
@@ -82,6 +94,8 @@ nothing would meet them all. That samples do get booked and rescued is only test
 Proved:
 - A step begins only in a confirmed slot, on its instrument and at its time, with confirmed slots
   through to the next stable point.
+- No step begins while its sample is on hold, and none is booked to. A sample's card has all the
+  holds that the lab gives it.
 - A calendar never promises the same time to two samples, and an instrument runs one step at a time.
   One sample's old and new slots may overlap during a rescue, and only one of them is used.
 - A card's steps begin in the recipe's order. One begins again only after a `redo`, and once for each.
@@ -95,7 +109,7 @@ Proved:
   was working on in doubt, and no other. No step runs on a broken instrument.
 - A sample that's under way keeps a route to the next stable point, unless its step is interrupted or
   an instrument is broken when its slot comes. It can spoil only after one of those, so the network
-  alone spoils nothing.
+  and holds alone spoil nothing.
 - An instrument asks only for what a card wants. It answers the sender with its calendar's verdict,
   for that sample and revision, and credits a grant only to the instrument that sent it. The network
   never makes up or changes a message.
@@ -112,14 +126,17 @@ Proved of a model:
   hands messages between the instruments and the network unchanged, and has one card for each sample.
 
 Checked on every call:
-- Each plan uses capable instruments, has every gap within its limits and reaches a stable point.
-  It's proved that this check is right, and that a card holds no other kind of route.
+- Each plan uses capable instruments, has every gap within its limits, starts no step during a hold
+  and reaches a stable point. It's proved that this check is right, and that a card holds no other
+  kind of route. The proof that no step begins on hold rests on this check.
 - An instrument begins a step only if it's working, is idle and has the slot in its calendar. The
   proofs that it runs one step at a time, and none while broken, rest on this check.
 - A card follows a ruling only if it's in doubt, and the ruling names its sample and that step's action.
 
 Only tested:
 - The planner finds slots whenever there are any. It's compared with a search of every start time.
+- A run waits out a hold, but not for a sample that has ended. A sample on hold doesn't keep those
+  behind it waiting.
 - The rest is checked in random labs (src/audit.tests). They have 1 to 13 instruments, and some
   have breakdowns and cuts that never end.
   - Samples that compete for the same instruments all finish, with delays of up to an hour. Chance
@@ -130,6 +147,7 @@ Only tested:
     agrees with the lab and the run, including the limit that's named for a loss.
   - Each doubt gets the next ruling that's written for it, on time, and the sample goes on the right
     rack. Adding a ruling at the lab's end changes no message or event before it's given.
+  - A sample that's alone in a lab with no faults finishes as soon as its holds allow.
   - Each alarm, and each reason for not booking, agrees with what the instrument had been told.
   - If at most half the messages are lost, a sample is left waiting only when a step of its next
     chain has no working instrument within reach of its rack.
@@ -145,4 +163,5 @@ Only tested:
 A backlog of 1,000 eight-step samples on 12 instruments takes about five seconds to simulate. The
 time grows with the square of the backlog. Idle time is simulated too, at a cost that grows with the
 square of the instruments: a second for two weeks on 12, and ten seconds for a day on 100. That
-includes the wait for a ruling, so one after 1,000,000 minutes takes half a minute on 12.
+includes the wait for a ruling or a hold, so one of 1,000,000 minutes takes half a minute on 12. If
+every sample in that backlog has its own hold, and its gaps may last a day, it takes half a minute too.
