@@ -87,51 +87,54 @@ a few minutes to spare, even while an instrument stands free. And two rescues th
 instruments may both ask on their last beat and both be lost, if there's too little time to part.
 
 ## What's proved and what's tested
-The proofs are about a lab once it's been read, and stop at the samples' cards. Reading the file, the
-journals and the report are only tested. The proofs say what never happens, and a lab that booked
-nothing would meet them all. That samples do get booked and rescued is only tested.
+The proofs are about the samples' cards and the instruments' calendars. A card is the record of a
+sample's recipe, holds, slots and steps so far. No one proof covers the whole lab, so the rules below
+rely on these parts, which are only tested:
+- Reading the lab file, and writing the report.
+- Giving each sample just one card, with the right recipe and arrival time.
+- Running each instrument on every 15-second beat, and passing its messages to and from the network.
+- That nothing but a breakdown interrupts a step.
 
-Proved:
+The proofs mostly say what never happens, and a lab that booked nothing would meet them all. That
+samples do get booked and rescued is only tested.
+
+Checked on every call, so that a mistake would stop the run:
+- Each plan uses capable instruments, has every gap within its limits, starts no step during a hold
+  and reaches a stable point. It's proved that this check is right, and that no plan gets around it.
+- An instrument begins a step only if it's working, is idle and has the slot in its calendar.
+- A ruling is followed only if it names a sample that's in doubt, and the action that was interrupted.
+
+Proved, given those checks:
 - A step begins only in a confirmed slot, on its instrument and at its time, with confirmed slots
   through to the next stable point.
-- No step begins while its sample is on hold, and none is booked to. A sample's card has all the
-  holds that the lab gives it.
+- Every step begins within its gap, and no ruling stretches that. After `happened`, the next gap
+  counts from the breakdown. A `redo` doesn't restart the step's gap.
+- No step begins while its sample is on hold, and none is booked to. This covers all the holds that
+  the lab gives the sample.
 - A calendar never promises the same time to two samples, and an instrument runs one step at a time.
   One sample's old and new slots may overlap during a rescue, and only one of them is used.
-- A card's steps begin in the recipe's order. One begins again only after a `redo`, and once for each.
-  A card that's marked spoiled or discarded never begins another, and nor does one in doubt until
+- A sample's steps begin in the recipe's order. One begins again only after a `redo`, and once for
+  each. A sample that's marked lost or discarded never begins another, and nor does one in doubt until
   there's a ruling.
-- Each ruling that a card follows is one of the lab's lines, and no line is used twice. A run doesn't
-  end while one is on its way. Which line is chosen, and when it's given, are only tested.
-- No ruling stretches a limit. Every step begins within its gap, which counts from the breakdown if
-  the step before was ruled to have happened, and isn't restarted by a `redo`.
+- Each ruling that's followed is one of the lab's lines, and no line is used twice. A run doesn't end
+  while one is on its way. That a doubt gets the right line, at the right time, is only tested.
 - An instrument is broken in just the minutes that the lab gives. A breakdown puts the sample that it
   was working on in doubt, and no other. No step runs on a broken instrument.
 - A sample that's under way keeps a route to the next stable point, unless its step is interrupted or
-  an instrument is broken when its slot comes. It can spoil only after one of those, so the network
-  and holds alone spoil nothing.
-- An instrument asks only for what a card wants. It answers the sender with its calendar's verdict,
-  for that sample and revision, and credits a grant only to the instrument that sent it. The network
-  never makes up or changes a message.
+  an instrument is broken when its slot comes. It can spoil only after one of those. So as long as
+  only a breakdown interrupts a step, the network and holds alone spoil nothing.
+- An instrument asks only for the slots on its samples' cards. Its answer to a request is what its
+  calendar decided, and a grant is credited only to its own instrument, sample and request.
+  The network never makes up or changes a message.
 - On every beat, a working instrument asks again for each slot that its samples are waiting to be
-  granted, whatever has been lost, unless it counts the other as silent. Judging silence is only
-  tested.
+  granted, whatever has been lost, unless it counts the other instrument as silent. Judging silence is
+  only tested.
 
-Proved of a model:
-- A calendar keeps each slot that a card calls confirmed until that slot ends, however messages are
-  lost, repeated or reordered. Once it has granted a card's latest change, it holds no future time
-  that the sample has given up, and no late request brings any back.
-- The model (src/agreement.stet) joins a real card to a real calendar, and passes messages as the
-  instruments are proved to. No one proof covers the whole lab. It's only tested that the simulation
-  hands messages between the instruments and the network unchanged, and has one card for each sample.
-
-Checked on every call:
-- Each plan uses capable instruments, has every gap within its limits, starts no step during a hold
-  and reaches a stable point. It's proved that this check is right, and that a card holds no other
-  kind of route. The proof that no step begins on hold rests on this check.
-- An instrument begins a step only if it's working, is idle and has the slot in its calendar. The
-  proofs that it runs one step at a time, and none while broken, rest on this check.
-- A card follows a ruling only if it's in doubt, and the ruling names its sample and that step's action.
+Proved of a model (src/agreement.stet), which joins one real card to one real calendar:
+- An instrument keeps each confirmed slot until that slot ends, however messages are lost, repeated
+  or reordered.
+- Once it has granted the latest change to a sample's slots, it holds no future time that the sample
+  has given up, and no late request brings any back.
 
 Only tested:
 - The planner finds slots whenever there are any. It's compared with a search of every start time.
