@@ -87,3 +87,98 @@ lines, and add to it:
    change what labs with no `hold` print, which the last ticket forbade.
 7. **A file whose lines end in a bare carriage return is read as one line.** If that begins with
    `instrument`, the run reports no samples and exits with 0.
+
+## 2027-01-08, second review, at commit f9d1eeb
+Three more bugs: a poor plan at minute 0, a slow run, and a sample left waiting on an extreme network.
+I found no panic, broken limit, double booking or step begun on hold. The code hasn't changed since
+the review above, so its findings still stand.
+
+### What I tried
+- 4,000 random labs, with steps of a minute to two days, each compared with changed copies of itself:
+  - With no `hold`, each printed exactly what the build from before holds (b40a15f) prints.
+  - Holds that end by a sample's arrival, or begin long after its end, added only their own lines.
+    Splitting, repeating and shuffling holds changed only those lines too.
+  - Adding a sample that's held throughout left the others' reports alone, except in 31 labs. In all
+    of those it was moved off a broken rack, which tells its new rack of the breakdown sooner.
+- Lone samples with holds, against a search of every start time. Each finished as soon as it could.
+- Rivals on up to 13 racks, with up to 50% loss and delays of up to an hour, and up to ten rescues
+  that need each other's spares.
+- Large labs: rests of a day to 90 days, 10,000 arrivals, 40 instruments, and a year of nightly
+  breakdowns. But for bug 2 and item 4 below, each took under a minute, or 73 seconds for the year.
+- Joiners and soft hyphens in names, other ways to write a number, and a closed standard output.
+
+### Bugs
+**1. At minute 0, a sample can get a far worse plan than the best, with no fault or lost message.**
+With `/` between lines:
+
+    instrument o can heat / instrument m can mix heat
+    recipe p / step mix 1 / wait 2 to 600 / step heat 500
+    sample a p / sample b p / network delays 20 to 20 seconds
+
+- Right: the two heat side by side, and are done by about minute 508. NOTES.md says that a sample
+  gets the plan that ends its chain soonest, and that ties go to the instrument that's listed first.
+  That's what happens if both arrive `at 1`, or if the delay is 15 seconds.
+- Seen: both are booked on m, and o is never used. b heats 506-1006, so the run takes twice as long.
+  The report gives no reason.
+
+**2. A breakdown makes a run take minutes, if many resting samples can't be rebooked.** Here 1,000
+samples each rest for two weeks before they react, and one of the three reactors fails meanwhile.
+`bench` is the function in the review above.
+
+```sh
+{ bench
+  printf 'recipe r\nstep dose 5\nwait 20160 to 20220\nstep react 45\n'
+  printf 'wait 0 to 10\nstep wash 5\nstable\nstep measure 8\n'
+  seq 1000 | sed 's/.*/sample s& r/'
+  echo 'break react1 at 15000'
+} > aged.lab
+```
+
+- Right: about 16 seconds, which is what it takes without the `break` line, for the same 35,210
+  simulated minutes and slightly more messages. README.md names no cost for a rescue that waits.
+- Seen: `tmp/main aged.lab` takes over 5 minutes, and reports 332 lost. With 600 samples,
+  `wait 10080 to 10140` and the breakdown at 9000, it takes 54 seconds, against 6 without it.
+
+**3. A lone sample is left WAITING at 50% loss, though every instrument works.** This takes the
+slowest network, and a chain through a dozen instruments, so few users will meet it.
+
+```sh
+{ for i in $(seq 13); do echo "instrument i$i can a$i"; done
+  printf 'recipe r\nstep a1 20\n'
+  for i in $(seq 2 13); do printf 'wait 0 to 5\nstep a%s 20\n' $i; done
+  printf 'sample s r\nnetwork loses 50%%\nnetwork delays 3600 to 3600 seconds\n'
+} > line.lab
+```
+
+- Right: it finishes. README.md says, of labs with up to 13 instruments, that "if at most half the
+  messages are lost, a sample is left waiting only when a step of its next chain has no working
+  instrument within reach". It does finish, at 57918, if `cut i13 at 200000 until 200001` keeps the
+  run going.
+- Seen: `tmp/main line.lab` ends at minute 24000 with "WAITING at a stable point, as a1 wasn't
+  booked". So do 10 of the seeds from 1 to 20, or 3 of them with 12 instruments or a delay of 3,000
+  seconds. None does with 10 instruments, a delay of 2,400 seconds or 40% loss.
+
+### For the owner to decide
+1. **A rescue asks an instrument that can't answer in time, while the one that has the sample is idle
+   and could do the step.** This sample is lost, with "s didn't confirm in time". If m is listed
+   before s, it's saved.
+
+       instrument o can heat / instrument s can heat / instrument m can mix heat
+       recipe p / step mix 5 / wait 10 to 14 / step heat 20 / sample a p at 10
+       break o at 30 / network delays 180 to 180 seconds
+
+2. **Later samples can overtake one that needs two instruments, for as long as they keep coming.** Add
+   100 more samples each of `mixed` and `heated` to this lab. Then a, which needs ten minutes, starts
+   at 3027, after all 200 of them. Its only reason is one refusal at minute 0.
+
+       instrument m can mix / instrument o can heat
+       recipe both / step mix 5 / wait 0 to 2 / step heat 5
+       recipe mixed / step mix 30 / recipe heated / step heat 30
+       sample h0 heated / sample a both
+
+3. **A comma or a typo after `can` is taken without warning, if another instrument has the action.**
+   In the first review's small lab, write `instrument s can heat, dry` and add `break o at 8`. The
+   action is read as `heat,`, and the sample is lost with "no instrument that can heat is answering".
+4. **A backlog that waits for a repair is slow to simulate.** On `bench`, with the first review's
+   `recipe r 10 45`, 1,000 samples take a minute if all three washers are broken for the first 90
+   days. They take 9 seconds if they just arrive 90 days late.
