@@ -601,3 +601,24 @@ test "a run waits out a hold of more than a day" with scenarios {
       """
   })
 }
+
+test "a rescue with no time for a round trip uses the instrument that has the sample"
+    with scenarios {
+  with_tool(() => {
+    lines = "instrument o can heat;instrument s can heat;instrument m can mix heat;"
+      + "recipe p;step mix 5;wait 10 to 14;step heat 20;sample a p at 10;"
+      + "break o at 30;network delays 180 to 180 seconds"
+    expect printed_in_full(lines, seed: 1) == """
+      a (p): finished at minute 57
+          10  loaded at m
+          16  booked mix on m 18-23, heat on o 33-53
+          18  ran mix on m 18-23
+          33  missed heat on o 33-53, as o is broken
+          33  RESCUED: rebooked heat on m 37-57
+          37  ran heat on m 37-57, after 14 minutes (limit: 10 to 14)
+
+      At minute 57: 1 finished, 0 lost, 0 in doubt, 0 waiting.
+      Rescues: 1. Messages: 1200 sent, 0 lost.
+      """
+  })
+}

@@ -1,6 +1,7 @@
 import ./card { State }
 import ./fixtures { mixer, oven, slot, spare_oven }
 import ./lab { parse }
+import ./recipe { Slot }
 import ./report
 import ./sample { Setback }
 
@@ -380,4 +381,30 @@ test "a run ends a day after a held sample does, whatever the minute at which it
   until = each(1438, 1440, 2880, 3000)
   recipe = "recipe slack;step mix 5;wait 0 to 5000;step heat 5;sample a slack"
   expect run_bench("{recipe};{stuck};hold a at 0 until {until}").now == (until + 10 + 1440) * 60
+}
+
+// The heating is missed at minute 33, and a round trip takes six minutes.
+fn slow_rescue(max_wait: Int, lines: Str) -> Slot? {
+  text = "instrument o can heat;recipe p;step mix 5;wait 10 to {max_wait};step heat 20;"
+    + "sample a p at 10;break o at 30;network delays 180 to 180 seconds;{lines}"
+  try run(parse(text.replace(";", "\n")), 1).samples()[0].card.begun.get(1)
+}
+
+test "a rescue that's moved too late to ask again uses its new rack's instrument" {
+  lines = "instrument s can heat;instrument m can mix;instrument k can heat;"
+    + "break m at 36;break s at 36 until 37"
+  expect slow_rescue(18, lines) == slot(InstrumentId(3), 41, 61)
+}
+
+test "a rescue that asked too late uses its rack's instrument once that comes free" {
+  // b has m from minute 38. It gives that back at 31, and m hears of it at 34.
+  lines = "instrument s can heat;instrument m can mix heat bake;instrument x can stir;"
+    + "recipe q;step stir 20;wait 0 to 0;step bake 60;sample b q at 10;break x at 31"
+  expect slow_rescue(14, lines) == slot(InstrumentId(2), 37, 57)
+}
+
+test "a rescue whose answer was missed in a breakdown uses its rack's instrument after the repair" {
+  lines =
+    "instrument s can heat;instrument m can mix heat;break s at 37 until 41;break m at 37 until 40"
+  expect slow_rescue(18, lines) == slot(InstrumentId(2), 41, 61)
 }
