@@ -6,7 +6,10 @@ import ./audit/facts {
   able_to, first_working, instant, is_held, is_reachable, keeper_after, rest_of_chain,
   works_throughout,
 }
-import ./audit/labs { Shape, lone_sample_lab, long_slot_lab, random_lab, rescue_lab, rival_lab }
+import ./audit/hurry { Hurry }
+import ./audit/labs {
+  Shape, hurried_lab, lone_sample_lab, long_slot_lab, random_lab, rescue_lab, rival_lab,
+}
 import ./audit/printed { check_report }
 import ./audit/reasons { Reasons }
 import ./audit/releases { Releases }
@@ -25,7 +28,7 @@ fn audit_random_lab(seed: Int, shape: Shape) -> Simulation {
 }
 
 fn audited_run(lab: Lab, seed: Int) -> Simulation {
-  var run = Simulation.new(lab, seed), wiretap = Wiretap()
+  var run = Simulation.new(lab, seed), wiretap = Wiretap(), hurry = Hurry()
   var demand = Demand(), reasons = Reasons(), releases = Releases(), rescues = Rescues()
   loop {
     now = run.now
@@ -40,6 +43,7 @@ fn audited_run(lab: Lab, seed: Int) -> Simulation {
     check_requests(run)
     releases.check(run, now)
     rescues.check(run, wiretap, demand, now)
+    hurry.check(run, demand, now)
   }
 
   expect run.samples().map(sample => Int(sample.card.sample))
@@ -300,6 +304,11 @@ test "a lost message never delays a rescue's next request" (seed: u32) {
   for loss in [10, 20, 35, 50, 65] {
     _ = audited_run(rescue_lab(Int(seed) * 100 + loss, loss), seed)
   }
+}
+
+test "a rescue never waits for a late answer while its own instrument is free" (seed: u32) {
+  set_time_limit(120s)
+  for offset in 0..10 { _ = audited_run(hurried_lab(Int(seed) * 10 + offset), seed) }
 }
 
 test "a network that barely works spoils nothing" (seed: u32) {

@@ -161,3 +161,34 @@ pub fn rescue_lab(seed: Int, loss: Int = 0, max_holds: Int = 0) -> Lab {
   text.add("network delays {max_delay * rng.below(2)} to {max_delay} seconds\n")
   parse(text + random_holds(edit rng, parse(text), max_holds, within: 20))
 }
+
+// A lab whose gaps leave about a round trip for a rescue. Most instruments can do most steps, so the
+// one that has a sample can often finish its chain. The faults come once the samples have set out.
+pub fn hurried_lab(seed: Int) -> Lab {
+  var rng = random.new(seed), text = ""
+  size = rng.between(3, 5)
+  for id in 0..size {
+    text.add("instrument i{id} can a{id % 3} a{rng.below(3)} a{rng.below(3)}\n")
+  }
+
+  max_delay = [20, 40, 90, 180][rng.below(4)]
+  for id in 0..rng.between(1, 4) {
+    text.add("recipe r{id}\nstep a{rng.below(3)} {rng.between(1, 6)}\n")
+    for _ in 0..rng.between(1, 2) {
+      low = rng.between(2, 8)
+      text.add("wait {low} to {low + rng.between(1, 2 + max_delay / 30)}\n")
+      text.add("step a{rng.below(3)} {rng.between(1, 6)}\n")
+    }
+
+    text.add("sample s{id} r{id} at {rng.between(5, 10)}\n")
+  }
+
+  for _ in 0..rng.between(2, 6) {
+    from = 10 + max_delay / 30 + rng.below(15)
+    text.add("break i{rng.below(size)} at {from} until {from + rng.between(1, 12)}\n")
+  }
+
+  text.add("network loses {20 * rng.below(2)}%\n")
+  text.add("network delays {max_delay * rng.below(2)} to {max_delay} seconds\n")
+  parse(text + random_holds(edit rng, parse(text), 1, within: 30))
+}

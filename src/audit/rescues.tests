@@ -106,7 +106,7 @@ fn is_in_danger(lab: Lab, keeper: InstrumentId, card: Card, now: Second) -> Bool
   card.route.is_empty() or card.route.any(slot => is_known_gone(lab, keeper, slot.instrument, now))
 }
 
-fn has_room_for_rest(lab: Lab, card: Card, is_open: fn(Slot) -> Bool) -> Bool {
+pub fn has_room_for_rest(lab: Lab, card: Card, is_open: fn(Slot) -> Bool) -> Bool {
   chain = rest_of_chain(card.steps, card.begun.size)
   has_room(lab, card.sample, chain, card.begun[card.begun.size - 1].end, is_open)
 }
@@ -130,7 +130,7 @@ fn has_later_chance(known: Knowledge, card: Card) -> Bool {
 }
 
 // A minute's steps begin once its messages have arrived, and before its requests go out.
-fn is_answered_by(lab: Lab, asked: Second, minute: Minute) -> Bool {
+pub fn is_answered_by(lab: Lab, asked: Second, minute: Minute) -> Bool {
   asked < minute * 60 and asked + 2 * lab.network.max_delay <= minute * 60
 }
 
