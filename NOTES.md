@@ -21,6 +21,8 @@
 11. With the same seed, adding a ruling at the lab's end changes nothing that happens before it's
     given.
 12. None of my sample's steps starts while it's on hold.
+13. My sample never spoils waiting for an answer that couldn't come in time, if the instrument that
+    has it was free to finish its chain.
 
 ## Other rules that a user would notice
 - Carrying a sample takes no time, racks have no limit, and all the instruments share one clock.
@@ -57,6 +59,11 @@
 - A stable sample whose next step is on hold shows no reason for not booking until it's time to book.
 - On one rack, rescues choose first, in order of their deadlines. Other samples choose in order of
   arrival. Between racks, the first request to arrive wins.
+- If a round trip at the network's longest delay would end after a rescue's first slot starts, and
+  the instrument that has the sample can do the whole rest of the chain in time, the rescue uses that
+  instrument alone. One that has already asked too late switches to it as soon as it can, and no line
+  is printed for the request that it drops. The round trip counts from the first request since the
+  sample was moved or its rack's instrument was repaired.
 - A rescue never takes a slot that's promised to another sample, even a stable one.
 - A rescue's new route uses no silent instrument, even one on which it has a confirmed slot.
 - Two rescues that need each other's instruments may both ask on their last beat and both be lost.

@@ -1,10 +1,10 @@
 // How an instrument chooses which slots to ask for, for the samples on its rack.
-import ./calendar { Booking }
+import ./calendar { Booking, Calendar }
 import ./card { Card }
 import ./hold { Hold, during, first_free }
 import ./network { Second }
 import ./peers { Peers, tick_seconds }
-import ./planner { Availability, Window, forever, plan }
+import ./planner { Availability, Plan, Window, forever, plan }
 import ./recipe { InstrumentId, Minute, Slot, Step, chain_from, longest_lead }
 import ./sample { Sample, Setback }
 
@@ -15,13 +15,16 @@ const retry_seconds = 90
 // calendars, there'd be no room left for rescues.
 const booking_ahead_minutes = 3
 
-// One pass over a rack. `bookings` includes what the pass has proposed so far, so that samples on
-// the same rack don't compete.
+// One pass over a rack. Both lists of bookings include what the pass has proposed so far, so that
+// samples on the same rack don't compete.
 type Round {
   now: Second,
+  keeper: InstrumentId,
   peers: read Peers,
   answering: List<InstrumentId>,
   bookings: List<Booking>,
+  // The keeper's, from its calendar. Its bulletin is a beat older, and this may be the last beat.
+  own_bookings: List<Booking>,
   put_off: List<Need> = [],
 }
 
@@ -55,18 +58,33 @@ fn first_silent(slots: [Slot], peers: Peers, now: Second) -> InstrumentId? {
 }
 
 // Makes a proposal for each sample that needs slots and can have them. Rescues choose first.
-pub fn propose_for_rack(edit rack: [Sample], peers: Peers, now: Second, may_depart: Bool = true) {
+pub fn propose_for_rack(
+  edit rack: [Sample],
+  keeper: InstrumentId,
+  calendar: Calendar,
+  peers: Peers,
+  now: Second,
+  may_depart: Bool = true,
+) {
   claim if now >= 0 and every sample in old rack { sample.card.starts_after(now / 60) } {
     every sample in rack { sample.card.starts_after(now / 60) }
   }
 
-  if not rack.any(sample => needs_proposal(sample, peers, now)) { return }
-  var round = Round { now, peers, answering: peers.answering(now), bookings: peers.bookings() }
+  if not rack.any(sample => needs_proposal(sample, keeper, peers, now)) { return }
+  var round = Round {
+    now,
+    keeper,
+    peers,
+    answering: peers.answering(now),
+    bookings: peers.bookings(),
+    own_bookings: calendar.bookings,
+  }
+
   for sample in rack { round.add(sample.card, sample.card.wanted()) }
 
   var at_risk = List<(Minute, Size)>()
   for at, sample in rack {
-    if sample.card.deadline() is some(deadline) and needs_proposal(sample, peers, now) {
+    if sample.card.deadline() is some(deadline) and needs_proposal(sample, keeper, peers, now) {
       at_risk.push((deadline, at))
     }
   }
@@ -74,19 +92,32 @@ pub fn propose_for_rack(edit rack: [Sample], peers: Peers, now: Second, may_depa
   for (deadline, at) in at_risk.sorted() { round.propose_rescue(edit rack[at], deadline) }
   if not may_depart { return }
   for edit sample in rack {
-    if sample.card.is_stable() and needs_proposal(sample, peers, now) {
+    if sample.card.is_stable() and needs_proposal(sample, keeper, peers, now) {
       round.propose_departure(edit sample)
     }
   }
 }
 
-fn needs_proposal(sample: Sample, peers: Peers, now: Second) -> Bool {
+fn needs_proposal(sample: Sample, keeper: InstrumentId, peers: Peers, now: Second) -> Bool {
   card = sample.card
-  if not card.has_steps_to_begin() or not card.proposal.is_empty() { return false }
+  if not card.has_steps_to_begin() { return false }
+  if not card.proposal.is_empty() { return is_late_rescue(sample, keeper, peers) }
 
   // A rescue's wait may be cut short, so `propose_rescue` judges it.
   if card.is_stable() and not sample.rescue_backoff.is_over(now) { return false }
   card.route.is_empty() or first_silent(card.route, peers, now) is not none
+}
+
+// Whether a rescue lacks a grant from another instrument, which may not come before it's needed.
+fn is_late_rescue(sample: Sample, keeper: InstrumentId, peers: Peers) -> Bool {
+  card = sample.card
+  not card.is_stable()
+    and is_too_late(card.proposal, sample.asking_since, peers)
+    and card.proposal.any(slot => slot.instrument != keeper and card.awaits(slot.instrument))
+}
+
+fn is_too_late(slots: [Slot], asked: Second, peers: Peers) -> Bool {
+  slots.first() is some(first) and peers.answered_by(asked) > first.start * 60
 }
 
 // The first minute that leaves a comfortable time to collect the grants.
@@ -97,18 +128,26 @@ fn Round.unhurried_start(self) -> Minute {
 fn Round.latest_start(self) -> Minute { @unhurried_start() + booking_ahead_minutes }
 
 fn Round.add(edit self, card: Card, slots: [Slot]) {
-  for slot in slots { @bookings.push(Booking { sample: card.sample, slot }) }
+  for slot in slots {
+    booking = Booking { sample: card.sample, slot }
+    @bookings.push(booking)
+    if slot.instrument == @keeper { @own_bookings.push(booking) }
+  }
 }
 
-fn Round.propose(edit self, edit card: Card, slots: [Slot]) {
+fn Round.propose(edit self, edit sample: Sample, slots: [Slot]) {
   // allow(slow-guard): the planner isn't proved, so the card checks each of its plans.
-  card.propose(slots)
-  @add(card, slots)
+  sample.card.propose(slots)
+  sample.asking_since = @now
+  @add(sample.card, slots)
+}
+
+fn taken_by_others(bookings: [Booking], card: Card) -> List<Slot> {
+  bookings.filter(booking => booking.sample != card.sample).map(booking => booking.slot)
 }
 
 fn Round.availability(self, card: Card, holds: [Hold]) -> Availability {
-  others = @bookings.filter(booking => booking.sample != card.sample)
-  Availability { instruments: @answering, taken: others.map(booking => booking.slot), holds }
+  Availability { instruments: @answering, taken: taken_by_others(@bookings, card), holds }
 }
 
 // The setback, if some step of the sample's chain has only silent instruments.
@@ -142,7 +181,7 @@ fn Round.propose_departure(edit self, edit sample: Sample) {
   }
 
   match plan(chain, Window { first, last: forever }, @availability(sample.card, holds)) {
-    :found(slots) if slots[0].start <= @latest_start() => @propose(edit sample.card, slots)
+    :found(slots) if slots[0].start <= @latest_start() => @propose(edit sample, slots)
     else => @put_off.push(Need { chain, first, holds })
   }
 }
@@ -164,11 +203,43 @@ fn Round.can_put_off_rescue(self, sample: Sample, deadline: Minute) -> Bool {
   plan(chain_from(card.steps, card.begun.size), window, availability) is :found(_)
 }
 
-// Proposes new slots for the rest of a chain that's under way. It leaves as much of the usual time
-// for collecting grants as the limits allow, down to what's left of this minute.
+// Plans the rest of a chain that's under way. It leaves as much of the usual time for collecting
+// grants as the limits allow, down to what's left of this minute.
+fn Round.plan_rescue(self, card: Card, deadline: Minute, availability: Availability) -> Plan {
+  claim if result is :found(slots) { slots.first() is some(first) and first.start > @now / 60 }
+
+  chain = chain_from(card.steps, card.begun.size)
+  soonest = max(card.earliest_start(), @now / 60 + 1)
+  hurried = plan(chain, Window { first: soonest, last: deadline }, availability)
+  if hurried is :blocked(_) { return hurried }
+
+  for first in reverse soonest + 1..=min(@unhurried_start(), deadline) {
+    calmer = plan(chain, Window { first, last: deadline }, availability)
+    if calmer is :found(_) { return calmer }
+  }
+
+  hurried
+}
+
+// A rescue on the instrument that has the sample, which needs no answer from the network.
+fn Round.plan_on_keeper(self, sample: Sample, deadline: Minute) -> List<Slot>? {
+  taken = taken_by_others(@own_bookings, sample.card)
+  alone = Availability { instruments: [@keeper], taken, holds: sample.merged_holds }
+  :found(slots) = @plan_rescue(sample.card, deadline, alone) else return none
+  slots
+}
+
+// Proposes new slots for the rest of a chain that's under way.
 fn Round.propose_rescue(edit self, edit sample: Sample, deadline: Minute) {
   claim if @now >= 0 and (old sample).card.starts_after(@now / 60) {
     sample.card.starts_after(@now / 60)
+  }
+
+  // It asked too late. Since then the keeper may have come free, or the sample may have been moved.
+  if not sample.card.proposal.is_empty() {
+    slots = @plan_on_keeper(sample, deadline) else return
+    sample.card.drop_proposal()
+    return @propose(edit sample, slots)
   }
 
   is_waiting = not sample.rescue_backoff.is_over(@now)
@@ -178,24 +249,23 @@ fn Round.propose_rescue(edit self, edit sample: Sample, deadline: Minute) {
     return sample.note_once(@now / 60, :setback(setback))
   }
 
-  next = sample.card.begun.size
-  chain = chain_from(sample.card.steps, next)
-  availability = @availability(sample.card, sample.merged_holds)
-  soonest = max(sample.card.earliest_start(), @now / 60 + 1)
-
-  var first = max(soonest, min(@unhurried_start(), deadline))
-  loop {
-    invariant first >= soonest
-
-    match plan(chain, Window { first, last: deadline }, availability) {
-      :found(slots) => {
-        sample.rescue_backoff.cut_short(@now)
-        return @propose(edit sample.card, slots)
+  match @plan_rescue(sample.card, deadline, @availability(sample.card, sample.merged_holds)) {
+    :found(slots) => {
+      alone = if is_too_late(slots, @now, @peers) {
+        @plan_on_keeper(sample, deadline)
+      } else {
+        none
       }
-      :blocked(_) if first > soonest => first -= 1
+
+      sample.rescue_backoff.cut_short(@now)
+      @propose(edit sample, alone else slots)
+    }
+    :blocked(offset) => {
+      step = sample.card.begun.size + offset
+
       // Just after a repair, the others may be free and not yet have been heard from.
-      :blocked(offset) if not chain[offset].capable.any(id => @answering.has(id)) => return
-      :blocked(offset) => return sample.note_once(@now / 60, :setback(:no_slot(next + offset)))
+      if not sample.card.steps[step].capable.any(id => @answering.has(id)) { return }
+      sample.note_once(@now / 60, :setback(:no_slot(step)))
     }
   }
 }

@@ -1,4 +1,5 @@
 import random
+import ./calendar { Request }
 import ./fixtures { held, mixer, new_sample, oven, slot, spare_oven }
 import ./network { Delay }
 import ./peers { Bulletin }
@@ -21,30 +22,35 @@ fn heard(
   peers
 }
 
+// Makes one beat's proposals for the mixer's rack.
+fn tick(edit rack: [Sample], peers: Peers, now: Second) {
+  propose_for_rack(edit rack, mixer, Calendar.new(), peers, now)
+}
+
 test "a proposal covers the chain, and leaves time to confirm it" {
   var rack = [new_sample(0)]
-  propose_for_rack(edit rack, heard([mixer, oven], 600), 600)
+  tick(edit rack, heard([mixer, oven], 600), 600)
   expect rack[0].card.proposal == [slot(mixer, 12, 17), slot(oven, 27, 47)]
 }
 
 test "a stable sample doesn't book until its start is near" {
   var rack = [new_sample(0)]
   taken = [slot(oven, 0, 100)]
-  propose_for_rack(edit rack, heard([mixer, oven], 79 * 60, taken), 79 * 60)
+  tick(edit rack, heard([mixer, oven], 79 * 60, taken), 79 * 60)
   expect rack[0].card.proposal.is_empty()
-  propose_for_rack(edit rack, heard([mixer, oven], 80 * 60, taken), 80 * 60)
+  tick(edit rack, heard([mixer, oven], 80 * 60, taken), 80 * 60)
   expect rack[0].card.proposal == [slot(mixer, 85, 90), slot(oven, 100, 120)]
 }
 
 test "samples on one rack take turns" {
   var rack = [new_sample(0), new_sample(1), new_sample(2)]
-  for now in [600, 615] { propose_for_rack(edit rack, heard([mixer, oven], now), now) }
+  for now in [600, 615] { tick(edit rack, heard([mixer, oven], now), now) }
   expect rack.map(sample => sample.card.proposal.size) == [2, 0, 0]
 }
 
 test "nothing is proposed while a later step has no instrument, and that's noted once" {
   var rack = [new_sample(0)]
-  for now in [600, 615] { propose_for_rack(edit rack, heard([mixer], now), now) }
+  for now in [600, 615] { tick(edit rack, heard([mixer], now), now) }
   expect rack[0].card.proposal.is_empty()
   expect rack[0].journal.map(entry => entry.event) == [:setback(:no_instrument(1))]
 }
@@ -52,7 +58,7 @@ test "nothing is proposed while a later step has no instrument, and that's noted
 test "a sample that's put off by its hold doesn't keep those behind it waiting" {
   // The second hold leaves the mixing free to start, but not the heating.
   var rack = [new_sample(0, [each(held(0, 100), held(14, 100))]), new_sample(1)]
-  propose_for_rack(edit rack, heard([mixer, oven], 600), 600)
+  tick(edit rack, heard([mixer, oven], 600), 600)
   expect rack.map(sample => sample.card.proposal.first()?.start) == [none, 12]
 }
 
@@ -60,13 +66,13 @@ test "a departure keeps clear of a hold at the farthest minute that its chain ca
   // The mixing can start by minute 15, so the heating by 50.
   from = each(50, 51)
   var rack = [new_sample(0, [held(16, 49), held(from, 99)])]
-  propose_for_rack(edit rack, heard([mixer, oven], 600, [slot(oven, 0, 50)]), 600)
+  tick(edit rack, heard([mixer, oven], 600, [slot(oven, 0, 50)]), 600)
   expect rack[0].card.proposal.last()?.start == if from == 51 { 50 } else { none }
 }
 
 test "a sample on hold gives no reason for not booking until it's time to book" {
   var rack = [new_sample(0, [held(0, 16)])]
-  for now in [600, 660] { propose_for_rack(edit rack, heard([mixer], now), now) }
+  for now in [600, 660] { tick(edit rack, heard([mixer], now), now) }
   expect rack[0].journal.map(entry => (entry.at, entry.event))
     == [(11, :setback(:no_instrument(1)))]
 }
@@ -87,13 +93,13 @@ fn stranded(id: Int, mixed_at: Minute, holds: [Hold] = []) -> Sample {
 
 test "a rescue hurries if the only free slot starts in the next minute" {
   var rack = [stranded(0, 5)]
-  propose_for_rack(edit rack, heard([mixer, spare_oven], 1200, [slot(spare_oven, 41, 99)]), 1200)
+  tick(edit rack, heard([mixer, spare_oven], 1200, [slot(spare_oven, 41, 99)]), 1200)
   expect rack[0].card.proposal == [slot(spare_oven, 21, 41)]
 }
 
 test "the rescue with the nearest deadline chooses first, and a stable sample last" {
   var rack = [new_sample(0), stranded(1, 10), stranded(2, 5)]
-  propose_for_rack(edit rack, heard([mixer, spare_oven], 1200), 1200)
+  tick(edit rack, heard([mixer, spare_oven], 1200), 1200)
   expect rack.map(sample => sample.card.proposal.last()?.start) == [none, none, 22]
 }
 
@@ -105,7 +111,7 @@ test "however long its wait, a rescue asks on the last beat that can be answered
   rack[0].rescue_backoff.record_refusal(1200, round_trip: 1_000_000, edit rng)
   for now in 1200..=last_beat by 15 {
     expect rack[0].card.proposal.is_empty()
-    propose_for_rack(edit rack, heard([mixer, spare_oven], now, [], max_delay), now)
+    tick(edit rack, heard([mixer, spare_oven], now, [], max_delay), now)
   }
 
   expect rack[0].card.proposal == [slot(spare_oven, 35, 55)]
@@ -116,10 +122,42 @@ test "a waiting rescue asks on the last beat before a hold that outlasts its lim
   rack[0].rescue_backoff.record_refusal(1200, round_trip: 1_000_000, edit rng)
   for now in 1200..25 * 60 by 15 {
     expect rack[0].card.proposal.is_empty()
-    propose_for_rack(edit rack, heard([mixer, spare_oven], now), now)
+    tick(edit rack, heard([mixer, spare_oven], now), now)
   }
 
   expect rack[0].card.proposal == [slot(spare_oven, 25, 45)]
+}
+
+test "a rescue prefers its own instrument only if a round trip would end after its slot starts" {
+  // The limit is minute 35, which is 120 seconds away. Ties go to the oven.
+  (max_delay, chosen) = each((60, oven), (61, spare_oven))
+  var rack = [stranded(0, 5)]
+  peers = heard([mixer, oven, spare_oven], 1980, [], max_delay)
+  propose_for_rack(edit rack, spare_oven, Calendar.new(), peers, 1980)
+  expect rack[0].card.proposal == [slot(chosen, 35, 55)]
+}
+
+test "a late rescue goes by its own instrument's calendar, and asks another if that has no room" {
+  is_busy = each(true, false)
+  var rack = [stranded(0, 5)], calendar = Calendar.new()
+  busy = slot(spare_oven, 30, 99)
+  if is_busy {
+    _ = calendar.reserve(Request { sample: SampleId(99), revision: 1, slots: [busy] })
+  }
+
+  peers = heard([mixer, oven, spare_oven], 2085, if is_busy { [] } else { [busy] }, max_delay: 60)
+  propose_for_rack(edit rack, spare_oven, calendar, peers, 2085)
+  expect rack[0].card.proposal == [slot(if is_busy { oven } else { spare_oven }, 35, 55)]
+}
+
+test "a rescue that asked in time goes on waiting for its answer" {
+  var rack = [stranded(0, 5)]
+  for now in 1980..2100 by 15 {
+    peers = heard([mixer, oven, spare_oven], now, [], max_delay: 60)
+    propose_for_rack(edit rack, spare_oven, Calendar.new(), peers, now)
+  }
+
+  expect rack[0].card.proposal == [slot(oven, 35, 55)]
 }
 
 test "an instrument that goes silent isn't blamed for not confirming, as it may have" {

@@ -109,7 +109,14 @@ pub fn Instrument.tick(edit self, now: Second, edit outbox: Outbox) {
   for peer in 0..@lab_size { outbox.push(@envelope(InstrumentId(peer), bulletin)) }
 
   @watch_routes(now)
-  booking.propose_for_rack(edit @rack, @peers, now, may_depart: @departure_backoff.is_over(now))
+  booking.propose_for_rack(
+    edit @rack,
+    @id,
+    @calendar,
+    @peers,
+    now,
+    may_depart: @departure_backoff.is_over(now),
+  )
   for at, sample in @rack {
     invariant every done in @rack[..at] {
       every peer in done.card.unanswered {
@@ -322,6 +329,7 @@ pub fn Instrument.take_over(edit self, now: Minute, broken: InstrumentId, take s
 
   @peers.see_broken(broken, now * 60)
   if sample.card.is_in_progress() { sample.note(now, :moved(broken, @id)) }
+  sample.asking_since = now * 60  // Answers to the earlier requests go to the broken instrument.
   @rack.push(sample)
 }
 

@@ -23,6 +23,12 @@ pub fn Peers.new(max_delay: Delay) -> Peers { Peers { max_delay } }
 
 pub fn Peers.round_trip(self) -> Second { 2 * @max_delay }
 
+// When an answer comes at the longest delay, to a request that's been repeated since `asked`.
+// One that came while this instrument was broken has to be asked for again.
+pub fn Peers.answered_by(self, asked: Second) -> Second {
+  max(asked, @listening_since) + @round_trip()
+}
+
 fn Peers.is_recent(self, time: Second, now: Second) -> Bool {
   now - time <= @max_delay + missed_bulletins * tick_seconds
 }

@@ -3,6 +3,7 @@ import ./backoff { Backoff }
 import ./card { Card }
 import ./chemist { Decision, Ruling }
 import ./hold { Hold, merge }
+import ./network { Second }
 import ./recipe { InstrumentId, Minute, Slot }
 
 // Why an attempt to book came to nothing. A Size is a step's position in the recipe.
@@ -36,6 +37,7 @@ pub type Sample {
   // For planning. The card checks each plan against its own.
   pub readonly merged_holds: List<Hold>,
   pub rescue_backoff: Backoff = backoff.for_rescue(),
+  pub asking_since: Second = 0,  // When the instrument that has it first asked for its proposal.
   pub readonly journal: List<Entry> = [],
   noted: List<Event> = [],  // What `note_once` has written since the last booking.
 }

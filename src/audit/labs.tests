@@ -162,8 +162,9 @@ pub fn rescue_lab(seed: Int, loss: Int = 0, max_holds: Int = 0) -> Lab {
   parse(text + random_holds(edit rng, parse(text), max_holds, within: 20))
 }
 
-// A lab whose gaps leave about a round trip for a rescue. Most instruments can do most steps, so the
-// one that has a sample can often finish its chain. The faults come once the samples have set out.
+// A lab whose gaps leave about a round trip for a rescue. Most instruments can do most steps, so
+// the one that has a sample can often finish its chain. The faults come once the samples have set
+// out.
 pub fn hurried_lab(seed: Int) -> Lab {
   var rng = random.new(seed), text = ""
   size = rng.between(3, 5)
