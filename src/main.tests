@@ -622,3 +622,67 @@ test "a rescue with no time for a round trip uses the instrument that has the sa
       """
   })
 }
+
+const two_heaters = "instrument o can heat;instrument m can mix heat;"
+  + "recipe p;step mix 1;wait 2 to 600;step heat 500"
+
+test "a first plan waits for news of an instrument that's slow to be heard" with scenarios {
+  with_tool(() => {
+    lines = "{two_heaters};sample a p;sample b p;network delays 20 to 20 seconds"
+    expect printed_in_full(lines, seed: 1) == """
+      a (p): finished at minute 506
+           0  loaded at m
+           1  booked mix on m 3-4, heat on o 6-506
+           3  ran mix on m 3-4
+           6  ran heat on o 6-506, after 2 minutes (limit: 2 to 600)
+
+      b (p): finished at minute 507
+           0  loaded at m
+           0  booked mix on m 4-5, heat on m 7-507
+           4  ran mix on m 4-5
+           7  ran heat on m 7-507, after 2 minutes (limit: 2 to 600)
+
+      At minute 507: 2 finished, 0 lost, 0 in doubt, 0 waiting.
+      Rescues: 0. Messages: 4062 sent, 0 lost.
+      """
+  })
+}
+
+test "so does the first plan after a repair" with scenarios {
+  with_tool(() => {
+    lines = "{two_heaters};sample a p at 10;sample b p at 10;break m at 0 until 10"
+    expect printed_in_full(lines, seed: 1) == """
+      a (p): finished at minute 515
+          10  loaded at m
+          10  booked mix on m 12-13, heat on o 15-515
+          12  ran mix on m 12-13
+          15  ran heat on o 15-515, after 2 minutes (limit: 2 to 600)
+
+      b (p): finished at minute 516
+          10  loaded at m
+          10  booked mix on m 13-14, heat on m 16-516
+          13  ran mix on m 13-14
+          16  ran heat on m 16-516, after 2 minutes (limit: 2 to 600)
+
+      At minute 516: 2 finished, 0 lost, 0 in doubt, 0 waiting.
+      Rescues: 0. Messages: 4090 sent, 0 lost.
+      """
+  })
+}
+
+test "a spare that's down from the start costs two minutes, and adds no line" with scenarios {
+  with_tool(() => {
+    lines = "instrument m can mix;instrument o can heat;instrument s can heat;"
+      + "recipe p;step mix 5;wait 10 to 30;step heat 20;sample a p;break o at 0"
+    expect printed_in_full(lines, seed: 1) == """
+      a (p): finished at minute 39
+           0  loaded at m
+           2  booked mix on m 4-9, heat on s 19-39
+           4  ran mix on m 4-9
+          19  ran heat on s 19-39, after 10 minutes (limit: 10 to 30)
+
+      At minute 39: 1 finished, 0 lost, 0 in doubt, 0 waiting.
+      Rescues: 0. Messages: 626 sent, 0 lost.
+      """
+  })
+}

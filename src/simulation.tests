@@ -408,3 +408,25 @@ test "a rescue whose answer was missed in a breakdown uses its rack's instrument
     "instrument s can heat;instrument m can mix heat;break s at 37 until 41;break m at 37 until 40"
   expect slow_rescue(18, lines) == slot(InstrumentId(2), 41, 61)
 }
+
+// The instruments on which two samples heat, if o and m both can.
+fn heaters(lines: Str, seed: Int = 1) -> List<InstrumentId> {
+  text = "instrument o can heat;instrument m can mix heat;"
+    + "recipe p;step mix 1;wait 2 to 600;step heat 500;{lines}"
+  ended = run(parse(text.replace(";", "\n")), seed)
+  ended.samples().first_items(2).map(sample => sample.card.begun[1].instrument)
+}
+
+test "two samples heat side by side, though an instrument's first news may be lost" {
+  set_time_limit(120s)
+  for seed in 1..=200 {
+    expect Set.of(heaters("sample a p;sample b p;network loses 5%", seed)).size == 2
+  }
+}
+
+test "a repaired instrument waits for news of one that it found broken before its own breakdown" {
+  // c is turned away from o at minute 5, and is rescued on m before that breaks down.
+  earlier = "recipe q;step mix 1;wait 2 to 9;step heat 1;sample c q"
+  faults = "break o at 5 until 20;break m at 15 until 30"
+  expect Set.of(heaters("sample a p at 30;sample b p at 30;{earlier};{faults}")).size == 2
+}
