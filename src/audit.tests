@@ -6,6 +6,7 @@ import ./audit/facts {
   able_to, first_working, instant, is_held, is_reachable, keeper_after, rest_of_chain,
   works_throughout,
 }
+import ./audit/hearings { Hearings }
 import ./audit/hurry { Hurry }
 import ./audit/labs {
   Shape, hurried_lab, lone_sample_lab, long_slot_lab, random_lab, rescue_lab, rival_lab,
@@ -28,7 +29,7 @@ fn audit_random_lab(seed: Int, shape: Shape) -> Simulation {
 }
 
 fn audited_run(lab: Lab, seed: Int) -> Simulation {
-  var run = Simulation.new(lab, seed), wiretap = Wiretap(), hurry = Hurry()
+  var run = Simulation.new(lab, seed), wiretap = Wiretap(), hearings = Hearings(), hurry = Hurry()
   var demand = Demand(), reasons = Reasons(), releases = Releases(), rescues = Rescues()
   loop {
     now = run.now
@@ -43,6 +44,7 @@ fn audited_run(lab: Lab, seed: Int) -> Simulation {
     check_requests(run)
     releases.check(run, now)
     rescues.check(run, wiretap, demand, now)
+    hearings.check(run, wiretap, now)
     hurry.check(run, demand, now)
   }
 
