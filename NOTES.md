@@ -23,6 +23,7 @@
 12. None of my sample's steps starts while it's on hold.
 13. My sample never spoils waiting for an answer that couldn't come in time, if the instrument that
     has it was free to finish its chain.
+14. My stable sample is never booked before a capable instrument has had its chance to be heard.
 
 ## Other rules that a user would notice
 - Carrying a sample takes no time, racks have no limit, and all the instruments share one clock.
@@ -50,6 +51,10 @@
   even in the very minute that it was to set out.
 - A stable sample books two to five minutes before it starts, plus a round trip on the network. That
   leaves later time free for rescues.
+- After the run starts or a rack's instrument is repaired, a stable sample there chooses no slots
+  until every instrument that could do a step of its next chain is answering or counts as silent.
+  One that the robot has found broken counts as silent at once, unless that was before the repair.
+  The wait adds no line, and holds up neither a rescue nor a request that has already gone out.
 - A sample gets the plan that ends its chain soonest, and then the one with the shortest gaps,
   counting from the last step back. Ties go to the instrument that's listed first.
 - A hold rules out start times for every step of a chain. So a sample stays at its stable point until

@@ -180,6 +180,9 @@ fn Round.propose_departure(edit self, edit sample: Sample) {
     return sample.note_once(@now / 60, :setback(setback))
   }
 
+  // A plan that left out an instrument could be far worse, and this sample can afford to wait.
+  if chain.any(step => step.capable.any(id => @peers.is_unheard(id, @now))) { return }
+
   match plan(chain, Window { first, last: forever }, @availability(sample.card, holds)) {
     :found(slots) if slots[0].start <= @latest_start() => @propose(edit sample, slots)
     else => @put_off.push(Need { chain, first, holds })

@@ -91,6 +91,17 @@ fn stranded(id: Int, mixed_at: Minute, holds: [Hold] = []) -> Sample {
   sample
 }
 
+test "news that's yet to come holds up a stable sample, but not a rescue, and adds no line" {
+  var rack = [new_sample(0), stranded(1, 5)], peers = heard([mixer, spare_oven], 1200)
+  peers.resume_listening(1200)
+  tick(edit rack, peers, 1200)
+  expect rack.map(sample => sample.card.proposal.size) == [0, 1] and rack[0].journal.is_empty()
+
+  peers.hear(oven, Bulletin { sent: 1200, bookings: Frozen.of([]) })
+  tick(edit rack, peers, 1215)
+  expect rack[0].card.proposal.size == 2
+}
+
 test "a rescue hurries if the only free slot starts in the next minute" {
   var rack = [stranded(0, 5)]
   tick(edit rack, heard([mixer, spare_oven], 1200, [slot(spare_oven, 41, 99)]), 1200)

@@ -5,9 +5,16 @@ import ./recipe { Gap }
 // A mixer and an oven, whose messages a test delivers by hand.
 type Pair { instruments: List<Instrument> }
 
+// The recipe lists a spare oven too, which a sample would wait to hear of.
+fn without_spare(id: InstrumentId, seed: Int) -> Instrument {
+  var instrument = Instrument.new(id, 2, 1, random.new(seed))
+  instrument.peers.see_broken(spare_oven, 0)
+  instrument
+}
+
 fn Pair.new() -> Pair {
   ids = [mixer, oven]
-  var pair = Pair { instruments: ids.map(id => Instrument.new(id, 2, 1, random.new(Int(id)))) }
+  var pair = Pair { instruments: ids.map(id => without_spare(id, Int(id))) }
   pair.tick(0)
   pair
 }
@@ -78,7 +85,7 @@ test "when two samples each win half of the same chain, one gets it in the end" 
 
 test "a sample that's refused tries again within a round trip and two ticks" (seed: u32) {
   var pair = Pair(), outbox: Outbox = []
-  pair.instruments[0] = Instrument.new(mixer, 2, 1, random.new(seed))
+  pair.instruments[0] = without_spare(mixer, seed)
   pair.tick(15)
   pair.instruments[0].put_on_rack(new_sample(0))
   pair.tick_with(30, is_not_oven_answer)

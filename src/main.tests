@@ -90,7 +90,7 @@ test "a rescue that finds no room names the limit in its way" with scenarios {
 
 test "a loss names the limit behind it" with scenarios {
   with_tool(() => {
-    expect printed("break oven at 16;break spare at 0") == """
+    expect printed("break oven at 16;break spare at 1") == """
       a (paste): LOST, as heat had to start 10 to 30 minutes after mix
            0  loaded at mixer
            0  booked mix on mixer 2-7, heat on oven 17-37

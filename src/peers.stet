@@ -57,6 +57,14 @@ pub fn Peers.is_silent(self, peer: InstrumentId, now: Second) -> Bool {
   @seen_broken.has(peer) or not (@is_answering(peer, now) or @is_recent(@listening_since, now))
 }
 
+// The peer has yet to have its chance to be heard, since the start or this instrument's repair.
+// If it was seen broken before then, it may have been repaired too.
+pub fn Peers.is_unheard(self, peer: InstrumentId, now: Second) -> Bool {
+  @is_recent(@listening_since, now)
+    and not @is_answering(peer, now)
+    and not (@seen_broken.get(peer) is some(time) and time >= @listening_since)
+}
+
 pub fn Peers.answering(self, now: Second) -> List<InstrumentId> {
   @latest.keys().filter(peer => @is_answering(peer, now))
 }

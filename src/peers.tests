@@ -35,3 +35,13 @@ test "a peer that was seen broken is silent until it sends something new" {
   peers.hear(oven, bulletin(120))
   expect peers.is_answering(oven, 130) and not peers.is_silent(oven, 130)
 }
+
+test "a peer is unheard until it answers or is silent" {
+  var peers = Peers.new(10)
+  expect peers.is_unheard(oven, 130) and not peers.is_unheard(oven, 131)
+  if each(true, false) { peers.hear(oven, bulletin(15)) } else { peers.see_broken(oven, 0) }
+  expect not peers.is_unheard(oven, 30)
+
+  peers.resume_listening(600)
+  expect peers.is_unheard(oven, 730) and not peers.is_unheard(oven, 731)
+}

@@ -74,7 +74,7 @@ test "samples that compete over a bad network all finish" (seed: u32) {
 
 test "a breakdown puts a step in doubt only if it comes during the step" {
   at = each(17, 18, 36, 37)
-  card = run_bench("sample a paste;break spare at 0;break oven at {at} until 900").samples()[0].card
+  card = run_bench("sample a paste;break spare at 1;break oven at {at} until 900").samples()[0].card
   expect card.state == match at {
     17 => State.spoiled
     37 => :finished
@@ -89,9 +89,9 @@ test "a step in doubt isn't repeated, though its instrument is repaired and a sp
 }
 
 test "the rest of an interrupted slot is given back" {
-  faults = "break oven at 20 until 21;break spare at 0"
+  faults = "break oven at 20 until 21;break spare at 1"
   ended = run_bench("sample a paste;recipe dry;step heat 1;sample b dry at 22;{faults}")
-  expect ended.samples()[1].card.begun == [slot(oven, 24, 25)]
+  expect ended.samples()[1].card.begun == [slot(oven, 25, 26)]
 }
 
 test "a sample resting on a broken instrument carries on, and books from another" {
@@ -157,7 +157,7 @@ test "a stable sample stays put when an instrument on its route goes silent" {
 
 test "a stable sample taken from a broken instrument doesn't set out on a route through it" {
   recipe = "recipe back;step heat 1;stable at least 10;step mix 5;wait 0 to 1;step heat 5"
-  card = run_bench("{recipe};sample a back;break spare at 0;break oven at 13").samples()[0].card
+  card = run_bench("{recipe};sample a back;break spare at 1;break oven at 13").samples()[0].card
   expect card.state == :resting and card.begun.size == 1
 }
 
@@ -170,7 +170,7 @@ test "a stable sample stays put if the news of a breakdown comes in the minute i
   )
 
   samples = "recipe first;{first};sample a first;sample b paste at {arrival}"
-  card = run_bench("{samples};break spare at 0;break oven at {broken_at}").samples()[1].card
+  card = run_bench("{samples};break spare at 1;break oven at {broken_at}").samples()[1].card
   expect card.state == :resting and card.begun.is_empty()
 }
 
@@ -276,7 +276,7 @@ test "a sample that's discarded after its limit isn't called lost" {
 }
 
 test "a sample that's ruled on in time still spoils at its limit if no rescue comes" {
-  ended = run_bench("{doubted};break spare at 0;ruling a heat redo after 1")
+  ended = run_bench("{doubted};break spare at 1;ruling a heat redo after 1")
   expect ended.samples()[0].card.state == :spoiled and ended.now == 37 * 60
 }
 
