@@ -686,3 +686,14 @@ test "a spare that's down from the start costs two minutes, and adds no line" wi
       """
   })
 }
+
+test "a comma between an instrument's actions is bad input" with scenarios {
+  with_tool(() => {
+    lines = "instrument m can mix;instrument o can heat;instrument s can heat, dry;"
+      + "recipe p;step mix 5;wait 10 to 30;step heat 20;sample a p;break o at 8"
+    expect run_command("", input: lines.replace(";", "\n")) == CommandResult {
+      exit_code: 2,
+      stderr: "samples: line 3: a comma can't come after `can`: put only spaces between actions\n",
+    }
+  })
+}
