@@ -129,3 +129,22 @@ test "the complaint about an unknown keyword lists every keyword" {
   expect complaint("step mix 1;pause s")
     == "4: expected instrument, recipe, step, wait, stable, sample, hold, ruling, network, break or cut"
 }
+
+test "a comma is bad input just when it comes after `can` and before any comment" {
+  (before, after) = each(
+    ("instrument s can", ""),
+    ("instrument s can", " heat"),
+    ("instrument can can", " heat dry  mix "),
+    ("instrument s can", "\theat# or dry"),
+  )
+
+  comment = after.find('#') else after.size
+  for at in 0..=after.size {
+    found = complaint("step mix 1;{before}{after[..at]},{after[at..]}")
+    expect if at <= comment { found.starts_with("4: a comma ") } else { found == "none" }
+  }
+}
+
+test "a name may have a comma" {
+  expect complaint("step mix 1;instrument {each("a,b", "can,")} can heat;sample 2,4-D r") == "none"
+}
