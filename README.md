@@ -29,7 +29,7 @@ Times are whole minutes from 0 to 1,000,000, and `#` starts a comment.
 
 | Line | Meaning |
 |-|-|
-| `instrument NAME can ACTION...` | An instrument, and what it can do. It works on one sample at a time. |
+| `instrument NAME can ACTION...` | An instrument, and what it can do. It works on one sample at a time. A comma after `can` is bad input. |
 | `recipe NAME` | Starts a recipe. Its steps follow, with a `wait` or a `stable` between each two. |
 | `step ACTION MINUTES` | A step, which any capable instrument may do. |
 | `wait MIN to MAX` | The next step has to start this long after the last one ends, or the sample spoils. |
@@ -41,6 +41,9 @@ Times are whole minutes from 0 to 1,000,000, and `#` starts a comment.
 | `cut INSTRUMENT at MINUTE [until MINUTE]` | The instrument works, but can't send to or hear from the others. |
 | `network loses N%`, `network repeats N%` | The share of messages that are lost or doubled. The default is none. |
 | `network delays MIN to MAX seconds` | How long a message takes, up to 3,600. The default is one second. |
+
+Other typos after `can` aren't caught, as they look like actions that no recipe uses. With
+`instrument s can haet`, s just doesn't heat. There's a complaint only if no instrument can do a step.
 
 ## Holds
 A `hold` lasts from its first minute up to, but not including, its second. A step that's already

@@ -70,6 +70,12 @@ fn Reader.read_instrument(edit self, words: [Str]) {
   }
 
   if words is not ["instrument", ..] { return }
+
+  // `heat,` would be taken for an action that no recipe uses, and the instrument wouldn't heat.
+  if words is [_, _, can, ..] and can.starts_with("can") and words[2..].any(word => word.has(',')) {
+    fail problem("a comma can't come after `can`: put only spaces between actions")
+  }
+
   ["instrument", name, "can", _, ..] = words else fail usage("instrument")
   @declare("instrument {name}")
   @lab.instruments.push(InstrumentSpec { name, actions: words[3..].map(action => "{action}") })
