@@ -697,3 +697,70 @@ test "a comma between an instrument's actions is bad input" with scenarios {
     }
   })
 }
+
+const held_heat =
+  "instrument m can mix;instrument o can heat;" + "recipe p;step mix 5;wait 10 to 30;step heat 20"
+
+test "a hold is named when it's all that keeps a sample from being rescued" with scenarios {
+  with_tool(() => {
+    lines = "{held_heat};instrument s can heat;sample a p;hold a at 18 until 60;break o at 17"
+    expect printed_in_full(lines, seed: 1) == """
+      a (p): LOST, as heat had to start 10 to 30 minutes after mix
+           0  loaded at m
+           0  on hold 18-60
+           0  booked mix on m 2-7, heat on o 17-37
+           2  ran mix on m 2-7
+          17  missed heat on o 17-37, as o is broken
+          17  couldn't book: a hold leaves no time to heat 10 to 30 minutes after mix
+          37  spoiled: mix ended at 7, and heat hasn't begun
+
+      At minute 37: 0 finished, 1 lost, 0 in doubt, 0 waiting.
+      Rescues: 0. Messages: 730 sent, 0 lost.
+      """
+  })
+}
+
+test "a hold isn't named if the step would have no free slot without it" with scenarios {
+  with_tool(() => {
+    lines = "{held_heat};instrument s can heat bake;recipe q;step bake 60;sample a p;sample b q;"
+      + "hold a at 18 until 60;break o at 17"
+    expect printed_in_full(lines, seed: 1) == """
+      a (p): LOST, as heat had to start 10 to 30 minutes after mix
+           0  loaded at m
+           0  on hold 18-60
+           0  booked mix on m 2-7, heat on o 17-37
+           2  ran mix on m 2-7
+          17  missed heat on o 17-37, as o is broken
+          17  couldn't book: no free slot to heat 10 to 30 minutes after mix
+          37  spoiled: mix ended at 7, and heat hasn't begun
+
+      b (q): finished at minute 62
+           0  loaded at s
+           0  booked bake on s 2-62
+           2  ran bake on s 2-62
+
+      At minute 62: 1 finished, 1 lost, 0 in doubt, 0 waiting.
+      Rescues: 0. Messages: 1130 sent, 0 lost.
+      """
+  })
+}
+
+test "a hold that's in the way of a later step is named with that step" with scenarios {
+  with_tool(() => {
+    lines = "{held_heat};wait 0 to 5;step wash 5;instrument s can heat;instrument w can wash;"
+      + "sample a p;hold a at 38 until 90;break o at 17"
+    expect printed_in_full(lines, seed: 1) == """
+      a (p): LOST, as heat had to start 10 to 30 minutes after mix
+           0  loaded at m
+           0  on hold 38-90
+           0  booked mix on m 2-7, heat on o 17-37, wash on w 37-42
+           2  ran mix on m 2-7
+          17  missed heat on o 17-37, as o is broken
+          17  couldn't book: a hold leaves no time to wash 0 to 5 minutes after heat
+          37  spoiled: mix ended at 7, and heat hasn't begun
+
+      At minute 37: 0 finished, 1 lost, 0 in doubt, 0 waiting.
+      Rescues: 0. Messages: 1542 sent, 0 lost.
+      """
+  })
+}
