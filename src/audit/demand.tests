@@ -1,10 +1,11 @@
 // Remembers which slots have lately been taken, and searches the rest for room.
 import /src/calendar { Booking }
+import /src/hold { Hold }
 import /src/lab { Lab }
 import /src/network { Second }
 import /src/recipe { InstrumentId, Minute, SampleId, Slot, Step }
 import /src/simulation { Simulation }
-import ./facts { able_to, is_held }
+import ./facts { able_to }
 import ./releases { slots_in_use }
 
 pub type Demand {
@@ -49,7 +50,7 @@ fn is_in_the_way(other: Booking, sample: SampleId, slot: Slot) -> Bool {
 // Tries every start on every instrument, for the steps that follow one which ended at `ready`.
 pub fn has_room(
   lab: Lab,
-  sample: SampleId,
+  holds: [Hold],
   chain: [Step],
   ready: Minute,
   is_open: fn(Slot) -> Bool,
@@ -64,7 +65,7 @@ pub fn has_room(
 
     able = able_to(lab, step)
     ends = starts.keys()
-      .filter(start => not is_held(lab, sample, start))
+      .filter(start => not holds.any(hold => hold.from <= start < hold.until))
       .filter(start => able.any(instrument => is_open(Slot {
         instrument,
         start,

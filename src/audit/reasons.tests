@@ -64,19 +64,6 @@ pub fn Reasons.check(self, run: Simulation, wiretap: Wiretap, demand: Demand, no
   }
 }
 
-// A hold covers some minute after this one at which the step could start, going by the gaps alone.
-fn may_be_held(lab: Lab, card: Card, next: Size, step: Size, now: Minute) -> Bool {
-  way = card.steps[next..=step]
-  ready = card.begun[next - 1].end + card.steps[next..step].sum(earlier => earlier.minutes)
-  first = ready + way.sum(later => later.gap_before.min)
-  last = ready + way.sum(later => later.gap_before.max else panic("the chain is under way"))
-  for minute in max(first, now + 1)..=last {
-    if is_held(lab, card.sample, minute) { return true }
-  }
-
-  false
-}
-
 fn check_setback(known: Knowledge, card: Card, before: Standing, setback: Setback, next: Size) {
   lab = known.lab
   chain = rest_of_chain(card.steps, next)
@@ -88,19 +75,12 @@ fn check_setback(known: Knowledge, card: Card, before: Standing, setback: Setbac
     :no_slot(step) => {
       expect next <= step < next + chain.size
       ready = card.begun[next - 1].end
-      expect not has_room(
-        lab,
-        card.sample,
-        chain[..step - next + 1],
-        ready,
-        slot => known.is_known_free(slot),
-      )
 
-      // The step that's named is one that a hold or some other sample is in the way of.
-      expect may_be_held(lab, card, next, step, known.now / 60)
-        or able_to(lab, card.steps[step]).any(instrument => {
-          known.may_seem_taken(Slot { instrument, start: known.now / 60, end: Int.max_value() })
-        })
+      // There'd be no room even with no holds, as some other sample is in the way of this step.
+      expect not has_room(lab, [], chain[..=step - next], ready, slot => known.is_known_free(slot))
+      expect able_to(lab, card.steps[step]).any(instrument => {
+        known.may_seem_taken(Slot { instrument, start: known.now / 60, end: Int.max_value() })
+      })
     }
     :refused(instrument) => {
       since = known.now - 2 * (lab.network.max_delay + tick)

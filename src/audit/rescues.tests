@@ -108,7 +108,8 @@ fn is_in_danger(lab: Lab, keeper: InstrumentId, card: Card, now: Second) -> Bool
 
 pub fn has_room_for_rest(lab: Lab, card: Card, is_open: fn(Slot) -> Bool) -> Bool {
   chain = rest_of_chain(card.steps, card.begun.size)
-  has_room(lab, card.sample, chain, card.begun[card.begun.size - 1].end, is_open)
+  holds = lab.samples[Int(card.sample)].holds
+  has_room(lab, holds, chain, card.begun[card.begun.size - 1].end, is_open)
 }
 
 // For all the keeper knows, a request on the next beat would still be answered in time.
