@@ -1,8 +1,7 @@
 # Notes
 
 ## Open questions
-- Should the report say so when a hold is what keeps a sample from being rescued? The ticket adds no
-  such line, so today the reason reads "no free slot", even if an instrument stands free.
+None.
 
 ## Rules that must always hold
 1. My sample leaves a stable point only with confirmed slots all the way to the next one.
@@ -24,6 +23,7 @@
 13. My sample never spoils waiting for an answer that couldn't come in time, if the instrument that
     has it was free to finish its chain.
 14. My stable sample is never booked before a capable instrument has had its chance to be heard.
+15. "No free slot" is never given for a step that only a hold keeps from being booked.
 
 ## Other rules that a user would notice
 - Carrying a sample takes no time, racks have no limit, and all the instruments share one clock.
@@ -88,8 +88,10 @@
   instrument turns out to have been working.
 - A slot that's given back is freed even if the same request asks for new time and is refused.
 - A slot that a cut keeps from being given back stays taken until it ends, and the run waits for it.
-- "No free slot" counts only the instruments that are answering, going by their latest calendars,
-  and only the start times at which the sample isn't on hold.
+- A rescue that finds no room names the first step that has no slot outside the sample's holds. The
+  reason is "a hold leaves no time" if the chain would fit as far as that step without them, and
+  otherwise "no free slot". Both count only the instruments that are answering, going by their latest
+  calendars, and only the time that's left. So one may follow the other.
 - A reason for not booking is shown once between one booking and the next.
 - A run ends when no sample can go further, or a day after the last thing that was due to happen.
   On a network so slow that 200 round trips take more than a day, it waits for that long.

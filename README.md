@@ -55,6 +55,8 @@ after `loaded at`, as in `on hold 20-40`. The run waits out a hold, unless its s
 
 A hold doesn't stop a sample's limits. A chain is booked only if all its steps start outside the
 holds, so a hold alone spoils nothing. But after a breakdown, a hold can leave no time for a rescue.
+The report then says `couldn't book: a hold leaves no time to heat 10 to 30 minutes after mix`. It
+says `no free slot` only if that step wouldn't fit even without the sample's holds.
 
 ## Rulings
 A `ruling` is given that many minutes after a breakdown puts that sample's step of that action in

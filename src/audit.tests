@@ -9,7 +9,8 @@ import ./audit/facts {
 import ./audit/hearings { Hearings }
 import ./audit/hurry { Hurry }
 import ./audit/labs {
-  Shape, hurried_lab, lone_sample_lab, long_slot_lab, random_lab, rescue_lab, rival_lab,
+  Shape, held_rescue_lab, hurried_lab, lone_sample_lab, long_slot_lab, random_lab, rescue_lab,
+  rival_lab,
 }
 import ./audit/printed { check_report }
 import ./audit/reasons { Reasons }
@@ -526,4 +527,21 @@ test "the random labs reach bookings, rescues, losses, moves and rulings during 
   expect during_holds.count(event => event is :spoiled) >= 3
   expect during_holds.count(event => event is :moved(_, _)) >= 3
   expect during_holds.count(event => event is :ruled(_)) >= 3
+}
+
+test "a rescue blames a hold only if it's what is in the way" (seed: u32) {
+  set_time_limit(120s)
+  for offset in 0..10 {
+    _ = audited_run(held_rescue_lab(Int(seed) * 10 + offset), seed)
+  }
+}
+
+test "those labs reach both reasons for a rescue that has no room" {
+  set_time_limit(120s)
+  var text = ""
+  for seed in 0..100 {
+    text.add(report.describe(audited_run(held_rescue_lab(seed), seed)))
+  }
+
+  expect text.count("a hold leaves no time") >= 5 and text.count("no free slot") >= 5
 }

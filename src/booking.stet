@@ -263,12 +263,21 @@ fn Round.propose_rescue(edit self, edit sample: Sample, deadline: Minute) {
       sample.rescue_backoff.cut_short(@now)
       @propose(edit sample, alone else slots)
     }
-    :blocked(offset) => {
-      step = sample.card.begun.size + offset
-
-      // Just after a repair, the others may be free and not yet have been heard from.
-      if not sample.card.steps[step].capable.any(id => @answering.has(id)) { return }
-      sample.note_once(@now / 60, :setback(:no_slot(step)))
+    :blocked(offset) => if @lack_of_room(sample, deadline, offset) is some(setback) {
+      sample.note_once(@now / 60, :setback(setback))
     }
   }
+}
+
+// The setback for a rescue that's blocked at this position in its chain, if it's known.
+fn Round.lack_of_room(self, sample: Sample, deadline: Minute, offset: Size) -> Setback? {
+  card = sample.card
+  step = card.begun.size + offset
+
+  // Just after a repair, the others may be free and not yet have been heard from.
+  if not card.steps[step].capable.any(id => @answering.has(id)) { return none }
+  if sample.merged_holds.is_empty() { return :no_slot(step) }
+
+  without_holds = @plan_rescue(card, deadline, @availability(card, []))
+  if without_holds == :blocked(offset) { :no_slot(step) } else { :held(step) }
 }

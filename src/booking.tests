@@ -139,6 +139,17 @@ test "a waiting rescue asks on the last beat before a hold that outlasts its lim
   expect rack[0].card.proposal == [slot(spare_oven, 25, 45)]
 }
 
+test "a hold and a lack of slots are each given once as the reason, while each is true" {
+  // But for the hold, the heating could start until minute 25.
+  var rack = [stranded(0, 5, [held(16, 99)])]
+  for now in 1200..2100 by 15 {
+    tick(edit rack, heard([mixer, spare_oven], now, [slot(spare_oven, 45, 99)]), now)
+  }
+
+  expect rack[0].journal[1..].map(entry => (entry.at, entry.event))
+    == [(20, :setback(:held(1))), (25, :setback(:no_slot(1)))]
+}
+
 test "a rescue prefers its own instrument only if a round trip would end after its slot starts" {
   // The limit is minute 35, which is 120 seconds away. Ties go to the oven.
   (max_delay, chosen) = each((60, oven), (61, spare_oven))

@@ -98,13 +98,16 @@ fn describe_gap(gap: Gap) -> Text {
   if gap.max is some(max) { "{gap.min} to {max}" } else { "at least {gap.min}" }
 }
 
+fn describe_step_and_limit(card: Card, step: Size) -> Text {
+  limit = describe_gap(card.steps[step].gap_before)
+  "{card.steps[step].action} {limit} minutes after {card.steps[step - 1].action}"
+}
+
 fn describe_setback(lab: Lab, card: Card, setback: Setback) -> Text {
   match setback {
     :no_instrument(step) => "no instrument that can {card.steps[step].action} is answering"
-    :no_slot(step) => {
-      limit = describe_gap(card.steps[step].gap_before)
-      "no free slot to {card.steps[step].action} {limit} minutes after {card.steps[step - 1].action}"
-    }
+    :no_slot(step) => "no free slot to {describe_step_and_limit(card, step)}"
+    :held(step) => "a hold leaves no time to {describe_step_and_limit(card, step)}"
     :refused(instrument) => "{lab.name_of(instrument)} had promised the time to another sample"
     :unconfirmed(instrument) => "{lab.name_of(instrument)} didn't confirm in time"
     :went_silent(instrument) => "{lab.name_of(instrument)} went silent during the booking"

@@ -1,5 +1,6 @@
 // Makes random labs for the audit.
 import random
+import /src/hold { Hold }
 import /src/lab { Lab, parse }
 
 pub data Shape {
@@ -160,6 +161,17 @@ pub fn rescue_lab(seed: Int, loss: Int = 0, max_holds: Int = 0) -> Lab {
   max_delay = [0, 1, 10, 15, 40][rng.below(5)]
   text.add("network delays {max_delay * rng.below(2)} to {max_delay} seconds\n")
   parse(text + random_holds(edit rng, parse(text), max_holds, within: 20))
+}
+
+// The same, with a hold on each sample that begins at about the time of its rescue.
+pub fn held_rescue_lab(seed: Int) -> Lab {
+  var rng = random.stream(seed, 1), lab = rescue_lab(seed)
+  for edit sample in lab.samples {
+    from = rng.between(9, 12)
+    sample.holds.push(Hold { from, until: from + rng.between(1, 15) })
+  }
+
+  lab
 }
 
 // A lab whose gaps leave about a round trip for a rescue. Most instruments can do most steps, so

@@ -1,6 +1,5 @@
 // Checks that each alarm, and each reason given for not booking, is true when it's written.
 import /src/card { Card }
-import /src/lab { Lab }
 import /src/network { Second }
 import /src/recipe { InstrumentId, Minute, SampleId, Slot }
 import /src/sample { Setback }
@@ -80,6 +79,16 @@ fn check_setback(known: Knowledge, card: Card, before: Standing, setback: Setbac
       expect not has_room(lab, [], chain[..=step - next], ready, slot => known.is_known_free(slot))
       expect able_to(lab, card.steps[step]).any(instrument => {
         known.may_seem_taken(Slot { instrument, start: known.now / 60, end: Int.max_value() })
+      })
+    }
+    :held(step) => {
+      expect next <= step < next + chain.size
+      ready = card.begun[next - 1].end
+      way = chain[..=step - next]
+      holds = lab.samples[Int(card.sample)].holds
+      expect not has_room(lab, holds, way, ready, slot => known.is_known_free(slot))
+      expect has_room(lab, [], way, ready, slot => {
+        slot.start * 60 > known.now and known.may_seem_free(slot)
       })
     }
     :refused(instrument) => {
