@@ -33,3 +33,33 @@ expect_quick() {
 screen 'int(i / 40)' '25 + i % 40' > screen.lab
 expect_quick screen.lab
 [ "$(cksum < out)" = "2664770232 423166" ] || { echo "the screen's report has changed"; exit 1; }
+
+# 1,000 samples whose every length and limit is drawn. The arguments are the seed, the actions that
+# a recipe may begin with, the percentage that are stable after that step, and each one's holds.
+drawn() {
+  bench
+  awk -v seed="$1" -v actions="$2" -v stable="$3" -v holds="$4" '
+    function between(low, high) { return low + int(rand() * (high - low + 1)) }
+    BEGIN {
+      srand(seed)
+      choices = split(actions, first)
+      for (i = 0; i < 1000; i++) {
+        print "recipe r" i "\nstep " first[between(1, choices)] " " between(1, 9)
+        if (between(1, 100) <= stable) print "stable"
+        else print "wait " between(0, 20) " to " between(20, 600)
+        print "step react " between(20, 70) "\nwait 0 to " between(0, 20)
+        print "step wash " between(1, 9) "\nstable\nstep measure " between(1, 15)
+        print "sample s" i " r" i " at " between(0, 100)
+        for (hold = 0; hold < holds; hold++) {
+          from = between(0, 15000)
+          print "hold s" i " at " from " until " from + between(1, 200)
+        }
+      }
+    }'
+}
+
+drawn 1 'dose wash measure' 30 0 > several-racks.lab
+expect_quick several-racks.lab
+
+{ drawn 2 dose 0 3; echo 'network loses 30%'; } > held-and-lossy.lab
+expect_quick held-and-lossy.lab
