@@ -7,6 +7,7 @@ import ./peers { Peers, tick_seconds }
 import ./planner { Availability, Plan, Window, forever, plan }
 import ./recipe { InstrumentId, Minute, Slot, Step, chain_from, longest_lead }
 import ./sample { Sample, Setback }
+import ./shelf { Need, Shelf }
 
 // The time allowed for repeating lost requests, beyond one round trip.
 const retry_seconds = 90
@@ -25,11 +26,8 @@ type Round {
   bookings: List<Booking>,
   // The keeper's, from its calendar. Its bulletin is a beat older, and this may be the last beat.
   own_bookings: List<Booking>,
-  put_off: List<Need> = [],
+  put_off: Set<Need> = Set(),
 }
-
-// A chain, the first minute at which it could start, and the holds that it has to fit around.
-data Need { chain: List<Step>, first: Minute, holds: List<Hold> }
 
 // Reacts to any silent instrument that the sample is counting on.
 pub fn watch(edit sample: Sample, keeper: InstrumentId, peers: Peers, now: Second) {
@@ -60,6 +58,7 @@ fn first_silent(slots: [Slot], peers: Peers, now: Second) -> InstrumentId? {
 // Makes a proposal for each sample that needs slots and can have them. Rescues choose first.
 pub fn propose_for_rack(
   edit rack: [Sample],
+  edit shelf: Shelf,
   keeper: InstrumentId,
   calendar: Calendar,
   peers: Peers,
@@ -91,9 +90,10 @@ pub fn propose_for_rack(
 
   for (deadline, at) in at_risk.sorted() { round.propose_rescue(edit rack[at], deadline) }
   if not may_depart { return }
+  round.update_shelf(edit shelf)
   for edit sample in rack {
     if sample.card.is_stable() and needs_proposal(sample, keeper, peers, now) {
-      round.propose_departure(edit sample)
+      round.propose_departure(edit sample, edit shelf)
     }
   }
 }
@@ -158,8 +158,10 @@ fn Round.lack_of_instrument(self, card: Card) -> Setback? {
   :no_instrument(next + offset)
 }
 
+fn Round.update_shelf(self, edit shelf: Shelf) { shelf.update(@answering, @bookings, @now / 60) }
+
 // Proposes a chain for a stable sample, unless it's better off waiting.
-fn Round.propose_departure(edit self, edit sample: Sample) {
+fn Round.propose_departure(edit self, edit sample: Sample, edit shelf: Shelf) {
   claim if @now >= 0 and (old sample).card.starts_after(@now / 60) {
     sample.card.starts_after(@now / 60)
   }
@@ -172,7 +174,10 @@ fn Round.propose_departure(edit self, edit sample: Sample) {
   holds = during(sample.merged_holds, first, @latest_start() + longest_lead(chain))
 
   // Once one sample has been put off, there's no use in planning for others with the same need.
-  if @put_off.any(need => need.first == first and need.holds == holds and need.chain == chain) {
+  need = shelf.need(sample.card, first, holds)
+  if @put_off.has(need) { return }
+  if shelf.start_for(sample.card.sample, need) is some(start) and start > @latest_start() {
+    @put_off.put(need)
     return
   }
 
@@ -183,9 +188,14 @@ fn Round.propose_departure(edit self, edit sample: Sample) {
   // A plan that left out an instrument could be far worse, and this sample can afford to wait.
   if chain.any(step => step.capable.any(id => @peers.is_unheard(id, @now))) { return }
 
-  match plan(chain, Window { first, last: forever }, @availability(sample.card, holds)) {
-    :found(slots) if slots[0].start <= @latest_start() => @propose(edit sample, slots)
-    else => @put_off.push(Need { chain, first, holds })
+  :found(slots) = plan(chain, Window { first, last: forever }, @availability(sample.card, holds))
+    else panic("each step has an instrument that's answering, and every slot and hold ends")
+  if slots[0].start <= @latest_start() {
+    @propose(edit sample, slots)
+    @update_shelf(edit shelf)
+  } else {
+    @put_off.add(need)
+    shelf.put(sample.card.sample, need, slots)
   }
 }
 

@@ -1,9 +1,9 @@
 import random
 import ./calendar { Request }
-import ./fixtures { held, mixer, new_sample, oven, slot, spare_oven }
+import ./fixtures { held, mix_heat_mix, mixer, new_sample, oven, slot, spare_oven }
 import ./network { Delay }
 import ./peers { Bulletin }
-import ./recipe { SampleId }
+import ./recipe { Gap, SampleId }
 
 // Peers that were all heard at `now`, and have promised these slots to some other sample.
 fn heard(
@@ -22,9 +22,16 @@ fn heard(
   peers
 }
 
-// Makes one beat's proposals for the mixer's rack.
-fn tick(edit rack: [Sample], peers: Peers, now: Second) {
-  propose_for_rack(edit rack, mixer, Calendar.new(), peers, now)
+// Makes one beat's proposals for a rack, with no plans kept from earlier beats.
+fn tick(
+  edit rack: [Sample],
+  peers: Peers,
+  now: Second,
+  keeper: InstrumentId = mixer,
+  calendar: Calendar = Calendar.new(),
+) {
+  var shelf = Shelf.new()
+  propose_for_rack(edit rack, edit shelf, keeper, calendar, peers, now)
 }
 
 test "a proposal covers the chain, and leaves time to confirm it" {
@@ -155,7 +162,7 @@ test "a rescue prefers its own instrument only if a round trip would end after i
   (max_delay, chosen) = each((60, oven), (61, spare_oven))
   var rack = [stranded(0, 5)]
   peers = heard([mixer, oven, spare_oven], 1980, [], max_delay)
-  propose_for_rack(edit rack, spare_oven, Calendar.new(), peers, 1980)
+  tick(edit rack, peers, 1980, keeper: spare_oven)
   expect rack[0].card.proposal == [slot(chosen, 35, 55)]
 }
 
@@ -168,7 +175,7 @@ test "a late rescue goes by its own instrument's calendar, and asks another if t
   }
 
   peers = heard([mixer, oven, spare_oven], 2085, if is_busy { [] } else { [busy] }, max_delay: 60)
-  propose_for_rack(edit rack, spare_oven, calendar, peers, 2085)
+  tick(edit rack, peers, 2085, keeper: spare_oven, calendar: calendar)
   expect rack[0].card.proposal == [slot(if is_busy { oven } else { spare_oven }, 35, 55)]
 }
 
@@ -176,7 +183,7 @@ test "a rescue that asked in time goes on waiting for its answer" {
   var rack = [stranded(0, 5)]
   for now in 1980..2100 by 15 {
     peers = heard([mixer, oven, spare_oven], now, [], max_delay: 60)
-    propose_for_rack(edit rack, spare_oven, Calendar.new(), peers, now)
+    tick(edit rack, peers, now, keeper: spare_oven)
   }
 
   expect rack[0].card.proposal == [slot(oven, 35, 55)]
@@ -189,4 +196,49 @@ test "an instrument that goes silent isn't blamed for not confirming, as it may 
   sample.record_grant(0, granter, sample.card.revision)
   watch(edit sample, mixer, heard([mixer], 600), 600)
   expect sample.journal.map(entry => entry.event) == [:setback(:went_silent(oven))]
+}
+
+// Samples that mix and heat, each for its own time and with its own limits and holds.
+fn random_rack(seed: Int) -> List<Sample> {
+  var rng = random.new(seed)
+  List.filled_by(8, id => {
+    var steps = mix_heat_mix()
+    steps[0].minutes = rng.between(1, 3)
+    steps[1].minutes = rng.between(4, 9)
+    steps[1].gap_before = Gap { min: rng.below(3), max: rng.between(2, 20) }
+    holds = List.filled_by(rng.below(3), _ => {
+      from = rng.below(70)
+      held(from, from + rng.between(1, 9))
+    })
+
+    Sample.new(Card.new(SampleId(id), steps, 0, holds))
+  })
+}
+
+test "plans that are kept between beats change no proposal" (seed: u32) {
+  var kept = random_rack(seed), fresh = random_rack(seed), shelf = Shelf.new()
+  var rng = random.stream(seed, 1), taken = List<Slot>(), answering = List<InstrumentId>()
+  for now in 600..3600 by 15 {
+    // Other racks take time and give it back, and the spare comes and goes.
+    if rng.below(4) == 0 {
+      start = now / 60 + rng.below(15)
+      taken.push(slot(InstrumentId(rng.below(3)), start, start + rng.between(1, 12)))
+    }
+
+    taken.retain(other => other.end > now / 60 and rng.below(100) > 0)
+    if now % 300 == 0 {
+      answering = [mixer, oven, spare_oven].first_items(rng.between(2, 3))
+    }
+
+    peers = heard(answering, now, taken)
+    propose_for_rack(edit kept, edit shelf, mixer, Calendar.new(), peers, now)
+    tick(edit fresh, peers, now)
+    expect kept.map(sample => sample.card.proposal) == fresh.map(sample => sample.card.proposal)
+
+    for at in 0..kept.size {
+      if kept[at].card.proposal.first()?.start != now / 60 + 1 { continue }
+      kept[at].card.drop_proposal()
+      fresh[at].card.drop_proposal()
+    }
+  }
 }
