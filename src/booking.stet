@@ -143,7 +143,7 @@ fn Round.propose(edit self, edit sample: Sample, slots: [Slot]) {
 }
 
 fn taken_by_others(bookings: [Booking], card: Card) -> List<Slot> {
-  bookings.filter(booking => booking.sample != card.sample).map(booking => booking.slot)
+  bookings.filter_map(booking => if booking.sample != card.sample { booking.slot } else { none })
 }
 
 fn Round.availability(self, card: Card, holds: [Hold]) -> Availability {
@@ -177,7 +177,7 @@ fn Round.propose_departure(edit self, edit sample: Sample, edit shelf: Shelf) {
   need = shelf.need(sample.card, first, holds)
   if @put_off.has(need) { return }
   if shelf.start_for(sample.card.sample, need) is some(start) and start > @latest_start() {
-    @put_off.put(need)
+    @put_off.add(need)
     return
   }
 
