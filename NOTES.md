@@ -1,7 +1,15 @@
 # Notes
 
 ## Open questions
-None.
+- Should a rescue also use the sample's own instrument when the answer would come before the new first
+  slot, but after the sample sets out on its old route? The ticket says that other rescues choose as
+  before, so today it sets out, drops the request, and can be lost further on. Rule 13 is read as
+  being about the first slot that's asked for. In this lab, m could have done it all from minute 30:
+
+      instrument o can heat / instrument w can wash / instrument s can wash
+      instrument m can mix heat wash / recipe p / step mix 5 / wait 10 to 30 / step heat 1
+      wait 0 to 0 / step wash 5 / sample a p at 10 / break w at 25
+      network delays 180 to 180 seconds
 
 ## Rules that must always hold
 1. My sample leaves a stable point only with confirmed slots all the way to the next one.
@@ -56,7 +64,8 @@ None.
   One that the robot has found broken counts as silent at once, unless that was before the repair.
   The wait adds no line, and holds up neither a rescue nor a request that has already gone out.
 - A sample gets the plan that ends its chain soonest, and then the one with the shortest gaps,
-  counting from the last step back. Ties go to the instrument that's listed first.
+  counting from the last step back. Ties go to the instrument that's listed first. Only the
+  instruments that are answering count.
 - A hold rules out start times for every step of a chain. So a sample stays at its stable point until
   the whole chain fits, and it may set out before a hold if a step or a gap can span it.
 - A hold doesn't stop a sample's limits, and a rescue has to keep to it too. So after a breakdown, a

@@ -2,8 +2,8 @@
 
 Simulates a synthesis lab whose instruments book time with each other over an unreliable network. A
 sample starts a chain of steps only when all of the chain's time limits can be met, and the rest is
-rebooked if an instrument breaks down. The output shows each sample's route, its rescues, and the
-limit behind any loss.
+rebooked, where it can be, if an instrument breaks down. The output shows each sample's route, its
+rescues, and the limit behind any loss.
 
     stet build
     tmp/main examples/synthesis.lab
@@ -77,7 +77,9 @@ They all follow the same rules (src/instrument.stet), and none is in charge.
 
 1. Every 15 seconds, each sends the others a copy of its calendar.
 2. A sample has a card that travels with it. The instrument that has the sample plans slots through
-   to the next stable point, and asks for them until it's answered.
+   to the next stable point, and asks for them until it's answered. After the start or a repair, a
+   stable sample first waits to hear from each instrument that it could use. So a spare that's down
+   then costs about two minutes.
 3. Each instrument grants its own time to whoever asks first. Requests are numbered, so a late or
    repeated one does no harm. A sample that's refused waits for a random time, which grows until it
    and its rival no longer ask at once. A rescue stops waiting when its last chance to ask comes.
@@ -86,10 +88,8 @@ They all follow the same rules (src/instrument.stet), and none is in charge.
 5. If an instrument on the route goes silent or is found broken, the one that has the sample books
    the remaining steps again. While there's only silence, a sample that's under way keeps its old
    slots until the new ones are confirmed.
-
-Requests go out every 15 seconds, and no more often. So heavy loss can defeat a rescue that has only
-a few minutes to spare, even while an instrument stands free. And two rescues that need each other's
-instruments may both ask on their last beat and both be lost, if there's too little time to part.
+6. If a round trip at the network's longest delay would end after a rescue's first slot starts, the
+   instrument that has the sample does the rest of the chain by itself, if it can in time.
 
 ## What's proved and what's tested
 The proofs are about the samples' cards and the instruments' calendars. A card is the record of a
@@ -143,12 +143,15 @@ Proved of a model (src/agreement.stet), which joins one real card to one real ca
 
 Only tested:
 - The planner finds slots whenever there are any. It's compared with a search of every start time.
+  Keeping a plan from one beat to the next gives the same bookings as planning afresh.
 - A run waits out a hold, but not for a sample that has ended. A sample on hold doesn't keep those
   behind it waiting.
 - The rest is checked in random labs (src/audit.tests). They have 1 to 13 instruments, and some
-  have breakdowns and cuts that never end.
-  - Samples that compete for the same instruments all finish, with delays of up to an hour. Chance
-    decides which goes first, so there's no fixed limit on how long that takes.
+  have breakdowns and cuts that never end. Those that lose messages have delays of at most 200 seconds.
+  - With no faults or lost messages, samples that compete for the same instruments all finish, with
+    delays of up to an hour. Chance decides which goes first, so there's no fixed limit on how long
+    that takes.
+  - A stable sample chooses its slots only once each capable instrument has had its chance to be heard.
   - A stable sample never sets out on a route through an instrument that has gone silent, or has
     just been found broken from the sample's rack.
   - A loss comes exactly at its limit, or at the ruling if that's later. Every line of the report
@@ -156,20 +159,58 @@ Only tested:
   - Each doubt gets the next ruling that's written for it, on time, and the sample goes on the right
     rack. Adding a ruling at the lab's end changes no message or event before it's given.
   - A sample that's alone in a lab with no faults finishes as soon as its holds allow.
-  - Each alarm, and each reason for not booking, agrees with what the instrument had been told.
-  - If at most half the messages are lost, a sample is left waiting only when a step of its next
-    chain has no working instrument within reach of its rack.
+  - Each alarm, and each reason for not booking, agrees with what the instrument had been told. "No
+    free slot" is never given for a step that only a hold keeps from being booked.
+  - In those labs, if at most half the messages are lost, a sample is left waiting only when a step of
+    its next chain has no working instrument within reach of its rack. A far slower network can leave
+    one waiting all the same (see Limits).
   - However many messages are lost, a sample in danger asks for slots as soon as the instrument that
     has it knows of any. It may wait after colliding with another sample's request, but never
     through its last chance to ask. It repeats each request on every beat until it's answered.
-  - If no message is lost, it's rescued within two round trips whenever working, reachable
-    instruments stay free for it. That time doesn't count during such a collision or wait, or while
-    a fault is too new to have been noticed.
+  - If no message is lost, it's rescued within two round trips whenever working instruments that its
+    rack can reach stay free for the whole rest of its chain. That time doesn't count during such a
+    collision or wait, or while a fault is too new to have been noticed.
+  - It never waits on a request that went out less than a round trip before its first slot, while
+    the instrument that has it is free to finish its chain.
   - A slot that's no longer wanted is always on its way to being freed. If no message is lost, it's
     freed as soon as news can get to its instrument.
 
-A backlog of 1,000 eight-step samples on 12 instruments takes about five seconds to simulate. The
-time grows with the square of the backlog. Idle time is simulated too, at a cost that grows with the
-square of the instruments: a second for two weeks on 12, and ten seconds for a day on 100. That
-includes the wait for a ruling or a hold, so one of 1,000,000 minutes takes half a minute on 12. If
-every sample in that backlog has its own hold, and its gaps may last a day, it takes half a minute too.
+## Limits
+REVIEWS.md has a lab for most of these. A sample can be lost though there was a way to save it:
+- Requests go out every 15 seconds, and no more often. So heavy loss can defeat a rescue that has only
+  a few minutes to spare, even while an instrument stands free.
+- Two rescues that need each other's instruments may both ask on their last beat and both be lost, if
+  there's too little time to part.
+- A sample may set out before a hold with no time to spare, so that one breakdown loses it. It doesn't
+  stay at its stable point to leave room for a rescue.
+- The robot moves samples off a broken rack to the first instrument that works, even one that's cut
+  off, and leaves them there. They can be lost or left WAITING while all that they need is idle.
+- A rescue won't keep a confirmed slot on an instrument that's only cut off.
+- A sample that's under way keeps to its old route until a new one is confirmed. So it may go on toward
+  an instrument that's known to be broken, when it could have waited for a repair or a slow answer.
+
+A sample can wait for longer than it has to:
+- Later samples can overtake one that needs two instruments, for as long as they keep coming. The
+  report gives no reason for that wait.
+- On a very slow and lossy network, a run can end with a sample WAITING though every instrument works.
+  That's been seen at 50% loss, with delays of 50 minutes or more and a chain through 12 instruments.
+
+And there are two oddities:
+- If a sample is left waiting, a long maximum gap that another has met can still put off the run's end.
+  That changes only the last minute and the counts of messages.
+- A file whose lines end in a bare carriage return is read as one line. If that begins with
+  `instrument`, the run may report no samples and exit with 0.
+
+### Speed
+A backlog of 1,000 samples on 12 instruments takes five to ten seconds to simulate, even if each has
+its own recipe or holds. The time grows with the square of the backlog. Idle time is simulated too, at
+a cost that grows with the square of the instruments: a second for two weeks on 12, and ten seconds
+for a day on 100. That includes the wait for a ruling or a hold, so one of 1,000,000 minutes takes
+half a minute on 12.
+
+These take far longer, on 12 instruments:
+- Many `cut` lines, even if they touch no sample. A nightly cut of each instrument for 90 days takes
+  three minutes, against ten seconds with none.
+- Many resting samples that can't be rebooked after a breakdown. If 1,000 rest for two weeks and a
+  third of them lose their instrument, the run takes about five minutes, against 15 seconds.
+- A backlog that waits for a repair. 1,000 samples that wait for 90 days take over a minute.
