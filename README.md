@@ -176,18 +176,21 @@ Only tested:
     freed as soon as news can get to its instrument.
 
 ## Limits
-REVIEWS.md has a lab for most of these. A sample can be lost though there was a way to save it:
+A sample can be lost though there was a way to save it:
 - Requests go out every 15 seconds, and no more often. So heavy loss can defeat a rescue that has only
   a few minutes to spare, even while an instrument stands free.
 - Two rescues that need each other's instruments may both ask on their last beat and both be lost, if
-  there's too little time to part.
+  there's too little time to part. By design, nothing breaks the tie.
 - A sample may set out before a hold with no time to spare, so that one breakdown loses it. It doesn't
   stay at its stable point to leave room for a rescue.
-- The robot moves samples off a broken rack to the first instrument that works, even one that's cut
-  off, and leaves them there. They can be lost or left WAITING while all that they need is idle.
-- A rescue won't keep a confirmed slot on an instrument that's only cut off.
+- The robot moves samples off a broken rack to the first listed instrument that works, even one that's
+  cut off, and leaves them there. They can be lost or left WAITING while all that they need is idle.
+- A rescue uses no silent instrument. It won't even keep a confirmed slot on one that's only cut off.
 - A sample that's under way keeps to its old route until a new one is confirmed. So it may go on toward
   an instrument that's known to be broken, when it could have waited for a repair or a slow answer.
+- A rescue prefers its own instrument only when an answer couldn't come before the first slot that it
+  asks for. If the answer would come by then, but after the sample sets out on its old route, the
+  request is dropped. The sample can be lost further on, though its own instrument was free.
 
 A sample can wait for longer than it has to:
 - Later samples can overtake one that needs two instruments, for as long as they keep coming. The
