@@ -148,3 +148,26 @@ test "a comma is bad input just when it comes after `can` and before any comment
 test "a name may have a comma" {
   expect complaint("step mix 1;instrument {each("a,b", "can,")} can heat;sample 2,4-D r") == "none"
 }
+
+// Control characters and instruments are checked first, from the top. The other lines come after.
+test "of several mistakes, a control character or a bad instrument is reported first" {
+  control = "sample a\u{1b} r"
+  comma = "instrument s can heat, dry"
+  expect complaint("step mix 0;{control};{comma}") == "4: the line has a control character"
+  expect complaint("step mix 0;{comma};{control}").starts_with("4: a comma ")
+  expect complaint("step mix 0;{comma}\u{1b}") == "4: the line has a control character"
+}
+
+test "a line with several mistakes is reported for the one that's checked first" {
+  (line, problem) = each(
+    ("hold t at 5 until x", "expected whole minutes from 0 to 1000000, not `x`"),
+    ("hold t at 5 until 5", "there's no sample t above this line"),
+    ("cut n at 5 until 5", "there's no instrument n"),
+    ("wait 2 to 1", "a `wait` or a `stable` has to follow a step"),
+    ("network delays 3601 to 1 seconds", "expected whole seconds from 0 to 3600, not `3601`"),
+    ("network delays 2 to 1 seconds", "`network delays` is given twice"),
+    ("instrument a, b can heat", "expected `instrument NAME can ACTION...`"),
+  )
+
+  expect complaint("step mix 1;network delays 0 to 3600 seconds;{line}") == "5: {problem}"
+}

@@ -764,3 +764,136 @@ test "a hold that's in the way of a later step is named with that step" with sce
       """
   })
 }
+
+test "a rescue that sets out on its old route drops its request, though its own instrument is free"
+    with scenarios {
+  with_tool(() => {
+    lines = "instrument o can heat;instrument w can wash;instrument s can wash;"
+      + "instrument m can mix heat wash;"
+      + "recipe p;step mix 5;wait 10 to 30;step heat 1;wait 0 to 0;step wash 5;sample a p at 10;"
+      + "break w at 25;network delays 180 to 180 seconds"
+    expect printed_in_full(lines, seed: 1) == """
+      a (p): LOST, as wash had to start 0 to 0 minutes after heat
+          10  loaded at m
+          16  booked mix on m 18-23, heat on o 33-34, wash on w 34-39
+          18  ran mix on m 18-23
+          30  m has lost touch with w
+          33  ran heat on o 33-34, after 10 minutes (limit: 10 to 30)
+          33  o has lost touch with w
+          34  missed wash on w 34-39, as w is broken
+          34  couldn't book: s didn't confirm in time
+          34  spoiled: heat ended at 34, and wash hasn't begun
+
+      At minute 34: 0 finished, 1 lost, 0 in doubt, 0 waiting.
+      Rescues: 0. Messages: 1654 sent, 0 lost.
+      """
+  })
+}
+
+test "a sample that's moved off a broken rack keeps its route" with scenarios {
+  with_tool(() => {
+    lines = "{held_heat};sample a p;break m at 8"
+    expect printed_in_full(lines, seed: 1) == """
+      a (p): finished at minute 37
+           0  loaded at m
+           0  booked mix on m 2-7, heat on o 17-37
+           2  ran mix on m 2-7
+           8  moved to o's rack, as m is broken
+          17  ran heat on o 17-37, after 10 minutes (limit: 10 to 30)
+
+      At minute 37: 1 finished, 0 lost, 0 in doubt, 0 waiting.
+      Rescues: 0. Messages: 182 sent, 0 lost.
+      """
+  })
+}
+
+test "a stable sample gives its slots back to book around a silent instrument" with scenarios {
+  with_tool(() => {
+    lines = "{held_heat};instrument s can heat;sample a p;hold a at 0 until 30;break o at 25"
+    expect printed_in_full(lines, seed: 1) == """
+      a (p): finished at minute 65
+           0  loaded at m
+           0  on hold 0-30
+          24  booked mix on m 30-35, heat on o 45-65
+          27  m has lost touch with o
+          27  gave its slots back, and stays at the stable point
+          27  booked mix on m 30-35, heat on s 45-65
+          30  ran mix on m 30-35
+          45  ran heat on s 45-65, after 10 minutes (limit: 10 to 30)
+
+      At minute 65: 1 finished, 0 lost, 0 in doubt, 0 waiting.
+      Rescues: 0. Messages: 1244 sent, 0 lost.
+      """
+  })
+}
+
+test "a booking starts again if an instrument goes silent during it" with scenarios {
+  with_tool(() => {
+    lines = "{held_heat};instrument s can heat;sample a p at 10;break o at 10;"
+      + "network delays 180 to 180 seconds"
+    expect printed_in_full(lines, seed: 1) == """
+      a (p): finished at minute 58
+          10  loaded at m
+          15  couldn't book: o went silent during the booking
+          21  booked mix on m 23-28, heat on s 38-58
+          23  ran mix on m 23-28
+          38  ran heat on s 38-58, after 10 minutes (limit: 10 to 30)
+
+      At minute 58: 1 finished, 0 lost, 0 in doubt, 0 waiting.
+      Rescues: 0. Messages: 1076 sent, 0 lost.
+      """
+  })
+}
+
+test "a run ends after a day if its only sample is cut off" with scenarios {
+  with_tool(() => {
+    lines = "{held_heat};sample a p;cut m at 0"
+    expect printed_in_full(lines, seed: 1) == """
+      a (p): WAITING at a stable point, as mix wasn't booked
+           0  loaded at m
+           2  couldn't book: no instrument that can heat is answering
+
+      At minute 1440: 0 finished, 0 lost, 0 in doubt, 1 waiting.
+      Rescues: 0. Messages: 11520 sent, 11520 lost.
+      """
+  })
+}
+
+test "a run waits out a hold even if its sample can't be booked anyway" with scenarios {
+  with_tool(() => {
+    lines = "instrument m can mix;recipe p;step mix 5;sample a p;hold a at 100 until 2000;"
+      + "break m at 0"
+    expect printed_in_full(lines, seed: 1) == """
+      a (p): WAITING at a stable point, as mix wasn't booked
+           0  loaded at m
+           0  on hold 100-2000
+
+      At minute 3440: 0 finished, 0 lost, 0 in doubt, 1 waiting.
+      Rescues: 0. Messages: 0 sent, 0 lost.
+      """
+  })
+}
+
+test "a long limit that was met still puts off the end of a run that leaves a sample waiting"
+    with scenarios {
+  with_tool(() => {
+    lines = "instrument m can mix;instrument k can bake;"
+      + "recipe p;step mix 2000;wait 0 to 10000;step mix 5;recipe q;step bake 5;"
+      + "sample a p;sample b q;break k at 0"
+    expect printed_in_full(lines, seed: 1) == """
+      a (p): finished at minute 2007
+           0  loaded at m
+           0  booked mix on m 2-2002, mix on m 2002-2007
+           2  ran mix on m 2-2002
+        2002  ran mix on m 2002-2007, after 0 minutes (limit: 0 to 10000)
+
+      b (q): WAITING at a stable point, as bake wasn't booked
+           0  loaded at k
+           0  moved to m's rack, as k is broken
+           0  couldn't book: no instrument that can bake is answering
+
+      At minute 13442: 1 finished, 0 lost, 0 in doubt, 1 waiting.
+      Rescues: 0. Messages: 53768 sent, 0 lost.
+      """
+  })
+}
