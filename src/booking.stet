@@ -5,7 +5,7 @@ import ./hold { Hold, during, first_free }
 import ./network { Second }
 import ./peers { Peers, tick_seconds }
 import ./planner { Availability, Plan, Window, forever, plan }
-import ./recipe { InstrumentId, Minute, Slot, Step, chain_from, longest_lead }
+import ./recipe { InstrumentId, Minute, Slot, longest_lead }
 import ./sample { Sample, Setback }
 import ./shelf { Need, Shelf }
 
@@ -26,7 +26,7 @@ type Round {
   bookings: List<Booking>,
   // The keeper's, from its calendar. Its bulletin is a beat older, and this may be the last beat.
   own_bookings: List<Booking>,
-  put_off: Set<Need> = Set(),
+  put_off: Set<Need> = Set(),  // Those for which this pass has found no plan that starts in time.
 }
 
 // Reacts to any silent instrument that the sample is counting on.
@@ -152,10 +152,9 @@ fn Round.availability(self, card: Card, holds: [Hold]) -> Availability {
 
 // The setback, if some step of the sample's chain has only silent instruments.
 fn Round.lack_of_instrument(self, card: Card) -> Setback? {
-  next = card.begun.size
-  chain = chain_from(card.steps, next)
+  chain = card.next_chain()
   offset = try chain.find_where(step => step.capable.all(id => @peers.is_silent(id, @now)))
-  :no_instrument(next + offset)
+  :no_instrument(card.begun.size + offset)
 }
 
 fn Round.update_shelf(self, edit shelf: Shelf) { shelf.update(@answering, @bookings, @now / 60) }
@@ -170,10 +169,12 @@ fn Round.propose_departure(edit self, edit sample: Sample, edit shelf: Shelf) {
   if first > @latest_start() { return }
 
   // A plan that sets out in time can't reach any later hold, and no other plan is used.
-  chain = chain_from(sample.card.steps, sample.card.begun.size)
+  chain = sample.card.next_chain()
   holds = during(sample.merged_holds, first, @latest_start() + longest_lead(chain))
 
-  // Once one sample has been put off, there's no use in planning for others with the same need.
+  // It takes two memories to spare a backlog most of its planning. `put_off` serves every sample
+  // with the same need, but only for this pass. The shelf lasts from beat to beat, but each plan
+  // serves only its own sample, as it was made with that sample's own bookings counted as free.
   need = shelf.need(sample.card, first, holds)
   if @put_off.has(need) { return }
   if shelf.start_for(sample.card.sample, need) is some(start) and start > @latest_start() {
@@ -213,7 +214,7 @@ fn Round.can_put_off_rescue(self, sample: Sample, deadline: Minute) -> Bool {
 
   window = Window { first: max(card.earliest_start(), answered), last: deadline }
   availability = @availability(card, sample.merged_holds)
-  plan(chain_from(card.steps, card.begun.size), window, availability) is :found(_)
+  plan(card.next_chain(), window, availability) is :found(_)
 }
 
 // Plans the rest of a chain that's under way. It leaves as much of the usual time for collecting
@@ -221,7 +222,7 @@ fn Round.can_put_off_rescue(self, sample: Sample, deadline: Minute) -> Bool {
 fn Round.plan_rescue(self, card: Card, deadline: Minute, availability: Availability) -> Plan {
   claim if result is :found(slots) { slots.first() is some(first) and first.start > @now / 60 }
 
-  chain = chain_from(card.steps, card.begun.size)
+  chain = card.next_chain()
   soonest = max(card.earliest_start(), @now / 60 + 1)
   hurried = plan(chain, Window { first: soonest, last: deadline }, availability)
   if hurried is :blocked(_) { return hurried }

@@ -6,7 +6,8 @@ import ./calendar { Request }
 import ./chemist { Doubt, Ruling }
 import ./hold { Hold, all_start_outside, check_starts, is_on_hold }
 import ./recipe { InstrumentId, Minute, SampleId, Slot, Step }
-import ./recipe { all_began_in_time, all_fit, check_route, fits, is_route, is_stable_after }
+import ./recipe { all_began_in_time, all_fit, check_route, fits, is_route }
+import ./recipe { chain_from, is_stable_after }
 
 pub type State =
   | resting
@@ -138,6 +139,9 @@ pub fn Card.earliest_start(self) -> Minute {
 
   @ready() + @steps[@begun.size].gap_before.min
 }
+
+// The steps from the next one to begin through to a stable point.
+pub fn Card.next_chain(self) -> [Step] { chain_from(@steps, @begun.size) }
 
 // The last minute at which the next step may begin. A stable sample has none.
 pub fn Card.deadline(self) -> Minute? {

@@ -6,7 +6,7 @@
 import ./calendar { Booking }
 import ./card { Card }
 import ./hold { Hold }
-import ./recipe { InstrumentId, Minute, SampleId, Slot, Step, chain_from }
+import ./recipe { InstrumentId, Minute, SampleId, Slot, Step }
 
 // Equal chains on one shelf have the same id, which is far quicker to compare.
 type ChainId = distinct Int
@@ -29,9 +29,8 @@ pub fn Shelf.new() -> Shelf { Shelf {} }
 
 // What the sample needs for its next chain.
 pub fn Shelf.need(edit self, card: Card, first: Minute, holds: [Hold]) -> Need {
-  next = card.begun.size
-  chain = @chain_at.get_or_insert_by((card.sample, next), () => {
-    @chain_ids.get_or_insert(chain_from(card.steps, next), ChainId(@chain_ids.size))
+  chain = @chain_at.get_or_insert_by((card.sample, card.begun.size), () => {
+    @chain_ids.get_or_insert(card.next_chain(), ChainId(@chain_ids.size))
   })
 
   Need { chain, first, holds }
