@@ -29,6 +29,12 @@ type Round {
   put_off: Set<Need> = Set(),  // Those for which this pass has found no plan that starts in time.
 }
 
+// What a sample on the rack needs from this pass.
+type Job =
+  | departure    // Slots for its next chain, as it's stable.
+  | rescue       // New slots for the rest of a chain that's under way.
+  | late_rescue  // Other slots than those it's asking for, as their grants may come too late.
+
 // Reacts to any silent instrument that the sample is counting on.
 pub fn watch(edit sample: Sample, keeper: InstrumentId, peers: Peers, now: Second) {
   // Silence never costs a sample that's under way its route.
@@ -69,7 +75,7 @@ pub fn propose_for_rack(
     every sample in rack { sample.card.starts_after(now / 60) }
   }
 
-  if not rack.any(sample => needs_proposal(sample, keeper, peers, now)) { return }
+  if not rack.any(sample => job_for(sample, keeper, peers, now) is not none) { return }
   var round = Round {
     now,
     keeper,
@@ -81,43 +87,42 @@ pub fn propose_for_rack(
 
   for sample in rack { round.add(sample.card, sample.card.wanted()) }
 
-  var at_risk = List<(Minute, Size)>()
+  var at_risk = List<(Minute, Size, Job)>()
   for at, sample in rack {
-    if sample.card.deadline() is some(deadline) and needs_proposal(sample, keeper, peers, now) {
-      at_risk.push((deadline, at))
+    deadline = sample.card.deadline() else continue
+    if job_for(sample, keeper, peers, now) is some(job) { at_risk.push((deadline, at, job)) }
+  }
+
+  for (deadline, at, job) in at_risk.sorted_by(((deadline, _, _)) => deadline) {
+    if job == :late_rescue {
+      round.replace_late_rescue(edit rack[at], deadline)
+    } else {
+      round.propose_rescue(edit rack[at], deadline)
     }
   }
 
-  for (deadline, at) in at_risk.sorted() { round.propose_rescue(edit rack[at], deadline) }
   if not may_depart { return }
   round.update_shelf(edit shelf)
   for edit sample in rack {
-    if sample.card.is_stable() and needs_proposal(sample, keeper, peers, now) {
+    if job_for(sample, keeper, peers, now) == :departure {
       round.propose_departure(edit sample, edit shelf)
     }
   }
 }
 
-fn needs_proposal(sample: Sample, keeper: InstrumentId, peers: Peers, now: Second) -> Bool {
+fn job_for(sample: Sample, keeper: InstrumentId, peers: Peers, now: Second) -> Job? {
   card = sample.card
-  if not card.has_steps_to_begin() { return false }
-  if not card.proposal.is_empty() { return is_late_rescue(sample, keeper, peers) }
+  if not card.has_steps_to_begin() { return none }
+  if not card.proposal.is_empty() {
+    return if is_late_rescue(sample, keeper, peers) { :late_rescue } else { none }
+  }
 
-  // A rescue's wait may be cut short, so `propose_rescue` judges it.
-  if card.is_stable() and not sample.rescue_backoff.is_over(now) { return false }
-  card.route.is_empty() or first_silent(card.route, peers, now) is not none
-}
+  if not card.route.is_empty() and first_silent(card.route, peers, now) is none { return none }
+  if not card.is_stable() { return :rescue }
 
-// Whether a rescue lacks a grant from another instrument, which may not come before it's needed.
-fn is_late_rescue(sample: Sample, keeper: InstrumentId, peers: Peers) -> Bool {
-  card = sample.card
-  not card.is_stable()
-    and is_too_late(card.proposal, sample.asking_since, peers)
-    and card.proposal.any(slot => slot.instrument != keeper and card.awaits(slot.instrument))
-}
-
-fn is_too_late(slots: [Slot], asked: Second, peers: Peers) -> Bool {
-  slots.first() is some(first) and peers.answered_by(asked) > first.start * 60
+  // A sample whose rescue was refused can become stable during its wait, by going on along its old
+  // route or by a ruling. Only a rescue has reason to cut that wait short, so this one sits it out.
+  if sample.rescue_backoff.is_over(now) { :departure } else { none }
 }
 
 // The first minute that leaves a comfortable time to collect the grants.
@@ -200,8 +205,25 @@ fn Round.propose_departure(edit self, edit sample: Sample, edit shelf: Shelf) {
   }
 }
 
-// Whether a rescue that sits out this tick could still be granted its slots if it asks on the next.
-fn Round.can_put_off_rescue(self, sample: Sample, deadline: Minute) -> Bool {
+// Proposes new slots for the rest of a chain that's under way, or notes why there are none.
+fn Round.propose_rescue(edit self, edit sample: Sample, deadline: Minute) {
+  claim if @now >= 0 and (old sample).card.starts_after(@now / 60) {
+    sample.card.starts_after(@now / 60)
+  }
+
+  if not sample.rescue_backoff.is_over(@now) and @can_sit_out_beat(sample, deadline) { return }
+  match @find_rescue(sample, deadline) {
+    :found(slots) => {
+      sample.rescue_backoff.cut_short(@now)
+      @propose(edit sample, @plan_on_keeper_if_late(sample, deadline, slots, @now) else slots)
+    }
+    :stopped_by(setback) => sample.note_once(@now / 60, :setback(setback))
+    :awaiting_news => {}
+  }
+}
+
+// Whether a rescue that sits out this beat could still be granted its slots if it asks on the next.
+fn Round.can_sit_out_beat(self, sample: Sample, deadline: Minute) -> Bool {
   card = sample.card
 
   // Even with no delay, a request that's sent as a minute begins is too late for that minute.
@@ -215,6 +237,33 @@ fn Round.can_put_off_rescue(self, sample: Sample, deadline: Minute) -> Bool {
   window = Window { first: max(card.earliest_start(), answered), last: deadline }
   availability = @availability(card, sample.merged_holds)
   plan(card.next_chain(), window, availability) is :found(_)
+}
+
+type Finding = found(List<Slot>) | stopped_by(Setback) | awaiting_news
+
+// Looks for a rescue on all the instruments that are answering.
+fn Round.find_rescue(self, sample: Sample, deadline: Minute) -> Finding {
+  claim if result is :found(slots) { slots.first() is some(first) and first.start > @now / 60 }
+
+  card = sample.card
+  if @lack_of_instrument(card) is some(setback) { return :stopped_by(setback) }
+  match @plan_rescue(card, deadline, @availability(card, sample.merged_holds)) {
+    :found(slots) => :found(slots)
+    :blocked(offset) => @explain_block(sample, deadline, offset)
+  }
+}
+
+// Why a rescue is blocked at this position in its chain.
+fn Round.explain_block(self, sample: Sample, deadline: Minute, offset: Size) -> Finding {
+  card = sample.card
+  step = card.begun.size + offset
+
+  // Just after a repair, the others may be free and not yet have been heard from.
+  if not card.steps[step].capable.any(id => @answering.has(id)) { return :awaiting_news }
+  if sample.merged_holds.is_empty() { return :stopped_by(:no_slot(step)) }
+
+  without_holds = @plan_rescue(card, deadline, @availability(card, []))
+  :stopped_by(if without_holds == :blocked(offset) { :no_slot(step) } else { :held(step) })
 }
 
 // Plans the rest of a chain that's under way. It leaves as much of the usual time for collecting
@@ -235,60 +284,43 @@ fn Round.plan_rescue(self, card: Card, deadline: Minute, availability: Availabil
   hurried
 }
 
-// A rescue on the instrument that has the sample, which needs no answer from the network.
-fn Round.plan_on_keeper(self, sample: Sample, deadline: Minute) -> List<Slot>? {
+// The rule about using the sample's own instrument, which needs no answer from the network. If the
+// answer to a request for these slots could come too late, the keeper does the rest of the chain
+// alone, where it can. This applies both to a new plan and to a request that's already out.
+fn Round.plan_on_keeper_if_late(
+  self,
+  sample: Sample,
+  deadline: Minute,
+  slots: [Slot],
+  asked: Second,
+) -> List<Slot>? {
+  if not is_too_late(slots, asked, @peers) { return none }
   taken = taken_by_others(@own_bookings, sample.card)
   alone = Availability { instruments: [@keeper], taken, holds: sample.merged_holds }
-  :found(slots) = @plan_rescue(sample.card, deadline, alone) else return none
-  slots
+  :found(own_slots) = @plan_rescue(sample.card, deadline, alone) else return none
+  own_slots
 }
 
-// Proposes new slots for the rest of a chain that's under way.
-fn Round.propose_rescue(edit self, edit sample: Sample, deadline: Minute) {
+fn is_too_late(slots: [Slot], asked: Second, peers: Peers) -> Bool {
+  slots.first() is some(first) and peers.answered_by(asked) > first.start * 60
+}
+
+// Whether a rescue lacks a grant from another instrument, which may not come before it's needed.
+fn is_late_rescue(sample: Sample, keeper: InstrumentId, peers: Peers) -> Bool {
+  card = sample.card
+  not card.is_stable()
+    and is_too_late(card.proposal, sample.asking_since, peers)
+    and card.proposal.any(slot => slot.instrument != keeper and card.awaits(slot.instrument))
+}
+
+// Since the sample asked, it may have been moved, or its keeper may have come free.
+fn Round.replace_late_rescue(edit self, edit sample: Sample, deadline: Minute) {
   claim if @now >= 0 and (old sample).card.starts_after(@now / 60) {
     sample.card.starts_after(@now / 60)
   }
 
-  // It asked too late. Since then the keeper may have come free, or the sample may have been moved.
-  if not sample.card.proposal.is_empty() {
-    slots = @plan_on_keeper(sample, deadline) else return
-    sample.card.drop_proposal()
-    return @propose(edit sample, slots)
-  }
-
-  is_waiting = not sample.rescue_backoff.is_over(@now)
-  if is_waiting and @can_put_off_rescue(sample, deadline) { return }
-
-  if @lack_of_instrument(sample.card) is some(setback) {
-    return sample.note_once(@now / 60, :setback(setback))
-  }
-
-  match @plan_rescue(sample.card, deadline, @availability(sample.card, sample.merged_holds)) {
-    :found(slots) => {
-      alone = if is_too_late(slots, @now, @peers) {
-        @plan_on_keeper(sample, deadline)
-      } else {
-        none
-      }
-
-      sample.rescue_backoff.cut_short(@now)
-      @propose(edit sample, alone else slots)
-    }
-    :blocked(offset) => if @lack_of_room(sample, deadline, offset) is some(setback) {
-      sample.note_once(@now / 60, :setback(setback))
-    }
-  }
-}
-
-// The setback for a rescue that's blocked at this position in its chain, if it's known.
-fn Round.lack_of_room(self, sample: Sample, deadline: Minute, offset: Size) -> Setback? {
-  card = sample.card
-  step = card.begun.size + offset
-
-  // Just after a repair, the others may be free and not yet have been heard from.
-  if not card.steps[step].capable.any(id => @answering.has(id)) { return none }
-  if sample.merged_holds.is_empty() { return :no_slot(step) }
-
-  without_holds = @plan_rescue(card, deadline, @availability(card, []))
-  if without_holds == :blocked(offset) { :no_slot(step) } else { :held(step) }
+  slots =
+    @plan_on_keeper_if_late(sample, deadline, sample.card.proposal, sample.asking_since) else return
+  sample.card.drop_proposal()
+  @propose(edit sample, slots)
 }
