@@ -1,5 +1,7 @@
 // The world around the instruments: the clock, the network, a chemist, and a robot that carries
 // samples where their cards say. It makes no bookings.
+part ending
+
 import random
 import ./calendar { Calendar }
 import ./card { Card }
@@ -12,10 +14,6 @@ import ./peers { tick_seconds }
 import ./recipe { InstrumentId, Minute, SampleId }
 import ./sample { Sample }
 
-// A run in which some sample can't be booked ends after a day in which nothing was due to happen.
-// On a very slow network, a day is too few round trips for rivals to settle who goes first.
-fn quiet_minutes(lab: Lab) -> Minute { max(24 * 60, 200 * 2 * lab.network.max_delay / 60) }
-
 pub type Simulation {
   pub readonly lab: Lab,
   pub readonly now: Second = 0,
@@ -26,7 +24,7 @@ pub type Simulation {
   expected: List<SampleId>,          // The samples that have yet to arrive, last first.
   settled: List<Sample> = [],        // Those that need nothing more from any instrument.
   pub readonly is_over: Bool = false,
-  next_review: Minute = 0,
+  next_review: Minute,        // A run that leaves a sample waiting can't end before this.
   last_stranded: Minute = 0,  // The latest minute at which a slot was stranded.
 }
   claim every i, instrument in @instruments { Int(instrument.id) == i }
@@ -60,7 +58,14 @@ pub fn Simulation.new(take lab: Lab, seed: Int) -> Simulation {
   ids = List.filled_by(lab.samples.size, id => SampleId(id))
   expected = ids.sorted_by(id => lab.samples[Int(id)].arrives).reversed()
   links = network.new<Message>(lab.network, random.stream(seed, 0))
-  Simulation { chemist: Chemist.new(lab.rulings), lab, instruments, network: links, expected }
+  Simulation {
+    chemist: Chemist.new(lab.rulings),
+    next_review: first_review(lab),
+    lab,
+    instruments,
+    network: links,
+    expected,
+  }
 }
 
 pub fn run(take lab: Lab, seed: Int) -> Simulation {
@@ -158,7 +163,7 @@ fn Simulation.begin_minute(edit self, now: Minute) {
     }))
   }
 
-  @is_over = not @chemist.has_ruling_on_its_way() and (@is_all_done() or @has_gone_quiet(now))
+  @end_run_if_due(now)
 }
 
 fn Simulation.apply_breakdowns(edit self, now: Minute) {
@@ -267,65 +272,4 @@ fn Simulation.carry_samples(edit self, now: Minute) {
       @instruments[Int(sample.card.route[0].instrument)].begin_step(now, sample)
     }
   }
-}
-
-fn Simulation.is_all_done(self) -> Bool {
-  @expected.is_empty() and @instruments.all(instrument => {
-    instrument.rack.all(sample => not sample.card.is_in_progress())
-  })
-}
-
-fn Simulation.has_gone_quiet(edit self, now: Minute) -> Bool {
-  if @has_stranded_slot(now) { @last_stranded = now }
-  if now < @next_review { return false }
-
-  // A hold puts off any review but the first. It can't set the time of the next, as its sample may
-  // end before it does.
-  if now > 0 and @has_hold_past(now - quiet_minutes(@lab)) { return false }
-  @next_review = @last_thing_due() + quiet_minutes(@lab)
-  now >= @next_review
-}
-
-// Whether a sample that has steps to begin has a hold that ends after this minute.
-fn Simulation.has_hold_past(self, minute: Minute) -> Bool {
-  @instruments.any(keeper => keeper.rack.any(sample => {
-    sample.card.has_steps_to_begin()
-      and sample.merged_holds.last() is some(hold)
-      and hold.until > minute
-  }))
-}
-
-// A cut can keep a sample from giving a slot back. Others then have to wait until that slot ends.
-fn Simulation.has_stranded_slot(self, now: Minute) -> Bool {
-  for keeper in @instruments {
-    for sample in keeper.rack {
-      for holder in sample.card.unanswered {
-        if not @lab.network.separates(keeper.id, holder, now) { continue }
-        bookings = @instruments[Int(holder)].calendar.bookings
-        if bookings.any(held => held.sample == sample.card.sample and held.slot.end > now) {
-          return true
-        }
-      }
-    }
-  }
-
-  false
-}
-
-// The time of the last arrival, fault, repair, ruling or slot that's known of, whether past or to
-// come.
-fn Simulation.last_thing_due(self) -> Minute {
-  var last = max(@last_stranded, @chemist.last_due)
-  for sample in @lab.samples { last = max(last, sample.arrives) }
-  for outage in @lab.breakdowns + @lab.network.cuts {
-    last = max(last, outage.until else outage.from)
-  }
-
-  for sample in @samples() {
-    card = sample.card
-    last = max(last, card.route.last()?.end else card.ready())
-    if card.has_steps_to_begin() { last = max(last, card.deadline() else card.earliest_start()) }
-  }
-
-  last
 }
