@@ -46,9 +46,15 @@ pub fn parse(text: Str) -> Lab {
   lines = text.trim_prefix("\u{feff}").lines().map(line => line.cut('#').0.words().list())
   var reader = Reader {}
 
-  // The instruments are read first, so that a step finds them wherever they're listed.
+  // The instruments are read first, so that a step finds them wherever they're listed. Every line's
+  // characters are checked on the same pass, before any complaint can quote them.
   for index, words in lines {
-    reader.read_instrument(words) catch e { fail InvalidLab { line: index + 1, problem: e.text } }
+    {
+      check_printable(words)
+      if words is ["instrument", ..] { reader.read_instrument(words) }
+    } catch e {
+      fail InvalidLab { line: index + 1, problem: e.text }
+    }
   }
 
   for index, words in lines {
@@ -63,16 +69,22 @@ pub fn parse(text: Str) -> Lab {
   reader.lab
 }
 
-fn Reader.read_instrument(edit self, words: [Str]) {
-  // Names are printed, so no line may hold a character that could drive the terminal.
+// Names are printed, so no line may have a character that could drive the terminal.
+fn check_printable(words: [Str]) {
   if words.any(word => word.chars.any(c => c.is_unsafe_to_print())) {
     fail problem("the line has a control character")
   }
+}
 
-  if words is not ["instrument", ..] { return }
+// The third word need only begin with `can`, since a comma straight after it, as in `can,` or
+// `can,heat`, is part of that word.
+fn has_comma_after_can(words: [Str]) -> Bool {
+  words is [_, _, third, ..] and third.starts_with("can") and words[2..].any(word => word.has(','))
+}
 
+fn Reader.read_instrument(edit self, words: [Str]) {
   // `heat,` would be taken for an action that no recipe uses, and the instrument wouldn't heat.
-  if words is [_, _, can, ..] and can.starts_with("can") and words[2..].any(word => word.has(',')) {
+  if has_comma_after_can(words) {
     fail problem("a comma can't come after `can`: put only spaces between actions")
   }
 
@@ -159,7 +171,7 @@ fn Reader.add_gap(edit self, gap: Gap) {
   misplaced = problem("a `wait` or a `stable` has to follow a step")
   edit draft = @draft else fail misplaced
   if draft.steps.is_empty() or draft.gap is not none { fail misplaced }
-  if gap.max is some(max) and max < gap.min { fail problem("the minimum is above the maximum") }
+  if gap.max is some(max) { check_range(gap.min, max) }
   draft.gap = gap
 }
 
@@ -185,7 +197,7 @@ fn Reader.find_sample(self, name: Str) -> Size {
 
 fn Reader.add_hold(edit self, name: Str, from: Minute, until: Minute) {
   id = @find_sample(name)
-  if until <= from { fail problem("`until` has to be later than `at`") }
+  check_until(from, until)
   @lab.samples[id].holds.push(Hold { from, until })
 }
 
@@ -201,7 +213,7 @@ fn Reader.doubt(self, name: Str, action: Str) -> Doubt {
 
 fn Reader.set_delays(edit self, min_delay: Delay, max_delay: Delay) {
   @declare("network delays")
-  if max_delay < min_delay { fail problem("the minimum is above the maximum") }
+  check_range(min_delay, max_delay)
   @lab.network = Conditions { ..@lab.network, min_delay, max_delay }
 }
 
@@ -216,22 +228,35 @@ fn Reader.outage(self, words: [Str]) -> Outage {
 
   id = @lab.instruments.find_where(instrument => instrument.name == name)
     else fail problem("there's no instrument {name}")
-  if until is some(end) and end <= from { fail problem("`until` has to be later than `at`") }
+  if until is some(end) { check_until(from, end) }
   Outage { instrument: InstrumentId(id), from, until }
 }
 
+fn check_range(min: Int, max: Int) {
+  claim if succeeds { min <= max }
+
+  if min > max { fail problem("the minimum is above the maximum") }
+}
+
+fn check_until(from: Minute, until: Minute) {
+  claim if succeeds { from < until }
+
+  if until <= from { fail problem("`until` has to be later than `at`") }
+}
+
 fn minutes(word: Str) -> Minutes {
-  if word.parse_digits(10) is some(number) and Minutes.of(number) is some(valid) { return valid }
-  fail problem("expected whole minutes from 0 to 1000000, not `{word}`")
+  number(word, n => Minutes.of(n), "whole minutes from 0 to 1000000")
 }
 
 fn delay(word: Str) -> Delay {
-  if word.parse_digits(10) is some(number) and Delay.of(number) is some(valid) { return valid }
-  fail problem("expected whole seconds from 0 to 3600, not `{word}`")
+  number(word, n => Delay.of(n), "whole seconds from 0 to 3600")
 }
 
-fn percent(word: Str) -> Percent {
-  number = word.strip_suffix("%")?.parse_digits(10)
-  if number is some(digits) and Percent.of(digits) is some(valid) { return valid }
-  fail problem("expected 0% to 100%, not `{word}`")
+fn percent(word: Str) -> Percent { number(word, n => Percent.of(n), "0% to 100%", suffix: "%") }
+
+// Reads digits that are followed by the suffix, if `in_range` accepts their value.
+fn number<T>(word: Str, in_range: fn(Int) -> T?, expected: Str, suffix: Str = "") -> T {
+  value = word.strip_suffix(suffix)?.parse_digits(10)
+  if value is some(n) and in_range(n) is some(valid) { return valid }
+  fail problem("expected {expected}, not `{word}`")
 }
