@@ -23,13 +23,13 @@ pub type Agreement {
   // The instrument keeps each of the sample's confirmed or running slots until it has ended.
   claim every slot: Slot {
     if slot.instrument == @instrument and @card.relies_on(slot) {
-      @calendar.holds(@card.sample, slot) or slot.end <= @now
+      @calendar.has_booking(@card.sample, slot) or slot.end <= @now
     }
   }
 
-  // It holds no other slot for the sample, unless the card knows that it has yet to be told.
-  claim every held in @calendar.bookings {
-    if held.sample == @card.sample and @is_up_to_date() { @may_keep(held.slot) }
+  // It keeps no other slot for the sample, unless the card knows that it has yet to be told.
+  claim every booking in @calendar.bookings {
+    if booking.sample == @card.sample and @is_up_to_date() { @may_keep(booking.slot) }
   }
 
   // The rest say why. No request that the instrument would still accept leaves such a slot out.
@@ -63,7 +63,7 @@ pub type Agreement {
 
   claim every slot: Slot {
     if slot.instrument == @instrument and @card.wants(slot) and @grants.has(@card.revision) {
-      @calendar.holds(@card.sample, slot) or slot.end <= @now
+      @calendar.has_booking(@card.sample, slot) or slot.end <= @now
     }
   }
 
@@ -79,7 +79,7 @@ pub type Agreement {
   claim every revision in @grants {
     every slot in @card.proposal {
       if slot.instrument == @instrument and revision >= @card.proposed_in {
-        @calendar.holds(@card.sample, slot) or slot.end <= @now
+        @calendar.has_booking(@card.sample, slot) or slot.end <= @now
       }
     }
   }
@@ -111,7 +111,7 @@ pub fn Agreement.new(
   take calendar: Calendar,
 ) -> Agreement {
   require calendar.revision(sample) == 0
-  proved require every held in calendar.bookings { held.sample != sample }
+  proved require every booking in calendar.bookings { booking.sample != sample }
 
   Agreement { card: Card.new(sample, copy steps, arrived, copy holds), instrument, calendar }
 }

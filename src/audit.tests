@@ -1,15 +1,15 @@
-// Runs random labs, and holds each run to the rules in NOTES.md. The checks are written from those
-// rules, and call none of the code that enforces them.
+// Runs random labs, and checks each run against the rules in NOTES.md and README.md. The checks are
+// written from those rules, and call none of the code that enforces them.
 import ./audit/demand { Demand }
 import ./audit/departures { check_departures }
 import ./audit/facts {
-  able_to, first_working, instant, is_held, is_reachable, keeper_after, rest_of_chain,
+  able_to, first_working, instant, is_on_hold, is_reachable, keeper_after, rest_of_chain,
   works_throughout,
 }
 import ./audit/hearings { Hearings }
 import ./audit/hurry { Hurry }
 import ./audit/labs {
-  Shape, held_rescue_lab, hurried_lab, lone_sample_lab, long_slot_lab, random_lab, rescue_lab,
+  Shape, hold_at_rescue_lab, hurried_lab, lone_sample_lab, long_slot_lab, random_lab, rescue_lab,
   rival_lab,
 }
 import ./audit/printed { check_report }
@@ -69,10 +69,10 @@ fn check_promises(run: Simulation) {
     running = if card.state == :running { card.begun.last_items(1) } else { [] }
     for slot in card.route + running {
       overlapping = run.instruments[Int(slot.instrument)].calendar.bookings.filter(
-        held => held.slot.start < slot.end and slot.start < held.slot.end
+        booking => booking.slot.start < slot.end and slot.start < booking.slot.end
       )
-      expect overlapping.any(held => held.slot == slot)
-      expect overlapping.all(held => held.sample == card.sample)
+      expect overlapping.any(booking => booking.slot == slot)
+      expect overlapping.all(booking => booking.sample == card.sample)
     }
   }
 }
@@ -129,7 +129,7 @@ fn check_journal(lab: Lab, sample: Sample) {
         expect is_stable == (entry.event is :booked(_))
         expect listed.arrives <= entry.at <= slots[0].start
         check_limits(lab, steps, done, slots)
-        expect not slots.any(slot => is_held(lab, sample.card.sample, slot.start))
+        expect not slots.any(slot => is_on_hold(lab, sample.card.sample, slot.start))
         confirmed = slots
       }
       :withdrawn => {
@@ -142,7 +142,7 @@ fn check_journal(lab: Lab, sample: Sample) {
         confirmed = []
       }
       :began(slot) => {
-        expect not is_in_doubt and not is_held(lab, sample.card.sample, entry.at)
+        expect not is_in_doubt and not is_on_hold(lab, sample.card.sample, entry.at)
         expect confirmed.first() == slot and entry.at == slot.start
         expect broken_at(lab, slot) != slot.start
         is_in_doubt = broken_at(lab, slot) is not none
@@ -487,7 +487,7 @@ fn soonest_finish(lab: Lab) -> Int {
     soonest = ends[0] + max(gap.min, 2 - last_length)
     ends = List
       .filled_by(250, start => start)
-      .filter(start => not is_held(lab, SampleId(0), start))
+      .filter(start => not is_on_hold(lab, SampleId(0), start))
       .filter(start => match gap.max {
         some(longest) => ends.any(end => gap.min <= start - end <= longest)
         none => start >= soonest
@@ -517,7 +517,7 @@ test "the random labs reach bookings, rescues, losses, moves and rulings during 
     ended = audited_run(lab, seed)
     for sample in ended.samples() {
       for entry in sample.journal {
-        if is_held(ended.lab, sample.card.sample, entry.at) { during_holds.push(entry.event) }
+        if is_on_hold(ended.lab, sample.card.sample, entry.at) { during_holds.push(entry.event) }
       }
     }
   }
@@ -532,7 +532,7 @@ test "the random labs reach bookings, rescues, losses, moves and rulings during 
 test "a rescue blames a hold only if it's what is in the way" (seed: u32) {
   set_time_limit(120s)
   for offset in 0..10 {
-    _ = audited_run(held_rescue_lab(Int(seed) * 10 + offset), seed)
+    _ = audited_run(hold_at_rescue_lab(Int(seed) * 10 + offset), seed)
   }
 }
 
@@ -540,7 +540,7 @@ test "those labs reach both reasons for a rescue that has no room" {
   set_time_limit(120s)
   var text = ""
   for seed in 0..100 {
-    text.add(report.describe(audited_run(held_rescue_lab(seed), seed)))
+    text.add(report.describe(audited_run(hold_at_rescue_lab(seed), seed)))
   }
 
   expect text.count("a hold leaves no time") >= 5 and text.count("no free slot") >= 5

@@ -263,7 +263,9 @@ fn Round.explain_block(self, sample: Sample, deadline: Minute, offset: Size) -> 
   if sample.merged_holds.is_empty() { return :stopped_by(:no_slot(step)) }
 
   without_holds = @plan_rescue(card, deadline, @availability(card, []))
-  :stopped_by(if without_holds == :blocked(offset) { :no_slot(step) } else { :held(step) })
+  :stopped_by(
+    if without_holds == :blocked(offset) { :no_slot(step) } else { :blocked_by_hold(step) }
+  )
 }
 
 // Plans the rest of a chain that's under way. It leaves as much of the usual time for collecting

@@ -1,6 +1,6 @@
 import random
 import ./calendar { Request }
-import ./fixtures { held, mix_heat_mix, mixer, new_sample, oven, slot, spare_oven }
+import ./fixtures { mix_heat_mix, mixer, new_hold, new_sample, oven, slot, spare_oven }
 import ./network { Delay }
 import ./peers { Bulletin }
 import ./recipe { Gap, SampleId }
@@ -64,7 +64,7 @@ test "nothing is proposed while a later step has no instrument, and that's noted
 
 test "a sample that's put off by its hold doesn't keep those behind it waiting" {
   // The second hold leaves the mixing free to start, but not the heating.
-  var rack = [new_sample(0, [each(held(0, 100), held(14, 100))]), new_sample(1)]
+  var rack = [new_sample(0, [each(new_hold(0, 100), new_hold(14, 100))]), new_sample(1)]
   tick(edit rack, heard([mixer, oven], 600), 600)
   expect rack.map(sample => sample.card.proposal.first()?.start) == [none, 12]
 }
@@ -72,13 +72,13 @@ test "a sample that's put off by its hold doesn't keep those behind it waiting" 
 test "a departure keeps clear of a hold at the farthest minute that its chain can reach" {
   // The mixing can start by minute 15, so the heating by 50.
   from = each(50, 51)
-  var rack = [new_sample(0, [held(16, 49), held(from, 99)])]
+  var rack = [new_sample(0, [new_hold(16, 49), new_hold(from, 99)])]
   tick(edit rack, heard([mixer, oven], 600, [slot(oven, 0, 50)]), 600)
   expect rack[0].card.proposal.last()?.start == if from == 51 { 50 } else { none }
 }
 
 test "a sample on hold gives no reason for not booking until it's time to book" {
-  var rack = [new_sample(0, [held(0, 16)])]
+  var rack = [new_sample(0, [new_hold(0, 16)])]
   for now in [600, 660] { tick(edit rack, heard([mixer], now), now) }
   expect rack[0].journal.map(entry => (entry.at, entry.event))
     == [(11, :setback(:no_instrument(1)))]
@@ -136,7 +136,7 @@ test "however long its wait, a rescue asks on the last beat that can be answered
 }
 
 test "a waiting rescue asks on the last beat before a hold that outlasts its limit" {
-  var rack = [stranded(0, 5, [held(26, 99)])], rng = random.new(1)
+  var rack = [stranded(0, 5, [new_hold(26, 99)])], rng = random.new(1)
   rack[0].rescue_backoff.record_refusal(1200, round_trip: 1_000_000, edit rng)
   for now in 1200..25 * 60 by 15 {
     expect rack[0].card.proposal.is_empty()
@@ -148,13 +148,13 @@ test "a waiting rescue asks on the last beat before a hold that outlasts its lim
 
 test "a hold and a lack of slots are each given once as the reason, while each is true" {
   // But for the hold, the heating could start until minute 25.
-  var rack = [stranded(0, 5, [held(16, 99)])]
+  var rack = [stranded(0, 5, [new_hold(16, 99)])]
   for now in 1200..2100 by 15 {
     tick(edit rack, heard([mixer, spare_oven], now, [slot(spare_oven, 45, 99)]), now)
   }
 
   expect rack[0].journal[1..].map(entry => (entry.at, entry.event))
-    == [(20, :setback(:held(1))), (25, :setback(:no_slot(1)))]
+    == [(20, :setback(:blocked_by_hold(1))), (25, :setback(:no_slot(1)))]
 }
 
 test "a rescue prefers its own instrument only if a round trip would end after its slot starts" {
@@ -208,7 +208,7 @@ fn random_rack(seed: Int) -> List<Sample> {
     steps[1].gap_before = Gap { min: rng.below(3), max: rng.between(2, 20) }
     holds = List.filled_by(rng.below(3), _ => {
       from = rng.below(70)
-      held(from, from + rng.between(1, 9))
+      new_hold(from, from + rng.between(1, 9))
     })
 
     Sample.new(Card.new(SampleId(id), steps, 0, holds))

@@ -25,7 +25,7 @@ pub type Calendar {
 
 pub fn Calendar.new() -> Calendar { Calendar {} }
 
-pub fn Calendar.holds(self, sample: SampleId, slot: Slot) -> Bool {
+pub fn Calendar.has_booking(self, sample: SampleId, slot: Slot) -> Bool {
   @bookings.has(Booking { sample, slot })
 }
 
@@ -40,7 +40,9 @@ fn Calendar.is_free_for(self, sample: SampleId, slot: Slot) -> Bool {
 pub spec fn Calendar.verdict_on(self, request: Request) -> Verdict {
   if request.revision < @revision(request.sample) { return :outdated }
   is_taken = any slot in request.slots {
-    any held in @bookings { held.sample != request.sample and held.slot.overlaps(slot) }
+    any booking in @bookings {
+      booking.sample != request.sample and booking.slot.overlaps(slot)
+    }
   }
 
   if is_taken { :refused } else { :granted }
@@ -50,20 +52,20 @@ pub spec fn Calendar.verdict_on(self, request: Request) -> Verdict {
 pub fn Calendar.reserve(edit self, request: Request) -> Verdict {
   claim result == (old self).verdict_on(request)
   claim if result == :granted {
-    every slot in request.slots { @holds(request.sample, slot) }
+    every slot in request.slots { @has_booking(request.sample, slot) }
   }
 
   claim if result == :outdated { @bookings == old @bookings }
   claim if result == :refused {
     @bookings == (old @bookings).filter(
-      held => held.sample != request.sample or request.slots.has(held.slot)
+      booking => booking.sample != request.sample or request.slots.has(booking.slot)
     )
   }
 
   // The sample is left with no slot that it has given back.
   claim if result != :outdated {
-    every held in @bookings {
-      if held.sample == request.sample { request.slots.has(held.slot) }
+    every booking in @bookings {
+      if booking.sample == request.sample { request.slots.has(booking.slot) }
     }
   }
 

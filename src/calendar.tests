@@ -34,7 +34,7 @@ test "a sample keeps its old slot when a new one is refused, and may move within
   _ = calendar.reserve(request(1, 1, [(10, 20)]))
   _ = calendar.reserve(request(2, 1, [(30, 40)]))
   expect calendar.reserve(request(1, 2, [(10, 20), (25, 35)])) == :refused
-  expect calendar.holds(SampleId(1), slot(oven, 10, 20))
+  expect calendar.has_booking(SampleId(1), slot(oven, 10, 20))
   expect calendar.reserve(request(1, 3, [(10, 20), (15, 25)])) == :granted
 }
 

@@ -100,7 +100,7 @@ pub unique type Card {
     if old @state == :running { @state is :running | :in_doubt and @begun == old @begun }
   }
 
-  // Only a grant confirms a slot. This holds a new method to the rule that src/agreement relies on.
+  // Only a grant confirms a slot. This binds a new method to the rule that src/agreement relies on.
   claim every method except [record_grant] {
     every slot: Slot {
       if @relies_on(slot) { (old self).relies_on(slot) }

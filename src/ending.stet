@@ -60,10 +60,12 @@ fn Simulation.has_hold_past(self, minute: Minute) -> Bool {
 fn Simulation.has_stranded_slot(self, now: Minute) -> Bool {
   for keeper in @instruments {
     for sample in keeper.rack {
-      for holder in sample.card.unanswered {
-        if not @lab.network.separates(keeper.id, holder, now) { continue }
-        bookings = @instruments[Int(holder)].calendar.bookings
-        if bookings.any(held => held.sample == sample.card.sample and held.slot.end > now) {
+      for granter in sample.card.unanswered {
+        if not @lab.network.separates(keeper.id, granter, now) { continue }
+        bookings = @instruments[Int(granter)].calendar.bookings
+        if bookings.any(
+          booking => booking.sample == sample.card.sample and booking.slot.end > now
+        ) {
           return true
         }
       }

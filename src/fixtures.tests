@@ -25,7 +25,7 @@ pub fn slot(instrument: InstrumentId, start: Int, end: Int) -> Slot {
   Slot { instrument, start, end }
 }
 
-pub fn held(from: Int, until: Int) -> Hold { Hold { from, until } }
+pub fn new_hold(from: Int, until: Int) -> Hold { Hold { from, until } }
 
 pub fn new_sample(id: Int, holds: [Hold] = []) -> Sample {
   Sample.new(Card.new(SampleId(id), mix_heat_mix(), 0, copy holds))

@@ -95,8 +95,8 @@ pub fn Instrument.tick(edit self, now: Second, edit outbox: Outbox) {
     }
   }
 
-  claim every held in old @calendar.bookings {
-    if held.slot.end > now / 60 { @calendar.bookings.has(held) }
+  claim every booking in old @calendar.bookings {
+    if booking.slot.end > now / 60 { @calendar.bookings.has(booking) }
   }
 
   claim every sample: SampleId {
@@ -155,7 +155,7 @@ pub spec fn Answer.is_true_to(self, request: Request, was: Calendar, now: Calend
     and was.verdict_on(request) == (if @is_granted { :granted } else { :refused })
     and now.revision(@sample) == @revision
     and if @is_granted {
-      every slot in request.slots { now.holds(@sample, slot) }
+      every slot in request.slots { now.has_booking(@sample, slot) }
     }
 }
 
@@ -286,7 +286,7 @@ pub fn Instrument.begin_step(edit self, now: Minute, take sample: Sample) {
   claim if (old self).has_none_due(now) { @has_none_due(now) }
 
   slot = sample.card.slot_due(now) else panic("a sample is brought only when its slot is due")
-  if not @calendar.holds(sample.card.sample, slot) { panic("a confirmed slot is never lost") }
+  if not @calendar.has_booking(sample.card.sample, slot) { panic("a confirmed slot is never lost") }
   if @rack.any(other => other.card.state == :running) { panic("two slots never overlap") }
 
   sample.note(now, :began(slot))

@@ -42,7 +42,7 @@ test "an instrument books a chain for a sample on its rack, and begins its own s
   pair.instruments[0].put_on_rack(new_sample(0))
   pair.tick(15)
   expect pair.instruments[0].rack[0].card.route == [slot(mixer, 2, 7), slot(oven, 17, 37)]
-  expect pair.instruments[1].calendar.holds(SampleId(0), slot(oven, 17, 37))
+  expect pair.instruments[1].calendar.has_booking(SampleId(0), slot(oven, 17, 37))
 
   for sample in take pair.instruments[0].take_from_rack(_ => true) {
     pair.instruments[0].begin_step(2, sample)
@@ -69,7 +69,7 @@ test "slots that weren't confirmed in time are never used, and are given back" {
   pair.instruments[0].expire(2)
   pair.tick(120)
   expect pair.instruments[0].rack[0].journal[0].event == :setback(:unconfirmed(oven))
-  expect pair.instruments[1].calendar.bookings.map(held => held.slot) == [slot(oven, 19, 39)]
+  expect pair.instruments[1].calendar.bookings.map(booking => booking.slot) == [slot(oven, 19, 39)]
 }
 
 test "when two samples each win half of the same chain, one gets it in the end" {

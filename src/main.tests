@@ -698,12 +698,12 @@ test "a comma between an instrument's actions is bad input" with scenarios {
   })
 }
 
-const held_heat =
+const mix_and_heat =
   "instrument m can mix;instrument o can heat;" + "recipe p;step mix 5;wait 10 to 30;step heat 20"
 
 test "a hold is named when it's all that keeps a sample from being rescued" with scenarios {
   with_tool(() => {
-    lines = "{held_heat};instrument s can heat;sample a p;hold a at 18 until 60;break o at 17"
+    lines = "{mix_and_heat};instrument s can heat;sample a p;hold a at 18 until 60;break o at 17"
     expect printed_in_full(lines, seed: 1) == """
       a (p): LOST, as heat had to start 10 to 30 minutes after mix
            0  loaded at m
@@ -722,7 +722,7 @@ test "a hold is named when it's all that keeps a sample from being rescued" with
 
 test "a hold isn't named if the step would have no free slot without it" with scenarios {
   with_tool(() => {
-    lines = "{held_heat};instrument s can heat bake;recipe q;step bake 60;sample a p;sample b q;"
+    lines = "{mix_and_heat};instrument s can heat bake;recipe q;step bake 60;sample a p;sample b q;"
       + "hold a at 18 until 60;break o at 17"
     expect printed_in_full(lines, seed: 1) == """
       a (p): LOST, as heat had to start 10 to 30 minutes after mix
@@ -747,7 +747,7 @@ test "a hold isn't named if the step would have no free slot without it" with sc
 
 test "a hold that's in the way of a later step is named with that step" with scenarios {
   with_tool(() => {
-    lines = "{held_heat};wait 0 to 5;step wash 5;instrument s can heat;instrument w can wash;"
+    lines = "{mix_and_heat};wait 0 to 5;step wash 5;instrument s can heat;instrument w can wash;"
       + "sample a p;hold a at 38 until 90;break o at 17"
     expect printed_in_full(lines, seed: 1) == """
       a (p): LOST, as heat had to start 10 to 30 minutes after mix
@@ -792,7 +792,7 @@ test "a rescue that sets out on its old route drops its request, though its own 
 
 test "a sample that's moved off a broken rack keeps its route" with scenarios {
   with_tool(() => {
-    lines = "{held_heat};sample a p;break m at 8"
+    lines = "{mix_and_heat};sample a p;break m at 8"
     expect printed_in_full(lines, seed: 1) == """
       a (p): finished at minute 37
            0  loaded at m
@@ -809,7 +809,7 @@ test "a sample that's moved off a broken rack keeps its route" with scenarios {
 
 test "a stable sample gives its slots back to book around a silent instrument" with scenarios {
   with_tool(() => {
-    lines = "{held_heat};instrument s can heat;sample a p;hold a at 0 until 30;break o at 25"
+    lines = "{mix_and_heat};instrument s can heat;sample a p;hold a at 0 until 30;break o at 25"
     expect printed_in_full(lines, seed: 1) == """
       a (p): finished at minute 65
            0  loaded at m
@@ -829,7 +829,7 @@ test "a stable sample gives its slots back to book around a silent instrument" w
 
 test "a booking starts again if an instrument goes silent during it" with scenarios {
   with_tool(() => {
-    lines = "{held_heat};instrument s can heat;sample a p at 10;break o at 10;"
+    lines = "{mix_and_heat};instrument s can heat;sample a p at 10;break o at 10;"
       + "network delays 180 to 180 seconds"
     expect printed_in_full(lines, seed: 1) == """
       a (p): finished at minute 58
@@ -847,7 +847,7 @@ test "a booking starts again if an instrument goes silent during it" with scenar
 
 test "a run ends after a day if its only sample is cut off" with scenarios {
   with_tool(() => {
-    lines = "{held_heat};sample a p;cut m at 0"
+    lines = "{mix_and_heat};sample a p;cut m at 0"
     expect printed_in_full(lines, seed: 1) == """
       a (p): WAITING at a stable point, as mix wasn't booked
            0  loaded at m

@@ -16,7 +16,7 @@ pub const forever = 1 << 60
 // holds, merged.
 pub data Availability { instruments: List<InstrumentId>, taken: List<Slot>, holds: [Hold] = [] }
 
-// `blocked` holds the position in the chain of the first step that has no slot.
+// `blocked` gives the position in the chain of the first step that has no slot.
 pub type Plan = found(List<Slot>) | blocked(Size)
 
 data Opening { instrument: InstrumentId, starts: Window }

@@ -1,5 +1,5 @@
 import random
-import ./fixtures { held, mix_heat_mix, mixer, oven, slot, spare_oven }
+import ./fixtures { mix_heat_mix, mixer, new_hold, oven, slot, spare_oven }
 import ./hold { merge }
 import ./recipe { Gap, check_route }
 
@@ -33,12 +33,13 @@ fn plan_around(holds: [Hold]) -> Plan {
 }
 
 test "a step may run into a hold, and start in the minute that it ends" {
-  expect plan_around([held(1, 15), held(16, 99)]) == :found([slot(mixer, 0, 5), slot(oven, 15, 35)])
+  expect plan_around([new_hold(1, 15), new_hold(16, 99)])
+    == :found([slot(mixer, 0, 5), slot(oven, 15, 35)])
 }
 
 test "a chain spans a hold if its gap can, and otherwise waits for the hold to end" {
-  expect plan_around([held(10, 44)]) == :found([slot(mixer, 9, 14), slot(oven, 44, 64)])
-  expect plan_around([held(10, 45)]) == :found([slot(mixer, 45, 50), slot(oven, 60, 80)])
+  expect plan_around([new_hold(10, 44)]) == :found([slot(mixer, 9, 14), slot(oven, 44, 64)])
+  expect plan_around([new_hold(10, 45)]) == :found([slot(mixer, 45, 50), slot(oven, 60, 80)])
 }
 
 fn is_open(availability: Availability, wanted: Slot) -> Bool {
@@ -83,7 +84,7 @@ fn random_slot(edit rng: random.Rng) -> Slot {
 
 fn random_hold(edit rng: random.Rng) -> Hold {
   from = rng.below(30)
-  held(from, from + 1 + rng.below(4))
+  new_hold(from, from + 1 + rng.below(4))
 }
 
 test "the planner agrees with a search of every start time" (seed: u64) {

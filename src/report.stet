@@ -107,7 +107,7 @@ fn describe_setback(lab: Lab, card: Card, setback: Setback) -> Text {
   match setback {
     :no_instrument(step) => "no instrument that can {card.steps[step].action} is answering"
     :no_slot(step) => "no free slot to {describe_step_and_limit(card, step)}"
-    :held(step) => "a hold leaves no time to {describe_step_and_limit(card, step)}"
+    :blocked_by_hold(step) => "a hold leaves no time to {describe_step_and_limit(card, step)}"
     :refused(instrument) => "{lab.name_of(instrument)} had promised the time to another sample"
     :unconfirmed(instrument) => "{lab.name_of(instrument)} didn't confirm in time"
     :went_silent(instrument) => "{lab.name_of(instrument)} went silent during the booking"

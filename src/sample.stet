@@ -10,7 +10,7 @@ import ./recipe { InstrumentId, Minute, Slot }
 pub type Setback =
   | no_instrument(Size)        // Every instrument that can do the step is silent.
   | no_slot(Size)              // None that answers is free within the step's limit.
-  | held(Size)                 // One would be, but for the sample's holds.
+  | blocked_by_hold(Size)      // One would be, but for the sample's holds.
   | refused(InstrumentId)      // Another sample got there first.
   | unconfirmed(InstrumentId)  // Its grant didn't arrive in time.
   | went_silent(InstrumentId)  // It may have granted its slots first.

@@ -1,4 +1,4 @@
-import ./fixtures { held, mixer, new_sample, oven, slot, spare_oven }
+import ./fixtures { mixer, new_hold, new_sample, oven, slot, spare_oven }
 
 const in_oven = Booking { sample: SampleId(9), slot: slot(oven, 0, 100) }
 const in_mixer = Booking { sample: SampleId(9), slot: slot(mixer, 0, 10) }
@@ -41,5 +41,5 @@ test "a plan doesn't serve an earlier start, one that it would miss, or other ho
   var shelf = stocked(card)
   starts = [1, 2, 85, 86].map(first => shelf.start_for(card.sample, shelf.need(card, first, [])))
   expect starts == [none, 85, 85, none]
-  expect shelf.start_for(card.sample, shelf.need(card, 2, [held(50, 60)])) is none
+  expect shelf.start_for(card.sample, shelf.need(card, 2, [new_hold(50, 60)])) is none
 }

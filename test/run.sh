@@ -84,8 +84,8 @@ expect_text out ' 0 in doubt, 0 waiting, 0 discarded.'
 {
   cat bench.lab
   echo 'hold a at 0 until 1000000'
-} > held.lab
-expect_exit 0 "$PROGRAM" held.lab
+} > long-hold.lab
+expect_exit 0 "$PROGRAM" long-hold.lab
 expect_text out 'a (paste): finished at minute 1000035'
 
 # 20,000 holds, last first. The sample is free for one minute in 50, which never fits both its steps.
@@ -100,6 +100,6 @@ expect_text out 'a (paste): finished at minute 1000034'
 {
   cat backlog.lab
   seq 500 | awk '{ print "hold s" $1 " at " $1 * 10 " until " $1 * 10 + 90 }'
-} > held-backlog.lab
-expect_exit 0 "$PROGRAM" held-backlog.lab
+} > backlog-with-holds.lab
+expect_exit 0 "$PROGRAM" backlog-with-holds.lab
 expect_text out ' 0 waiting.'

@@ -61,5 +61,5 @@ drawn() {
 drawn 1 'dose wash measure' 30 0 > several-racks.lab
 expect_quick several-racks.lab
 
-{ drawn 2 dose 0 3; echo 'network loses 30%'; } > held-and-lossy.lab
-expect_quick held-and-lossy.lab
+{ drawn 2 dose 0 3; echo 'network loses 30%'; } > holds-and-loss.lab
+expect_quick holds-and-loss.lab

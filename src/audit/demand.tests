@@ -9,22 +9,22 @@ import ./facts { able_to }
 import ./releases { slots_in_use }
 
 pub type Demand {
-  last_seen: Map<Booking, Second> = Map(),   // When each slot was last in a calendar or on a card.
-  held_since: Map<Booking, Second> = Map(),  // When each that's in a calendar now was put there.
+  last_seen: Map<Booking, Second> = Map(),  // When each slot was last in a calendar or on a card.
+  booked_since: Map<Booking, Second> = Map(),  // When each that's in a calendar now was put there.
 }
 
 pub fn Demand.new() -> Demand { Demand {} }
 
 pub fn Demand.record(edit self, run: Simulation, now: Second) {
-  var held_since = Map<Booking, Second>()
-  for holder in run.instruments {
-    for held in holder.calendar.bookings {
-      @last_seen[held] = now
-      held_since[held] = @held_since.get(held) else now
+  var booked_since = Map<Booking, Second>()
+  for granter in run.instruments {
+    for booking in granter.calendar.bookings {
+      @last_seen[booking] = now
+      booked_since[booking] = @booked_since.get(booking) else now
     }
   }
 
-  @held_since = held_since
+  @booked_since = booked_since
   for sample in run.samples() {
     for slot in slots_in_use(sample.card) {
       @last_seen[Booking { sample: sample.card.sample, slot }] = now
@@ -32,14 +32,14 @@ pub fn Demand.record(edit self, run: Simulation, now: Second) {
   }
 }
 
-// Whether another sample has held or asked for any of this time, at or after `since`.
+// Whether another sample has booked or asked for any of this time, at or after `since`.
 pub fn Demand.has_rival(self, sample: SampleId, slot: Slot, since: Second) -> Bool {
   @last_seen.any((other, seen) => seen >= since and is_in_the_way(other, sample, slot))
 }
 
 // Whether some of this time has been in the calendar for another sample, ever since `since`.
-pub fn Demand.has_holder(self, sample: SampleId, slot: Slot, since: Second) -> Bool {
-  @held_since.any((other, from) => from <= since and is_in_the_way(other, sample, slot))
+pub fn Demand.has_stayed_taken(self, sample: SampleId, slot: Slot, since: Second) -> Bool {
+  @booked_since.any((other, from) => from <= since and is_in_the_way(other, sample, slot))
 }
 
 fn is_in_the_way(other: Booking, sample: SampleId, slot: Slot) -> Bool {

@@ -33,7 +33,7 @@ pub fn is_reachable(lab: Lab, from: InstrumentId, to: InstrumentId, span: Span) 
   })
 }
 
-pub fn is_held(lab: Lab, sample: SampleId, minute: Minute) -> Bool {
+pub fn is_on_hold(lab: Lab, sample: SampleId, minute: Minute) -> Bool {
   lab.samples[Int(sample)].holds.any(hold => hold.from <= minute < hold.until)
 }
 

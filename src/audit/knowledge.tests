@@ -1,4 +1,4 @@
-// What the instrument that has a sample can be held to know, at the end of a tick.
+// What the instrument that has a sample can be expected to know, at the end of a tick.
 import /src/lab { Lab }
 import /src/network { Second }
 import /src/recipe { InstrumentId, SampleId, Slot }
@@ -35,5 +35,5 @@ pub fn Knowledge.is_known_free(self, slot: Slot) -> Bool {
 // The keeper has had news of that calendar, and the news may have shown the time as free.
 pub fn Knowledge.may_seem_free(self, slot: Slot) -> Bool {
   sent = @wiretap.last_news(@keeper, slot.instrument) else return false
-  not @demand.has_holder(@sample, slot, sent)
+  not @demand.has_stayed_taken(@sample, slot, sent)
 }

@@ -164,7 +164,7 @@ pub fn rescue_lab(seed: Int, loss: Int = 0, max_holds: Int = 0) -> Lab {
 }
 
 // The same, with a hold on each sample that begins at about the time of its rescue.
-pub fn held_rescue_lab(seed: Int) -> Lab {
+pub fn hold_at_rescue_lab(seed: Int) -> Lab {
   var rng = random.stream(seed, 1), lab = rescue_lab(seed)
   for edit sample in lab.samples {
     from = rng.between(9, 12)

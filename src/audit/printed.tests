@@ -135,7 +135,7 @@ fn Story.reason(self, setback: Setback) -> Text {
   match setback {
     :no_instrument(step) => "no instrument that can {@steps[step].action} is answering"
     :no_slot(step) => "no free slot to {@steps[step].action} {@limit_before(step)}"
-    :held(step) => "a hold leaves no time to {@steps[step].action} {@limit_before(step)}"
+    :blocked_by_hold(step) => "a hold leaves no time to {@steps[step].action} {@limit_before(step)}"
     :refused(id) => "{@name(id)} had promised the time to another sample"
     :unconfirmed(id) => "{@name(id)} didn't confirm in time"
     :went_silent(id) => "{@name(id)} went silent during the booking"

@@ -5,7 +5,7 @@ import /src/recipe { InstrumentId, Minute, SampleId, Slot }
 import /src/sample { Setback }
 import /src/simulation { Simulation }
 import ./demand { Demand, has_room }
-import ./facts { able_to, is_held, keeper_after, rest_of_chain, tick }
+import ./facts { able_to, is_on_hold, keeper_after, rest_of_chain, tick }
 import ./knowledge { Knowledge }
 import ./wiretap { Wiretap }
 
@@ -81,7 +81,7 @@ fn check_setback(known: Knowledge, card: Card, before: Standing, setback: Setbac
         known.may_seem_taken(Slot { instrument, start: known.now / 60, end: Int.max_value() })
       })
     }
-    :held(step) => {
+    :blocked_by_hold(step) => {
       expect next <= step < next + chain.size
       ready = card.begun[next - 1].end
       way = chain[..=step - next]

@@ -6,7 +6,7 @@ import /src/recipe { InstrumentId, SampleId, Slot }
 import /src/simulation { Simulation }
 import ./facts { Span, is_reachable, tick }
 
-// For each slot that's held for no reason, the time since which its release could have been sent.
+// For each slot that's booked for no reason, the time since which its release could have been sent.
 pub type Releases { owed_since: Map<Booking, Second> = Map() }
 
 pub fn Releases.new() -> Releases { Releases {} }
@@ -20,10 +20,10 @@ pub fn slots_in_use(card: Card) -> List<Slot> {
   }
 }
 
-// The instrument that has the sample, if its card says that `holder` has yet to hear of a change.
-fn keeper_owing(run: Simulation, id: SampleId, holder: InstrumentId) -> InstrumentId? {
+// The instrument that has the sample, if its card says that `granter` has yet to hear of a change.
+fn keeper_owing(run: Simulation, id: SampleId, granter: InstrumentId) -> InstrumentId? {
   keeper = try run.instruments.first_where(instrument => {
-    instrument.rack.any(sample => sample.card.sample == id and sample.card.unanswered.has(holder))
+    instrument.rack.any(sample => sample.card.sample == id and sample.card.unanswered.has(granter))
   })
 
   keeper.id
@@ -39,22 +39,22 @@ pub fn Releases.check(edit self, run: Simulation, now: Second) {
   }
 
   one_way = run.lab.network.max_delay + tick
-  for holder in run.instruments {
-    if not holder.is_working { continue }
-    for held in holder.calendar.bookings {
-      expect held.slot.instrument == holder.id and held.slot.end * 60 > now
-      if in_use.has(held) { continue }
-      keeper =
-        keeper_owing(run, held.sample, holder.id) else panic("some card has yet to give it back")
+  for granter in run.instruments {
+    if not granter.is_working { continue }
+    for booking in granter.calendar.bookings {
+      expect booking.slot.instrument == granter.id and booking.slot.end * 60 > now
+      if in_use.has(booking) { continue }
+      keeper = keeper_owing(run, booking.sample, granter.id)
+        else panic("some card has yet to give it back")
 
       // There's no limit on the time that a release takes if messages can be lost.
       lately = Span { first: now - one_way, last: now }
-      if run.lab.network.loss > 0 or not is_reachable(run.lab, keeper, holder.id, lately) {
+      if run.lab.network.loss > 0 or not is_reachable(run.lab, keeper, granter.id, lately) {
         continue
       }
 
-      owed_since[held] = @owed_since.get(held) else now
-      expect now - owed_since[held] < one_way
+      owed_since[booking] = @owed_since.get(booking) else now
+      expect now - owed_since[booking] < one_way
     }
   }
 
