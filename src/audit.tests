@@ -136,7 +136,7 @@ fn check_journal(lab: Lab, sample: Sample) {
         expect is_stable and not confirmed.is_empty()
         confirmed = []
       }
-      :turned_away(slot) => {
+      :missed_slot(slot) => {
         expect confirmed.first() == slot and entry.at == slot.start
         expect broken_at(lab, slot) == slot.start
         confirmed = []
@@ -169,7 +169,7 @@ fn check_journal(lab: Lab, sample: Sample) {
         ruled_at = entry.at
       }
       :spoiled => {
-        // So a broken instrument turned it away, or interrupted it.
+        // So it missed a slot on a broken instrument, or was interrupted.
         expect confirmed.is_empty() and not is_in_doubt
         longest = steps[done.size].gap_before.max else panic("a stable sample doesn't spoil")
         expect entry.at == max(done[done.size - 1].end + longest, ruled_at)

@@ -35,7 +35,7 @@ pub unique type Card {
   // The instruments that have yet to grant the latest change to their slots.
   pub readonly unanswered: List<InstrumentId> = [],
   pub readonly interrupted_at: Minute = 0,  // When it was last put in doubt.
-  // The latest slot that it was turned away from.
+  // The latest slot that it missed, as its instrument was broken.
   pub readonly missed: ProofOnly<Slot?> = proof_only(none),
   // A chemist has ruled on it, and it hasn't been booked since.
   pub readonly is_back_from_chemist: ProofOnly<Bool> = proof_only(false),
@@ -56,8 +56,8 @@ pub unique type Card {
     if @awaits(slot.instrument) { @unanswered.has(slot.instrument) }
   }
 
-  // A sample that's under way keeps a route, unless it was set aside for a chemist or turned away
-  // from its next step.
+  // A sample that's under way keeps a route, unless it was set aside for a chemist or missed the
+  // slot for its next step.
   claim if @route.is_empty() and @state != :in_doubt and not is_stable_after(@steps, @begun.size) {
     @is_back_from_chemist
       or (@missed is some(slot) and fits(@steps[@begun.size], last_end(@arrived, @begun), slot))

@@ -294,8 +294,8 @@ pub fn Instrument.begin_step(edit self, now: Minute, take sample: Sample) {
   @rack.push(sample)
 }
 
-// Keeps each sample whose slot has come on an instrument that the robot finds broken.
-pub fn Instrument.hold_back(edit self, now: Minute, broken: InstrumentId) {
+// The robot finds an instrument broken, so each sample that's due there now misses its slot.
+pub fn Instrument.miss_slots_on(edit self, now: Minute, broken: InstrumentId) {
   claim before Card.miss_slot(card) {
     card.route.first() is some(slot) and slot.instrument == broken and slot.start == now
   }
@@ -303,12 +303,12 @@ pub fn Instrument.hold_back(edit self, now: Minute, broken: InstrumentId) {
   claim if (old self).starts_after(now - 1) { @starts_after(now - 1) }
   claim if (old self).has_ended_steps(now) { @has_ended_steps(now) }
 
-  turned_away = @take_from_rack(sample => sample.card.slot_due(now)?.instrument == broken)
-  for sample in take turned_away { @take_back(now, sample) }
+  due = @take_from_rack(sample => sample.card.slot_due(now)?.instrument == broken)
+  for sample in take due { @miss_slot(now, sample) }
 }
 
-// Takes back a sample whose slot was due on an instrument that turned out to be broken.
-fn Instrument.take_back(edit self, now: Minute, take sample: Sample) {
+// The sample stays on this rack, and goes last on it.
+fn Instrument.miss_slot(edit self, now: Minute, take sample: Sample) {
   proved require sample.card.state != :running
   claim if (old self).starts_after(now - 1) and (old sample).card.starts_after(now - 1) {
     @starts_after(now - 1)
@@ -317,7 +317,7 @@ fn Instrument.take_back(edit self, now: Minute, take sample: Sample) {
   claim if (old self).has_ended_steps(now) { @has_ended_steps(now) }
 
   @peers.see_broken(sample.card.route[0].instrument, now * 60)
-  sample.turn_away(now)
+  sample.miss_slot(now)
   @rack.push(sample)
 }
 

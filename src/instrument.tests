@@ -101,7 +101,7 @@ test "a sample that's refused tries again within a round trip and two ticks" (se
   expect pair.instruments[0].rack[0].card.route.size == 2
 }
 
-test "when a sample is turned away as its rescue runs out, the instrument that was late is named" {
+test "when a sample misses its slot as its rescue runs out, the instrument that was late is named" {
   var steps = mix_heat_mix()
   steps[2].gap_before = Gap { max: 0 }
   steps[2].capable.push(spare_oven)
@@ -113,7 +113,7 @@ test "when a sample is turned away as its rescue runs out, the instrument that w
   sample.card.propose([slot(oven, 15, 35), slot(spare_oven, 35, 40)])
   sample.record_grant(14, oven, sample.card.revision)
 
-  pair.instruments[0].take_back(15, sample)
+  pair.instruments[0].miss_slot(15, sample)
   pair.instruments[0].expire(15)
   expect pair.instruments[0].rack[0].journal.last()?.event == :setback(:unconfirmed(spare_oven))
 }

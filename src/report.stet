@@ -65,7 +65,7 @@ fn describe_entry(lab: Lab, card: Card, entry: Entry) -> Text {
     }
     :setback(setback) => "couldn't book: {describe_setback(lab, card, setback)}"
     :moved(from, to) => "moved to {lab.name_of(to)}'s rack, as {lab.name_of(from)} is broken"
-    :turned_away(slot) => {
+    :missed_slot(slot) => {
       missed = describe_slots(lab, card, entry.step, [slot])
       "missed {missed}, as {lab.name_of(slot.instrument)} is broken"
     }

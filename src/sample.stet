@@ -25,7 +25,7 @@ pub type Event =
   | rescued(List<Slot>)
   | setback(Setback)
   | moved(from: InstrumentId, to: InstrumentId)  // The instrument whose rack it was on is broken.
-  | turned_away(Slot)                            // The slot came, and its instrument was broken.
+  | missed_slot(Slot)                            // The slot came, and its instrument was broken.
   | interrupted(InstrumentId)
   | ruled(Decision)
   | spoiled
@@ -76,8 +76,8 @@ fn Sample.expire_proposal(edit self, now: Minute) {
 }
 
 // The sample's slot has come, and its instrument is broken.
-pub fn Sample.turn_away(edit self, now: Minute) {
-  @note(now, :turned_away(@card.route[0]))
+pub fn Sample.miss_slot(edit self, now: Minute) {
+  @note(now, :missed_slot(@card.route[0]))
   @card.miss_slot()
 }
 

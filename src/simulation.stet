@@ -119,7 +119,7 @@ pub fn Simulation.advance(edit self) {
   claim never uses Card.follow_ruling except [Simulation.give_rulings]
   claim if @is_over and not old @is_over { not @chemist.has_ruling_on_its_way() }
 
-  // A sample is turned away only from an instrument that's broken when its slot comes.
+  // A sample misses a slot only if its instrument is broken when the slot comes.
   claim before Card.miss_slot(card) {
     card.route.first() is some(slot) and is_broken_at(old @lab, slot.instrument, slot.start)
   }
@@ -260,7 +260,7 @@ fn Simulation.carry_samples(edit self, now: Minute) {
       invariant every done in 0..keeper { @instruments[done].has_none_due(now) }
 
       if @instruments[target].is_working { continue }
-      @instruments[keeper].hold_back(now, InstrumentId(target))
+      @instruments[keeper].miss_slots_on(now, InstrumentId(target))
     }
 
     @instruments[keeper].watch_routes(@now)

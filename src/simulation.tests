@@ -164,9 +164,9 @@ test "a stable sample taken from a broken instrument doesn't set out on a route 
 test "a stable sample stays put if the news of a breakdown comes in the minute it's to set out" {
   // In each case the second sample is due to be mixed at minute 12.
   (first, arrival, broken_at) = each(
-    ("step mix 10", 0, 10),  // The oven's silence reaches its limit.
+    ("step mix 10", 0, 10),                                 // The oven's silence reaches its limit.
     ("step heat 1;stable at least 30;step mix 1", 10, 12),  // A sample is moved off the oven.
-    ("step mix 1;wait 9 to 30;step heat 1", 10, 12),  // A sample is turned away from the oven.
+    ("step mix 1;wait 9 to 30;step heat 1", 10, 12),        // A sample misses its slot in the oven.
   )
 
   samples = "recipe first;{first};sample a first;sample b paste at {arrival}"
@@ -425,7 +425,7 @@ test "two samples heat side by side, though an instrument's first news may be lo
 }
 
 test "a repaired instrument waits for news of one that it found broken before its own breakdown" {
-  // c is turned away from o at minute 5, and is rescued on m before that breaks down.
+  // c misses its slot on o at minute 5, and is rescued on m before that breaks down.
   earlier = "recipe q;step mix 1;wait 2 to 9;step heat 1;sample c q"
   faults = "break o at 5 until 20;break m at 15 until 30"
   expect Set.of(heaters("sample a p at 30;sample b p at 30;{earlier};{faults}")).size == 2

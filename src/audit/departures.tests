@@ -18,7 +18,7 @@ pub fn check_departures(ended: Simulation) {
       match entry.event {
         :booked(slots) => route = slots
         :moved(from, to) => seen_broken.push(Contact { at, keeper: to, other: from })
-        :turned_away(slot) => seen_broken.push(Contact { at, keeper, other: slot.instrument })
+        :missed_slot(slot) => seen_broken.push(Contact { at, keeper, other: slot.instrument })
         :began(_) if sample.card.steps[entry.step].gap_before.max is none => for slot in route {
           counted_on.push(Contact { at, keeper, other: slot.instrument })
         }

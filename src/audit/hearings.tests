@@ -54,7 +54,7 @@ fn Hearings.record_robots_news(edit self, run: Simulation, now: Second) {
     for i, entry in sample.journal {
       if entry.at * 60 != now { continue }
       if entry.event is :moved(from, to) { @other_news[(to, from)] = now }
-      if entry.event is :turned_away(slot) {
+      if entry.event is :missed_slot(slot) {
         @other_news[(keeper_after(run.lab, sample.journal[..i]), slot.instrument)] = now
       }
     }

@@ -119,7 +119,7 @@ fn Story.line_for(self, event: Event) -> Text {
     :withdrawn => "gave its slots back, and stays at the stable point"
     :setback(setback) => "couldn't book: {@reason(setback)}"
     :moved(from, to) => "moved to {@name(to)}'s rack, as {@name(from)} is broken"
-    :turned_away(slot) => "missed {@route([slot])}, as {@name(slot.instrument)} is broken"
+    :missed_slot(slot) => "missed {@route([slot])}, as {@name(slot.instrument)} is broken"
     :interrupted(_) => "{@name(@last_slot().instrument)} broke down during {@last_action()}, "
       + "so the sample is set aside for a chemist"
     :ruled(:happened) =>
