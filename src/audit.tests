@@ -7,11 +7,11 @@ import ./audit/facts {
   works_throughout,
 }
 import ./audit/hearings { Hearings }
-import ./audit/hurry { Hurry }
 import ./audit/labs {
-  Shape, hold_at_rescue_lab, hurried_lab, lone_sample_lab, long_slot_lab, random_lab, rescue_lab,
-  rival_lab,
+  Shape, hold_at_rescue_lab, slow_network_lab, lone_sample_lab, long_slot_lab, random_lab,
+  rescue_lab, rival_lab,
 }
+import ./audit/late_answers { LateAnswers }
 import ./audit/printed { check_report }
 import ./audit/reasons { Reasons }
 import ./audit/releases { Releases }
@@ -30,7 +30,8 @@ fn audit_random_lab(seed: Int, shape: Shape) -> Simulation {
 }
 
 fn audited_run(lab: Lab, seed: Int) -> Simulation {
-  var run = Simulation.new(lab, seed), wiretap = Wiretap(), hearings = Hearings(), hurry = Hurry()
+  var run = Simulation.new(lab, seed), wiretap = Wiretap(), hearings = Hearings()
+  var late_answers = LateAnswers()
   var demand = Demand(), reasons = Reasons(), releases = Releases(), rescues = Rescues()
   loop {
     now = run.now
@@ -46,7 +47,7 @@ fn audited_run(lab: Lab, seed: Int) -> Simulation {
     releases.check(run, now)
     rescues.check(run, wiretap, demand, now)
     hearings.check(run, wiretap, now)
-    hurry.check(run, demand, now)
+    late_answers.check(run, demand, now)
   }
 
   expect run.samples().map(sample => Int(sample.card.sample))
@@ -311,7 +312,9 @@ test "a lost message never delays a rescue's next request" (seed: u32) {
 
 test "a rescue never waits for a late answer while its own instrument is free" (seed: u32) {
   set_time_limit(120s)
-  for offset in 0..10 { _ = audited_run(hurried_lab(Int(seed) * 10 + offset), seed) }
+  for offset in 0..10 {
+    _ = audited_run(slow_network_lab(Int(seed) * 10 + offset), seed)
+  }
 }
 
 test "a network that barely works spoils nothing" (seed: u32) {

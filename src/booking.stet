@@ -7,7 +7,7 @@ import ./peers { Peers, tick_seconds }
 import ./planner { Availability, Plan, Window, forever, plan }
 import ./recipe { InstrumentId, Minute, Slot, longest_lead }
 import ./sample { Sample, Setback }
-import ./shelf { Need, Shelf }
+import ./plan_cache { Need, PlanCache }
 
 // The time allowed for repeating lost requests, beyond one round trip.
 const retry_seconds = 90
@@ -64,7 +64,7 @@ fn first_silent(slots: [Slot], peers: Peers, now: Second) -> InstrumentId? {
 // Makes a proposal for each sample that needs slots and can have them. Rescues choose first.
 pub fn propose_for_rack(
   edit rack: [Sample],
-  edit shelf: Shelf,
+  edit cache: PlanCache,
   keeper: InstrumentId,
   calendar: Calendar,
   peers: Peers,
@@ -102,10 +102,10 @@ pub fn propose_for_rack(
   }
 
   if not may_depart { return }
-  round.update_shelf(edit shelf)
+  round.update_cache(edit cache)
   for edit sample in rack {
     if job_for(sample, keeper, peers, now) == :departure {
-      round.propose_departure(edit sample, edit shelf)
+      round.propose_departure(edit sample, edit cache)
     }
   }
 }
@@ -126,11 +126,11 @@ fn job_for(sample: Sample, keeper: InstrumentId, peers: Peers, now: Second) -> J
 }
 
 // The first minute that leaves a comfortable time to collect the grants.
-fn Round.unhurried_start(self) -> Minute {
+fn Round.comfortable_start(self) -> Minute {
   (@now + @peers.round_trip() + retry_seconds).ceil_div(60)
 }
 
-fn Round.latest_start(self) -> Minute { @unhurried_start() + booking_ahead_minutes }
+fn Round.latest_start(self) -> Minute { @comfortable_start() + booking_ahead_minutes }
 
 fn Round.add(edit self, card: Card, slots: [Slot]) {
   for slot in slots {
@@ -162,15 +162,17 @@ fn Round.lack_of_instrument(self, card: Card) -> Setback? {
   :no_instrument(card.begun.size + offset)
 }
 
-fn Round.update_shelf(self, edit shelf: Shelf) { shelf.update(@answering, @bookings, @now / 60) }
+fn Round.update_cache(self, edit cache: PlanCache) {
+  cache.update(@answering, @bookings, @now / 60)
+}
 
 // Proposes a chain for a stable sample, unless it's better off waiting.
-fn Round.propose_departure(edit self, edit sample: Sample, edit shelf: Shelf) {
+fn Round.propose_departure(edit self, edit sample: Sample, edit cache: PlanCache) {
   claim if @now >= 0 and (old sample).card.starts_after(@now / 60) {
     sample.card.starts_after(@now / 60)
   }
 
-  first = first_free(sample.merged_holds, max(sample.card.earliest_start(), @unhurried_start()))
+  first = first_free(sample.merged_holds, max(sample.card.earliest_start(), @comfortable_start()))
   if first > @latest_start() { return }
 
   // A plan that sets out in time can't reach any later hold, and no other plan is used.
@@ -178,11 +180,11 @@ fn Round.propose_departure(edit self, edit sample: Sample, edit shelf: Shelf) {
   holds = during(sample.merged_holds, first, @latest_start() + longest_lead(chain))
 
   // It takes two memories to spare a backlog most of its planning. `put_off` serves every sample
-  // with the same need, but only for this pass. The shelf lasts from beat to beat, but each plan
+  // with the same need, but only for this pass. The cache lasts from beat to beat, but each plan
   // serves only its own sample, as it was made with that sample's own bookings counted as free.
-  need = shelf.need(sample.card, first, holds)
+  need = cache.need(sample.card, first, holds)
   if @put_off.has(need) { return }
-  if shelf.start_for(sample.card.sample, need) is some(start) and start > @latest_start() {
+  if cache.start_for(sample.card.sample, need) is some(start) and start > @latest_start() {
     @put_off.add(need)
     return
   }
@@ -198,10 +200,10 @@ fn Round.propose_departure(edit self, edit sample: Sample, edit shelf: Shelf) {
     else panic("each step has an instrument that's answering, and every slot and hold ends")
   if slots[0].start <= @latest_start() {
     @propose(edit sample, slots)
-    @update_shelf(edit shelf)
+    @update_cache(edit cache)
   } else {
     @put_off.add(need)
-    shelf.put(sample.card.sample, need, slots)
+    cache.put(sample.card.sample, need, slots)
   }
 }
 
@@ -275,15 +277,15 @@ fn Round.plan_rescue(self, card: Card, deadline: Minute, availability: Availabil
 
   chain = card.next_chain()
   soonest = max(card.earliest_start(), @now / 60 + 1)
-  hurried = plan(chain, Window { first: soonest, last: deadline }, availability)
-  if hurried is :blocked(_) { return hurried }
+  soonest_plan = plan(chain, Window { first: soonest, last: deadline }, availability)
+  if soonest_plan is :blocked(_) { return soonest_plan }
 
-  for first in reverse soonest + 1..=min(@unhurried_start(), deadline) {
-    calmer = plan(chain, Window { first, last: deadline }, availability)
-    if calmer is :found(_) { return calmer }
+  for first in reverse soonest + 1..=min(@comfortable_start(), deadline) {
+    later_plan = plan(chain, Window { first, last: deadline }, availability)
+    if later_plan is :found(_) { return later_plan }
   }
 
-  hurried
+  soonest_plan
 }
 
 // The rule about using the sample's own instrument, which needs no answer from the network. If the

@@ -30,8 +30,8 @@ fn tick(
   keeper: InstrumentId = mixer,
   calendar: Calendar = Calendar.new(),
 ) {
-  var shelf = Shelf.new()
-  propose_for_rack(edit rack, edit shelf, keeper, calendar, peers, now)
+  var cache = PlanCache.new()
+  propose_for_rack(edit rack, edit cache, keeper, calendar, peers, now)
 }
 
 test "a proposal covers the chain, and leaves time to confirm it" {
@@ -84,8 +84,8 @@ test "a sample on hold gives no reason for not booking until it's time to book" 
     == [(11, :setback(:no_instrument(1)))]
 }
 
-// A sample whose mixing ended at this minute, and which has since lost its slot in the oven.
-fn stranded(id: Int, mixed_at: Minute, holds: [Hold] = []) -> Sample {
+// A sample whose mixing ended at this minute, and which has since missed its slot in the oven.
+fn after_missed_slot(id: Int, mixed_at: Minute, holds: [Hold] = []) -> Sample {
   var sample = new_sample(id, holds)
   sample.card.propose([
     slot(mixer, mixed_at - 5, mixed_at),
@@ -99,7 +99,7 @@ fn stranded(id: Int, mixed_at: Minute, holds: [Hold] = []) -> Sample {
 }
 
 test "news that's yet to come holds up a stable sample, but not a rescue, and adds no line" {
-  var rack = [new_sample(0), stranded(1, 5)], peers = heard([mixer, spare_oven], 1200)
+  var rack = [new_sample(0), after_missed_slot(1, 5)], peers = heard([mixer, spare_oven], 1200)
   peers.resume_listening(1200)
   tick(edit rack, peers, 1200)
   expect rack.map(sample => sample.card.proposal.size) == [0, 1] and rack[0].journal.is_empty()
@@ -109,14 +109,14 @@ test "news that's yet to come holds up a stable sample, but not a rescue, and ad
   expect rack[0].card.proposal.size == 2
 }
 
-test "a rescue hurries if the only free slot starts in the next minute" {
-  var rack = [stranded(0, 5)]
+test "a rescue takes the only free slot, even if it starts in the next minute" {
+  var rack = [after_missed_slot(0, 5)]
   tick(edit rack, heard([mixer, spare_oven], 1200, [slot(spare_oven, 41, 99)]), 1200)
   expect rack[0].card.proposal == [slot(spare_oven, 21, 41)]
 }
 
 test "the rescue with the nearest deadline chooses first, and a stable sample last" {
-  var rack = [new_sample(0), stranded(1, 10), stranded(2, 5)]
+  var rack = [new_sample(0), after_missed_slot(1, 10), after_missed_slot(2, 5)]
   tick(edit rack, heard([mixer, spare_oven], 1200), 1200)
   expect rack.map(sample => sample.card.proposal.last()?.start) == [none, none, 22]
 }
@@ -125,7 +125,7 @@ test "however long its wait, a rescue asks on the last beat that can be answered
   // The limit is minute 35, which is second 2100.
   (max_delay, last_beat) =
     each((0, 2085), (7, 2085), (8, 2070), (15, 2070), (16, 2055), (300, 1500))
-  var rack = [stranded(0, 5)], rng = random.new(1)
+  var rack = [after_missed_slot(0, 5)], rng = random.new(1)
   rack[0].rescue_backoff.record_refusal(1200, round_trip: 1_000_000, edit rng)
   for now in 1200..=last_beat by 15 {
     expect rack[0].card.proposal.is_empty()
@@ -136,7 +136,7 @@ test "however long its wait, a rescue asks on the last beat that can be answered
 }
 
 test "a waiting rescue asks on the last beat before a hold that outlasts its limit" {
-  var rack = [stranded(0, 5, [new_hold(26, 99)])], rng = random.new(1)
+  var rack = [after_missed_slot(0, 5, [new_hold(26, 99)])], rng = random.new(1)
   rack[0].rescue_backoff.record_refusal(1200, round_trip: 1_000_000, edit rng)
   for now in 1200..25 * 60 by 15 {
     expect rack[0].card.proposal.is_empty()
@@ -148,7 +148,7 @@ test "a waiting rescue asks on the last beat before a hold that outlasts its lim
 
 test "a hold and a lack of slots are each given once as the reason, while each is true" {
   // But for the hold, the heating could start until minute 25.
-  var rack = [stranded(0, 5, [new_hold(16, 99)])]
+  var rack = [after_missed_slot(0, 5, [new_hold(16, 99)])]
   for now in 1200..2100 by 15 {
     tick(edit rack, heard([mixer, spare_oven], now, [slot(spare_oven, 45, 99)]), now)
   }
@@ -160,7 +160,7 @@ test "a hold and a lack of slots are each given once as the reason, while each i
 test "a rescue prefers its own instrument only if a round trip would end after its slot starts" {
   // The limit is minute 35, which is 120 seconds away. Ties go to the oven.
   (max_delay, chosen) = each((60, oven), (61, spare_oven))
-  var rack = [stranded(0, 5)]
+  var rack = [after_missed_slot(0, 5)]
   peers = heard([mixer, oven, spare_oven], 1980, [], max_delay)
   tick(edit rack, peers, 1980, keeper: spare_oven)
   expect rack[0].card.proposal == [slot(chosen, 35, 55)]
@@ -168,7 +168,7 @@ test "a rescue prefers its own instrument only if a round trip would end after i
 
 test "a late rescue goes by its own instrument's calendar, and asks another if that has no room" {
   is_busy = each(true, false)
-  var rack = [stranded(0, 5)], calendar = Calendar.new()
+  var rack = [after_missed_slot(0, 5)], calendar = Calendar.new()
   busy = slot(spare_oven, 30, 99)
   if is_busy {
     _ = calendar.reserve(Request { sample: SampleId(99), revision: 1, slots: [busy] })
@@ -180,7 +180,7 @@ test "a late rescue goes by its own instrument's calendar, and asks another if t
 }
 
 test "a rescue that asked in time goes on waiting for its answer" {
-  var rack = [stranded(0, 5)]
+  var rack = [after_missed_slot(0, 5)]
   for now in 1980..2100 by 15 {
     peers = heard([mixer, oven, spare_oven], now, [], max_delay: 60)
     tick(edit rack, peers, now, keeper: spare_oven)
@@ -216,7 +216,7 @@ fn random_rack(seed: Int) -> List<Sample> {
 }
 
 test "plans that are kept between beats change no proposal" (seed: u32) {
-  var kept = random_rack(seed), fresh = random_rack(seed), shelf = Shelf.new()
+  var kept = random_rack(seed), fresh = random_rack(seed), cache = PlanCache.new()
   var rng = random.stream(seed, 1), taken = List<Slot>(), answering = List<InstrumentId>()
   for now in 600..3600 by 15 {
     // Other racks take time and give it back, and the spare comes and goes.
@@ -231,7 +231,7 @@ test "plans that are kept between beats change no proposal" (seed: u32) {
     }
 
     peers = heard(answering, now, taken)
-    propose_for_rack(edit kept, edit shelf, mixer, Calendar.new(), peers, now)
+    propose_for_rack(edit kept, edit cache, mixer, Calendar.new(), peers, now)
     tick(edit fresh, peers, now)
     expect kept.map(sample => sample.card.proposal) == fresh.map(sample => sample.card.proposal)
 

@@ -13,7 +13,7 @@ import ./network { Delay, Envelope, Second }
 import ./peers { Bulletin, Peers }
 import ./recipe { InstrumentId, Minute, SampleId }
 import ./sample { Sample }
-import ./shelf { Shelf }
+import ./plan_cache { PlanCache }
 
 pub data Answer { sample: SampleId, revision: Int, is_granted: Bool }
 pub type Message = bulletin(Bulletin) | request(Request) | answer(Answer)
@@ -28,7 +28,7 @@ pub type Instrument {
   lab_size: Size,
   peers: Peers,
   rng: random.Rng,
-  shelf: Shelf = Shelf.new(),
+  plan_cache: PlanCache = PlanCache.new(),
   // The rack's stable samples share this, or the next in line would repeat the same collision.
   departure_backoff: Backoff = backoff.for_departures(),
 }
@@ -113,7 +113,7 @@ pub fn Instrument.tick(edit self, now: Second, edit outbox: Outbox) {
   @watch_routes(now)
   booking.propose_for_rack(
     edit @rack,
-    edit @shelf,
+    edit @plan_cache,
     @id,
     @calendar,
     @peers,

@@ -259,8 +259,8 @@ test "a rescue never takes a slot that's promised to another sample" with scenar
   })
 }
 
-// A lab whose oven breaks just as the sample is due there.
-fn hurried_rescue(max_wait: Int, loss: Int) -> Text {
+// The oven breaks just as the sample is due there, and messages are lost.
+fn lossy_lab(max_wait: Int, loss: Int) -> Text {
   "instrument mixer can mix;instrument oven can heat;instrument spare can heat;"
     + "recipe paste;step mix 10;wait 2 to {max_wait};step heat 10;sample a paste;"
     + "network loses {loss}%;break oven at 14"
@@ -268,7 +268,7 @@ fn hurried_rescue(max_wait: Int, loss: Int) -> Text {
 
 test "a rescue with one minute to spare outlasts a lost message" with scenarios {
   with_tool(() => {
-    expect printed_in_full(hurried_rescue(max_wait: 3, loss: 20), seed: 4) == """
+    expect printed_in_full(lossy_lab(max_wait: 3, loss: 20), seed: 4) == """
       a (paste): finished at minute 25
            0  loaded at mixer
            0  booked mix on mixer 2-12, heat on oven 14-24
@@ -285,7 +285,7 @@ test "a rescue with one minute to spare outlasts a lost message" with scenarios 
 
 test "a rescue gets through though half the messages are lost" with scenarios {
   with_tool(() => {
-    expect printed_in_full(hurried_rescue(max_wait: 5, loss: 50), seed: 1) == """
+    expect printed_in_full(lossy_lab(max_wait: 5, loss: 50), seed: 1) == """
       a (paste): finished at minute 26
            0  loaded at mixer
            0  booked mix on mixer 2-12, heat on oven 14-24

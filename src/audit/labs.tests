@@ -177,7 +177,7 @@ pub fn hold_at_rescue_lab(seed: Int) -> Lab {
 // A lab whose gaps leave about a round trip for a rescue. Most instruments can do most steps, so
 // the one that has a sample can often finish its chain. The faults come once the samples have set
 // out.
-pub fn hurried_lab(seed: Int) -> Lab {
+pub fn slow_network_lab(seed: Int) -> Lab {
   var rng = random.new(seed), text = ""
   size = rng.between(3, 5)
   for id in 0..size {

@@ -9,12 +9,12 @@ import ./rescues { has_room_for_rest, is_answered_by }
 data Attempt { sample: SampleId, proposed_in: Int, keeper: InstrumentId }
 
 // When each keeper began to ask for each proposal. It has been working ever since.
-pub type Hurry { asked: Map<Attempt, Second> = Map() }
+pub type LateAnswers { asked: Map<Attempt, Second> = Map() }
 
-pub fn Hurry.new() -> Hurry { Hurry {} }
+pub fn LateAnswers.new() -> LateAnswers { LateAnswers {} }
 
 // Called after each tick.
-pub fn Hurry.check(edit self, run: Simulation, demand: Demand, now: Second) {
+pub fn LateAnswers.check(edit self, run: Simulation, demand: Demand, now: Second) {
   var asked = Map<Attempt, Second>()
   for keeper in run.instruments {
     if not keeper.is_working { continue }

@@ -8,16 +8,16 @@ import ./card { Card }
 import ./hold { Hold }
 import ./recipe { InstrumentId, Minute, SampleId, Slot, Step }
 
-// Equal chains on one shelf have the same id, which is far quicker to compare.
+// Equal chains in one cache have the same id, which is far quicker to compare.
 type ChainId = distinct Int
 
 // A chain, the first minute at which it could start, and the holds that it has to fit around.
 pub type Need { chain: ChainId, first: Minute, holds: List<Hold> }
 
-data Shelved { need: Need, slots: List<Slot> }
+data CachedPlan { need: Need, slots: List<Slot> }
 
-pub type Shelf {
-  plans: Map<SampleId, Shelved> = Map(),
+pub type PlanCache {
+  plans: Map<SampleId, CachedPlan> = Map(),
   // Every plan is still the best on these instruments, around these bookings.
   instruments: List<InstrumentId> = [],
   bookings: List<Booking> = [],
@@ -25,10 +25,10 @@ pub type Shelf {
   chain_at: Map<(SampleId, Size), ChainId> = Map(),  // By the position of the chain's first step.
 }
 
-pub fn Shelf.new() -> Shelf { Shelf {} }
+pub fn PlanCache.new() -> PlanCache { PlanCache {} }
 
 // What the sample needs for its next chain.
-pub fn Shelf.need(edit self, card: Card, first: Minute, holds: [Hold]) -> Need {
+pub fn PlanCache.need(edit self, card: Card, first: Minute, holds: [Hold]) -> Need {
   chain = @chain_at.get_or_insert_by((card.sample, card.begun.size), () => {
     @chain_ids.get_or_insert(card.next_chain(), ChainId(@chain_ids.size))
   })
@@ -37,7 +37,7 @@ pub fn Shelf.need(edit self, card: Card, first: Minute, holds: [Hold]) -> Need {
 }
 
 // Drops each plan that may no longer be the best. No plan can use a slot that has ended by `now`.
-pub fn Shelf.update(edit self, instruments: [InstrumentId], bookings: [Booking], now: Minute) {
+pub fn PlanCache.update(edit self, instruments: [InstrumentId], bookings: [Booking], now: Minute) {
   if instruments == @instruments and bookings == @bookings { return }
 
   before = Set.of(@bookings)
@@ -53,12 +53,12 @@ pub fn Shelf.update(edit self, instruments: [InstrumentId], bookings: [Booking],
 }
 
 // Keeps a plan that was made with the instruments and bookings of the latest update.
-pub fn Shelf.put(edit self, sample: SampleId, take need: Need, take slots: List<Slot>) {
-  @plans[sample] = Shelved { need, slots }
+pub fn PlanCache.put(edit self, sample: SampleId, take need: Need, take slots: List<Slot>) {
+  @plans[sample] = CachedPlan { need, slots }
 }
 
 // When the best plan for this need starts, if that's known.
-pub fn Shelf.start_for(self, sample: SampleId, need: Need) -> Minute? {
+pub fn PlanCache.start_for(self, sample: SampleId, need: Need) -> Minute? {
   plan = try @plans.get(sample)
   start = plan.slots[0].start
   is_same_need = plan.need.chain == need.chain and plan.need.holds == need.holds
