@@ -4,10 +4,10 @@ import ./card { Card }
 import ./hold { Hold, during, first_free }
 import ./network { Second }
 import ./peers { Peers, tick_seconds }
+import ./plan_cache { Need, PlanCache }
 import ./planner { Availability, Plan, Window, forever, plan }
 import ./recipe { InstrumentId, Minute, Slot, longest_lead }
 import ./sample { Sample, Setback }
-import ./plan_cache { Need, PlanCache }
 
 // The time allowed for repeating lost requests, beyond one round trip.
 const retry_seconds = 90

@@ -11,9 +11,9 @@ import ./card { Card }
 import ./chemist { Doubt }
 import ./network { Delay, Envelope, Second }
 import ./peers { Bulletin, Peers }
+import ./plan_cache { PlanCache }
 import ./recipe { InstrumentId, Minute, SampleId }
 import ./sample { Sample }
-import ./plan_cache { PlanCache }
 
 pub data Answer { sample: SampleId, revision: Int, is_granted: Bool }
 pub type Message = bulletin(Bulletin) | request(Request) | answer(Answer)
