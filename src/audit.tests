@@ -3,7 +3,7 @@
 import ./audit/demand { Demand }
 import ./audit/departures { check_departures }
 import ./audit/facts {
-  able_to, first_working, instant, is_on_hold, is_reachable, keeper_after, rest_of_chain,
+  able_to, broken_at, first_working, instant, is_on_hold, is_reachable, keeper_after, rest_of_chain,
   works_throughout,
 }
 import ./audit/hearings { Hearings }
@@ -17,6 +17,7 @@ import ./audit/reasons { Reasons }
 import ./audit/releases { Releases }
 import ./audit/requests { check_requests }
 import ./audit/rescues { Rescues }
+import ./audit/searches { soonest_finish }
 import ./audit/wiretap { Wiretap }
 import ./chemist { Decision, Doubt, Ruling }
 import ./lab { Lab }
@@ -86,15 +87,6 @@ fn check_racks(run: Simulation) {
       expect keeper_after(run.lab, sample.journal) == keeper.id
     }
   }
-}
-
-// The first minute of the slot at which its instrument was broken.
-fn broken_at(lab: Lab, slot: Slot) -> Int? {
-  lab.breakdowns
-    .filter(outage => outage.instrument == slot.instrument and outage.from < slot.end)
-    .filter(outage => slot.start < (outage.until else slot.end))
-    .map(outage => max(outage.from, slot.start))
-    .min()
 }
 
 fn steps_run(sample: Sample) -> List<Slot> {
@@ -479,27 +471,6 @@ test "rival rescues never sit out their last chance to ask before a hold" (seed:
   for offset in 0..10 {
     _ = audited_run(rescue_lab(Int(seed) * 10 + offset, max_holds: 3), seed)
   }
-}
-
-// Tries every start for every step of a lab's only sample. It takes two minutes to book a chain,
-// from the start of the run or of the step before.
-fn soonest_finish(lab: Lab) -> Int {
-  var ends: List<Int> = [0], last_length = 0
-  for step in lab.samples[0].steps {
-    gap = step.gap_before
-    soonest = ends[0] + max(gap.min, 2 - last_length)
-    ends = List
-      .filled_by(250, start => start)
-      .filter(start => not is_on_hold(lab, SampleId(0), start))
-      .filter(start => match gap.max {
-        some(longest) => ends.any(end => gap.min <= start - end <= longest)
-        none => start >= soonest
-      })
-      .map(start => start + step.minutes)
-    last_length = step.minutes
-  }
-
-  ends[0]
 }
 
 test "a sample on its own finishes as soon as its holds allow" (seed: u32) {

@@ -1,12 +1,9 @@
-// Remembers which slots have lately been taken, and searches the rest for room.
+// Remembers which slots have lately been taken.
 import /src/calendar { Booking }
-import /src/hold { Hold }
-import /src/lab { Lab }
 import /src/network { Second }
-import /src/recipe { InstrumentId, Minute, SampleId, Slot, Step }
+import /src/recipe { SampleId, Slot }
 import /src/simulation { Simulation }
-import ./facts { able_to }
-import ./releases { slots_in_use }
+import ./facts { slots_in_use }
 
 pub type Demand {
   last_seen: Map<Booking, Second> = Map(),  // When each slot was last in a calendar or on a card.
@@ -45,34 +42,4 @@ pub fn Demand.has_stayed_taken(self, sample: SampleId, slot: Slot, since: Second
 fn is_in_the_way(other: Booking, sample: SampleId, slot: Slot) -> Bool {
   overlaps = other.slot.start < slot.end and slot.start < other.slot.end
   other.sample != sample and other.slot.instrument == slot.instrument and overlaps
-}
-
-// Tries every start on every instrument, for the steps that follow one which ended at `ready`.
-pub fn has_room(
-  lab: Lab,
-  holds: [Hold],
-  chain: [Step],
-  ready: Minute,
-  is_open: fn(Slot) -> Bool,
-) -> Bool {
-  var ends: List<Minute> = [ready]
-  for step in chain {
-    longest = step.gap_before.max else panic("the chain is under way")
-    var starts = Set<Minute>()
-    for end in ends {
-      for gap in step.gap_before.min..=longest { starts.add(end + gap) }
-    }
-
-    able = able_to(lab, step)
-    ends = starts.keys()
-      .filter(start => not holds.any(hold => hold.from <= start < hold.until))
-      .filter(start => able.any(instrument => is_open(Slot {
-        instrument,
-        start,
-        end: start + step.minutes,
-      })))
-      .map(start => start + step.minutes)
-  }
-
-  not ends.is_empty()
 }

@@ -1,7 +1,9 @@
-// What's true of a lab, whatever its instruments believe. It comes from the lab file and journals.
+// What's true of a lab, whatever its instruments believe. It comes from the lab file, and the
+// samples' cards and journals.
+import /src/card { Card }
 import /src/lab { Lab }
 import /src/network { Outage, Second }
-import /src/recipe { InstrumentId, Minute, SampleId, Step }
+import /src/recipe { InstrumentId, Minute, SampleId, Slot, Step }
 import /src/sample { Entry }
 
 // README.md says that the instruments send their news this often.
@@ -31,6 +33,20 @@ pub fn is_reachable(lab: Lab, from: InstrumentId, to: InstrumentId, span: Span) 
   [from, to].all(id => {
     works_throughout(lab, id, span) and (from == to or not has_outage(lab.network.cuts, id, span))
   })
+}
+
+// The first minute of the slot at which its instrument was broken.
+pub fn broken_at(lab: Lab, slot: Slot) -> Int? {
+  lab.breakdowns
+    .filter(outage => outage.instrument == slot.instrument and outage.from < slot.end)
+    .filter(outage => slot.start < (outage.until else slot.end))
+    .map(outage => max(outage.from, slot.start))
+    .min()
+}
+
+// A minute's steps begin once its messages have arrived, and before its requests go out.
+pub fn is_answered_by(lab: Lab, asked: Second, minute: Minute) -> Bool {
+  asked < minute * 60 and asked + 2 * lab.network.max_delay <= minute * 60
 }
 
 pub fn is_on_hold(lab: Lab, sample: SampleId, minute: Minute) -> Bool {
@@ -64,4 +80,13 @@ pub fn keeper_after(lab: Lab, journal: [Entry]) -> InstrumentId {
   }
 
   panic("a journal begins with its sample's loading")
+}
+
+// The slots that a sample is using, has confirmed or is asking for.
+pub fn slots_in_use(card: Card) -> List<Slot> {
+  match card.state {
+    :resting => card.route + card.proposal
+    :running => card.route + card.proposal + card.begun.last_items(1)
+    :finished | :spoiled | :in_doubt | :discarded => []
+  }
 }

@@ -4,7 +4,8 @@ import /src/network { Second }
 import /src/recipe { InstrumentId, SampleId }
 import /src/simulation { Simulation }
 import ./demand { Demand }
-import ./rescues { has_room_for_rest, is_answered_by }
+import ./facts { is_answered_by }
+import ./searches { has_room_for_rest }
 
 data Attempt { sample: SampleId, proposed_in: Int, keeper: InstrumentId }
 

@@ -1,12 +1,13 @@
 // Checks that each alarm, and each reason given for not booking, is true when it's written.
 import /src/card { Card }
 import /src/network { Second }
-import /src/recipe { InstrumentId, Minute, SampleId, Slot }
+import /src/recipe { InstrumentId, SampleId, Slot }
 import /src/sample { Setback }
 import /src/simulation { Simulation }
-import ./demand { Demand, has_room }
-import ./facts { able_to, is_on_hold, keeper_after, rest_of_chain, tick }
+import ./demand { Demand }
+import ./facts { able_to, keeper_after, rest_of_chain, tick }
 import ./knowledge { Knowledge }
+import ./searches { has_room }
 import ./wiretap { Wiretap }
 
 // How a sample stood before a tick.

@@ -1,24 +1,14 @@
 // Checks that a slot leaves its calendar once it's given back, or its sample is lost or in doubt.
 import /src/calendar { Booking }
-import /src/card { Card }
 import /src/network { Second }
-import /src/recipe { InstrumentId, SampleId, Slot }
+import /src/recipe { InstrumentId, SampleId }
 import /src/simulation { Simulation }
-import ./facts { Span, is_reachable, tick }
+import ./facts { Span, is_reachable, slots_in_use, tick }
 
 // For each slot that's booked for no reason, the time since which its release could have been sent.
 pub type Releases { owed_since: Map<Booking, Second> = Map() }
 
 pub fn Releases.new() -> Releases { Releases {} }
-
-// The slots that a sample is using, has confirmed or is asking for.
-pub fn slots_in_use(card: Card) -> List<Slot> {
-  match card.state {
-    :resting => card.route + card.proposal
-    :running => card.route + card.proposal + card.begun.last_items(1)
-    :finished | :spoiled | :in_doubt | :discarded => []
-  }
-}
 
 // The instrument that has the sample, if its card says that `granter` has yet to hear of a change.
 fn keeper_owing(run: Simulation, id: SampleId, granter: InstrumentId) -> InstrumentId? {

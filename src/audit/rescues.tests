@@ -3,15 +3,16 @@
 import /src/card { Card }
 import /src/lab { Lab }
 import /src/network { Second }
-import /src/recipe { InstrumentId, Minute, SampleId, Slot }
+import /src/recipe { InstrumentId, SampleId }
 import /src/sample { Sample }
 import /src/simulation { Simulation }
-import ./demand { Demand, has_room }
+import ./demand { Demand }
 import ./facts {
-  Span, able_to, all_instruments, instant, is_reachable, rest_of_chain, silence, tick,
-  works_throughout,
+  Span, able_to, all_instruments, instant, is_answered_by, is_reachable, rest_of_chain, silence,
+  tick, works_throughout,
 }
 import ./knowledge { Knowledge }
+import ./searches { has_room_for_rest }
 import ./wiretap { Wiretap }
 
 data Chance { sample: SampleId, step: Int, keeper: InstrumentId }
@@ -106,12 +107,6 @@ fn is_in_danger(lab: Lab, keeper: InstrumentId, card: Card, now: Second) -> Bool
   card.route.is_empty() or card.route.any(slot => is_known_gone(lab, keeper, slot.instrument, now))
 }
 
-pub fn has_room_for_rest(lab: Lab, card: Card, is_open: fn(Slot) -> Bool) -> Bool {
-  chain = rest_of_chain(card.steps, card.begun.size)
-  holds = lab.samples[Int(card.sample)].holds
-  has_room(lab, holds, chain, card.begun[card.begun.size - 1].end, is_open)
-}
-
 // For all the keeper knows, a request on the next beat would still be answered in time.
 fn has_later_chance(known: Knowledge, card: Card) -> Bool {
   lab = known.lab
@@ -128,11 +123,6 @@ fn has_later_chance(known: Knowledge, card: Card) -> Bool {
       and not gone.has(slot.instrument)
       and known.may_seem_free(slot)
   })
-}
-
-// A minute's steps begin once its messages have arrived, and before its requests go out.
-pub fn is_answered_by(lab: Lab, asked: Second, minute: Minute) -> Bool {
-  asked < minute * 60 and asked + 2 * lab.network.max_delay <= minute * 60
 }
 
 fn can_be_rescued(lab: Lab, demand: Demand, keeper: InstrumentId, card: Card, now: Second) -> Bool {
