@@ -30,3 +30,12 @@ pub fn new_hold(from: Int, until: Int) -> Hold { Hold { from, until } }
 pub fn new_sample(id: Int, holds: [Hold] = []) -> Sample {
   Sample.new(Card.new(SampleId(id), mix_heat_mix(), 0, copy holds))
 }
+
+// Tests write a lab with `;` between its lines.
+pub fn lab_file(lines: Str) -> Text { lines.replace(";", "\n") }
+
+// The same small lab as lines, with no samples. `rest` is the least time at the stable point.
+pub fn bench(rest: Int = 0) -> Text {
+  "instrument mixer can mix;instrument oven can heat;instrument spare can heat;"
+    + "recipe paste;step mix 5;wait 10 to 30;step heat 20;stable at least {rest};step mix 5"
+}

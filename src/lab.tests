@@ -1,4 +1,4 @@
-import ./fixtures { mix_heat_mix, mixer, oven }
+import ./fixtures { lab_file, mix_heat_mix, mixer, oven }
 
 const every_kind_of_line = """
   instrument mixer can mix  # A comment.
@@ -49,7 +49,7 @@ test "a file from Windows reads the same" {
 
 // What's wrong with these lines, which have `;` between them and follow two valid ones.
 fn complaint(lines: Str) -> Text {
-  _ = parse("instrument m can mix\nrecipe r\n" + lines.replace(";", "\n")) catch e {
+  _ = parse(lab_file("instrument m can mix;recipe r;{lines}")) catch e {
     return "{e.line}: {e.problem}"
   }
 

@@ -1,35 +1,21 @@
 // These tests run the real main on a simulated machine.
 import server/scenarios { CommandResult, run_command, write_file }
+import ./fixtures { bench, lab_file }
 
 const example: Str = embed "../examples/synthesis.lab"
 
-const bench = """
-  instrument mixer can mix
-  instrument oven can heat
-  instrument spare can heat
-  recipe paste
-    step mix 5
-    wait 10 to 30
-    step heat 20
-    stable at least 3
-    step mix 5
-  sample a paste
-  """
+fn with_tool(scene: fn()) { scenarios.run(main, autostart: false, scene) }
 
-// Runs the lab above with these lines added, and returns what's printed before its last line.
-fn printed(lines: Str) -> Text {
-  result = run_command("", input: bench + "\n" + lines.replace(";", "\n"))
+// Runs a lab, and returns its whole report but for the last newline.
+fn printed(lines: Str, seed: Int = 1) -> Text {
+  result = run_command("--seed {seed}", input: lab_file(lines))
   expect result.exit_code == 0 and result.stderr == ""
-  result.stdout.cut_text("\nRescues:").0
-}
-
-fn with_tool(scene: fn()) {
-  scenarios.run(main, autostart: false, files: [("bench", bench)], scene)
+  result.stdout.strip_suffix("\n") else panic("a report ends with a newline")
 }
 
 test "a sample's route is shown with its gaps" with scenarios {
   with_tool(() => {
-    expect printed("") == """
+    expect printed("{bench(rest: 3)};sample a paste") == """
       a (paste): finished at minute 45
            0  loaded at mixer
            0  booked mix on mixer 2-7, heat on oven 17-37
@@ -39,32 +25,35 @@ test "a sample's route is shown with its gaps" with scenarios {
           40  ran mix on mixer 40-45, after 3 minutes (limit: at least 3)
 
       At minute 45: 1 finished, 0 lost, 0 in doubt, 0 waiting.
+      Rescues: 0. Messages: 1084 sent, 0 lost.
       """
   })
 }
 
 test "a long gap is written like its limit, with no commas" with scenarios {
   with_tool(() => {
-    expect printed("recipe slow;step mix 1;wait 1061 to 2000;step mix 1;sample b slow")
+    slow = "recipe slow;step mix 1;wait 1061 to 2000;step mix 1;sample b slow"
+    expect printed("{bench()};sample a paste;{slow}")
       .contains("after 1061 minutes (limit: 1061 to 2000)")
   })
 }
 
 test "a sample that can't be booked is left waiting, with the reason" with scenarios {
   with_tool(() => {
-    expect printed("cut mixer at 0") == """
+    expect printed("{bench()};sample a paste;cut mixer at 0") == """
       a (paste): WAITING at a stable point, as mix wasn't booked
            0  loaded at mixer
            2  couldn't book: no instrument that can heat is answering
 
       At minute 1440: 0 finished, 0 lost, 0 in doubt, 1 waiting.
+      Rescues: 0. Messages: 34560 sent, 23040 lost.
       """
   })
 }
 
 test "a rescue is shown, and counted" with scenarios {
   with_tool(() => {
-    expect printed("break oven at 4") == """
+    expect printed("{bench(rest: 3)};sample a paste;break oven at 4") == """
       a (paste): finished at minute 45
            0  loaded at mixer
            0  booked mix on mixer 2-7, heat on oven 17-37
@@ -76,21 +65,22 @@ test "a rescue is shown, and counted" with scenarios {
           40  ran mix on mixer 40-45, after 3 minutes (limit: at least 3)
 
       At minute 45: 1 finished, 0 lost, 0 in doubt, 0 waiting.
+      Rescues: 1. Messages: 758 sent, 0 lost.
       """
-    expect run_command("", input: bench + "\nbreak oven at 4").stdout.contains("Rescues: 1.")
   })
 }
 
 test "a rescue that finds no room names the limit in its way" with scenarios {
   with_tool(() => {
-    expect printed("recipe long;step heat 99;sample b long at 1;break oven at 9")
+    rival = "recipe long;step heat 99;sample b long at 1"
+    expect printed("{bench()};sample a paste;{rival};break oven at 9")
       .contains("11  couldn't book: no free slot to heat 10 to 30 minutes after mix\n")
   })
 }
 
 test "a loss names the limit behind it" with scenarios {
   with_tool(() => {
-    expect printed("break oven at 16;break spare at 1") == """
+    expect printed("{bench()};sample a paste;break oven at 16;break spare at 1") == """
       a (paste): LOST, as heat had to start 10 to 30 minutes after mix
            0  loaded at mixer
            0  booked mix on mixer 2-7, heat on oven 17-37
@@ -100,13 +90,14 @@ test "a loss names the limit behind it" with scenarios {
           37  spoiled: mix ended at 7, and heat hasn't begun
 
       At minute 37: 0 finished, 1 lost, 0 in doubt, 0 waiting.
+      Rescues: 0. Messages: 434 sent, 0 lost.
       """
   })
 }
 
 test "a step that may have happened is left to a chemist" with scenarios {
   with_tool(() => {
-    expect printed("break mixer at 8;break oven at 30") == """
+    expect printed("{bench()};sample a paste;break mixer at 8;break oven at 30") == """
       a (paste): IN DOUBT, as heat may have happened
            0  loaded at mixer
            0  booked mix on mixer 2-7, heat on oven 17-37
@@ -116,6 +107,7 @@ test "a step that may have happened is left to a chemist" with scenarios {
           30  oven broke down during heat, so the sample is set aside for a chemist
 
       At minute 30: 0 finished, 0 lost, 1 in doubt, 0 waiting.
+      Rescues: 0. Messages: 546 sent, 0 lost.
       """
   })
 }
@@ -131,7 +123,7 @@ test "the example has a rescue and a loss" with scenarios {
 
 test "a seed repeats its run, and another seed gives another" with scenarios {
   with_tool(() => {
-    input = bench + "\nnetwork loses 40%"
+    input = lab_file("{bench()};sample a paste;network loses 40%")
     first = run_command("--seed 7", input: input)
     expect first.exit_code == 0 and run_command("--seed 7", input: input) == first
     expect run_command("--seed 8", input: input) != first
@@ -140,7 +132,9 @@ test "a seed repeats its run, and another seed gives another" with scenarios {
 
 test "a lab is read from a file, and one that can't be read exits with 2" with scenarios {
   with_tool(() => {
-    expect run_command("bench") == run_command("", input: bench)
+    input = lab_file("{bench()};sample a paste")
+    write_file("bench", input)
+    expect run_command("bench") == run_command("", input: input)
     expect run_command("x")
       == CommandResult { exit_code: 2, stderr: "samples: \"x\": no such file or folder\n" }
     expect run_command("", input: "\nrecipe")
@@ -151,13 +145,6 @@ test "a lab is read from a file, and one that can't be read exits with 2" with s
   })
 }
 
-// Runs a lab that's given in full, and returns all that's printed but the last newline.
-fn printed_in_full(lines: Str, seed: Int) -> Text {
-  result = run_command("--seed {seed}", input: lines.replace(";", "\n"))
-  expect result.exit_code == 0 and result.stderr == ""
-  result.stdout.strip_suffix("\n") else panic("a report ends with a newline")
-}
-
 const one_washer = "instrument mixer can mix;instrument oven can heat;instrument spare can heat;"
   + "instrument washer can wash;"
   + "recipe paste;step mix 10;wait 10 to 30;step heat 10;wait 0 to 15;step wash 5;"
@@ -165,7 +152,7 @@ const one_washer = "instrument mixer can mix;instrument oven can heat;instrument
 
 test "a rescue uses no silent instrument, even one where it has a slot" with scenarios {
   with_tool(() => {
-    expect printed_in_full("{one_washer};cut washer at 5 until 100", seed: 1) == """
+    expect printed("{one_washer};cut washer at 5 until 100") == """
       a (paste): LOST, as heat had to start 10 to 30 minutes after mix
            0  loaded at mixer
            0  booked mix on mixer 2-12, heat on oven 22-32, wash on washer 32-37
@@ -184,7 +171,7 @@ test "a rescue uses no silent instrument, even one where it has a slot" with sce
 
 test "a sample isn't moved off a rack that's only cut off" with scenarios {
   with_tool(() => {
-    expect printed_in_full("{one_washer};cut mixer at 5 until 100", seed: 1) == """
+    expect printed("{one_washer};cut mixer at 5 until 100") == """
       a (paste): LOST, as heat had to start 10 to 30 minutes after mix
            0  loaded at mixer
            0  booked mix on mixer 2-12, heat on oven 22-32, wash on washer 32-37
@@ -209,7 +196,7 @@ const two_rescues = "instrument mixer-1 can mix1;instrument oven-1 can heat1;"
 test "a rescue that one spare refuses asks another in time" with scenarios {
   with_tool(() => {
     lines = "{two_rescues};instrument spare-2 can heat1 heat2"
-    expect printed_in_full(lines, seed: each(1..=200)) == """
+    expect printed(lines, seed: each(1..=200)) == """
       s1 (r1): finished at minute 26
            0  loaded at mixer-1
            0  booked mix1 on mixer-1 3-13, heat1 on oven-1 15-25
@@ -235,7 +222,7 @@ test "a rescue that one spare refuses asks another in time" with scenarios {
 
 test "a rescue never takes a slot that's promised to another sample" with scenarios {
   with_tool(() => {
-    expect printed_in_full(two_rescues, seed: 3) == """
+    expect printed(two_rescues, seed: 3) == """
       s1 (r1): finished at minute 26
            0  loaded at mixer-1
            0  booked mix1 on mixer-1 3-13, heat1 on oven-1 15-25
@@ -268,7 +255,7 @@ fn lossy_lab(max_wait: Int, loss: Int) -> Text {
 
 test "a rescue with one minute to spare outlasts a lost message" with scenarios {
   with_tool(() => {
-    expect printed_in_full(lossy_lab(max_wait: 3, loss: 20), seed: 4) == """
+    expect printed(lossy_lab(max_wait: 3, loss: 20), seed: 4) == """
       a (paste): finished at minute 25
            0  loaded at mixer
            0  booked mix on mixer 2-12, heat on oven 14-24
@@ -285,7 +272,7 @@ test "a rescue with one minute to spare outlasts a lost message" with scenarios 
 
 test "a rescue gets through though half the messages are lost" with scenarios {
   with_tool(() => {
-    expect printed_in_full(lossy_lab(max_wait: 5, loss: 50), seed: 1) == """
+    expect printed(lossy_lab(max_wait: 5, loss: 50)) == """
       a (paste): finished at minute 26
            0  loaded at mixer
            0  booked mix on mixer 2-12, heat on oven 14-24
@@ -307,7 +294,7 @@ const cooled_paste = "instrument mixer can mix;instrument oven can heat;instrume
 test "a step that's ruled to have happened is followed by a rescue" with scenarios {
   with_tool(() => {
     lines = "{cooled_paste};break oven at 20;ruling a heat happened after 4"
-    expect printed_in_full(lines, seed: 1) == """
+    expect printed(lines) == """
       a (paste): finished at minute 31
            0  loaded at mixer
            0  booked mix on mixer 2-12, heat on oven 14-34, cool on chiller 37-42
@@ -328,7 +315,7 @@ test "a step that's ruled to have happened is followed by a rescue" with scenari
 test "a step that's ruled to be done again is rebooked in full" with scenarios {
   with_tool(() => {
     lines = "{cooled_paste};break oven at 20;ruling a heat redo after 4"
-    expect printed_in_full(lines, seed: 1) == """
+    expect printed(lines) == """
       a (paste): finished at minute 54
            0  loaded at mixer
            0  booked mix on mixer 2-12, heat on oven 14-34, cool on chiller 37-42
@@ -350,7 +337,7 @@ test "a step that's ruled to be done again is rebooked in full" with scenarios {
 test "a ruling is used once, and only for its own action" with scenarios {
   with_tool(() => {
     lines = "{cooled_paste};break oven at 20;break spare at 30;ruling a cool happened after 1;ruling a heat redo after 4"
-    expect printed_in_full(lines, seed: 1) == """
+    expect printed(lines) == """
       a (paste): IN DOUBT, as heat may have happened
            0  loaded at mixer
            0  booked mix on mixer 2-12, heat on oven 14-34, cool on chiller 37-42
@@ -372,7 +359,7 @@ test "a ruling is used once, and only for its own action" with scenarios {
 test "a ruling that comes after the limit spoils the sample in its minute" with scenarios {
   with_tool(() => {
     lines = "{cooled_paste};break oven at 20;ruling a heat happened after 15"
-    expect printed_in_full(lines, seed: 1) == """
+    expect printed(lines) == """
       a (paste): LOST, as cool had to start 3 to 10 minutes after heat
            0  loaded at mixer
            0  booked mix on mixer 2-12, heat on oven 14-34, cool on chiller 37-42
@@ -392,7 +379,7 @@ test "a ruling that comes after the limit spoils the sample in its minute" with 
 test "a redo at the limit from the step before is too late" with scenarios {
   with_tool(() => {
     lines = "{cooled_paste};break oven at 30;ruling a heat redo after 2"
-    expect printed_in_full(lines, seed: 1) == """
+    expect printed(lines) == """
       a (paste): LOST, as heat had to start 2 to 20 minutes after mix
            0  loaded at mixer
            0  booked mix on mixer 2-12, heat on oven 14-34, cool on chiller 37-42
@@ -415,7 +402,7 @@ test "rulings on one action are used in the order written, and a stable sample b
     lines = "instrument mixer can mix;instrument oven can heat;"
       + "recipe paste;step mix 10;stable at least 30;step heat 20;sample a paste;"
       + "break mixer at 5 until 8;break mixer at 20;ruling a mix redo after 5;ruling a mix happened after 0"
-    expect printed_in_full(lines, seed: 1) == """
+    expect printed(lines) == """
       a (paste): finished at minute 70
            0  loaded at mixer
            0  booked mix on mixer 2-12
@@ -441,7 +428,7 @@ test "a run waits for a late ruling on a last step, and a sample can be discarde
     lines = "instrument bench can weigh;instrument scope-1 can look;instrument scope-2 can scan;"
       + "recipe p;step look 10;recipe q;step scan 10;sample a p;sample b q;"
       + "break scope-1 at 5;break scope-2 at 6;ruling a look happened after 2000;ruling b scan discard after 3"
-    expect printed_in_full(lines, seed: 1) == """
+    expect printed(lines) == """
       a (p): finished at minute 2005
            0  loaded at scope-1
            0  booked look on scope-1 2-12
@@ -465,7 +452,7 @@ test "a run waits for a late ruling on a last step, and a sample can be discarde
 
 test "a ruling on an action that the recipe lacks is bad input" with scenarios {
   with_tool(() => {
-    expect run_command("", input: "{cooled_paste};ruling a dry redo after 4".replace(";", "\n"))
+    expect run_command("", input: lab_file("{cooled_paste};ruling a dry redo after 4"))
       == CommandResult { exit_code: 2, stderr: "samples: line 12: recipe paste has no step dry\n" }
   })
 }
@@ -476,7 +463,7 @@ const dose_and_heat = "instrument disp can dose;instrument oven can heat;"
 test "a sample on hold starts in the very minute that the hold ends" with scenarios {
   with_tool(() => {
     lines = "{dose_and_heat};sample S r;hold S at 0 until 30"
-    expect printed_in_full(lines, seed: 1) == """
+    expect printed(lines) == """
       S (r): finished at minute 65
            0  loaded at disp
            0  on hold 0-30
@@ -495,7 +482,7 @@ test "a step that's running goes on through a hold, and the next one waits" with
     lines =
       "instrument disp can dose;instrument oven can heat;recipe r;step dose 20;stable;step heat 10;"
         + "sample S r;hold S at 5 until 45"
-    expect printed_in_full(lines, seed: 1) == """
+    expect printed(lines) == """
       S (r): finished at minute 55
            0  loaded at disp
            0  on hold 5-45
@@ -513,7 +500,7 @@ test "a step that's running goes on through a hold, and the next one waits" with
 test "a sample goes ahead of one that's on hold on its rack" with scenarios {
   with_tool(() => {
     lines = "{dose_and_heat};sample A r;sample B r;hold A at 0 until 60"
-    expect printed_in_full(lines, seed: 1) == """
+    expect printed(lines) == """
       A (r): finished at minute 95
            0  loaded at disp
            0  on hold 0-60
@@ -536,7 +523,7 @@ test "a sample goes ahead of one that's on hold on its rack" with scenarios {
 test "holds may overlap, come in any order or delay nothing, and each is shown" with scenarios {
   with_tool(() => {
     lines = "{dose_and_heat};sample S r at 10;hold S at 20 until 40;hold S at 5 until 25;hold S at 500 until 9000"
-    expect printed_in_full(lines, seed: 1) == """
+    expect printed(lines) == """
       S (r): finished at minute 75
           10  loaded at disp
           10  on hold 20-40
@@ -556,7 +543,7 @@ test "a sample on hold is still ruled on" with scenarios {
   with_tool(() => {
     lines = "instrument oven-1 can heat;instrument oven-2 can heat;recipe r;step heat 20;"
       + "sample S r;break oven-1 at 10;ruling S heat redo after 5;hold S at 8 until 40"
-    expect printed_in_full(lines, seed: 1) == """
+    expect printed(lines) == """
       S (r): finished at minute 60
            0  loaded at oven-1
            0  on hold 8-40
@@ -581,7 +568,7 @@ test "a hold above its sample, or one that lasts no time, is bad input" with sce
   )
 
   with_tool(() => {
-    expect run_command("", input: "{dose_and_heat};{lines}".replace(";", "\n"))
+    expect run_command("", input: lab_file("{dose_and_heat};{lines}"))
       == CommandResult { exit_code: 2, stderr: "samples: {complaint}\n" }
   })
 }
@@ -589,7 +576,7 @@ test "a hold above its sample, or one that lasts no time, is bad input" with sce
 test "a run waits out a hold of more than a day" with scenarios {
   with_tool(() => {
     lines = "instrument oven can heat;recipe r;step heat 20;sample S r;hold S at 0 until 3000"
-    expect printed_in_full(lines, seed: 1) == """
+    expect printed(lines) == """
       S (r): finished at minute 3020
            0  loaded at oven
            0  on hold 0-3000
@@ -608,7 +595,7 @@ test "a rescue with no time for a round trip uses the instrument that has the sa
     lines = "instrument o can heat;instrument s can heat;instrument m can mix heat;"
       + "recipe p;step mix 5;wait 10 to 14;step heat 20;sample a p at 10;"
       + "break o at 30;network delays 180 to 180 seconds"
-    expect printed_in_full(lines, seed: 1) == """
+    expect printed(lines) == """
       a (p): finished at minute 57
           10  loaded at m
           16  booked mix on m 18-23, heat on o 33-53
@@ -629,7 +616,7 @@ const two_heaters = "instrument o can heat;instrument m can mix heat;"
 test "a first plan waits for news of an instrument that's slow to be heard" with scenarios {
   with_tool(() => {
     lines = "{two_heaters};sample a p;sample b p;network delays 20 to 20 seconds"
-    expect printed_in_full(lines, seed: 1) == """
+    expect printed(lines) == """
       a (p): finished at minute 506
            0  loaded at m
            1  booked mix on m 3-4, heat on o 6-506
@@ -648,10 +635,10 @@ test "a first plan waits for news of an instrument that's slow to be heard" with
   })
 }
 
-test "so does the first plan after a repair" with scenarios {
+test "the first plan after a repair waits for news of each instrument" with scenarios {
   with_tool(() => {
     lines = "{two_heaters};sample a p at 10;sample b p at 10;break m at 0 until 10"
-    expect printed_in_full(lines, seed: 1) == """
+    expect printed(lines) == """
       a (p): finished at minute 515
           10  loaded at m
           10  booked mix on m 12-13, heat on o 15-515
@@ -674,7 +661,7 @@ test "a spare that's down from the start costs two minutes, and adds no line" wi
   with_tool(() => {
     lines = "instrument m can mix;instrument o can heat;instrument s can heat;"
       + "recipe p;step mix 5;wait 10 to 30;step heat 20;sample a p;break o at 0"
-    expect printed_in_full(lines, seed: 1) == """
+    expect printed(lines) == """
       a (p): finished at minute 39
            0  loaded at m
            2  booked mix on m 4-9, heat on s 19-39
@@ -691,7 +678,7 @@ test "a comma between an instrument's actions is bad input" with scenarios {
   with_tool(() => {
     lines = "instrument m can mix;instrument o can heat;instrument s can heat, dry;"
       + "recipe p;step mix 5;wait 10 to 30;step heat 20;sample a p;break o at 8"
-    expect run_command("", input: lines.replace(";", "\n")) == CommandResult {
+    expect run_command("", input: lab_file(lines)) == CommandResult {
       exit_code: 2,
       stderr: "samples: line 3: a comma can't come after `can`: put only spaces between actions\n",
     }
@@ -704,7 +691,7 @@ const mix_and_heat =
 test "a hold is named when it's all that keeps a sample from being rescued" with scenarios {
   with_tool(() => {
     lines = "{mix_and_heat};instrument s can heat;sample a p;hold a at 18 until 60;break o at 17"
-    expect printed_in_full(lines, seed: 1) == """
+    expect printed(lines) == """
       a (p): LOST, as heat had to start 10 to 30 minutes after mix
            0  loaded at m
            0  on hold 18-60
@@ -724,7 +711,7 @@ test "a hold isn't named if the step would have no free slot without it" with sc
   with_tool(() => {
     lines = "{mix_and_heat};instrument s can heat bake;recipe q;step bake 60;sample a p;sample b q;"
       + "hold a at 18 until 60;break o at 17"
-    expect printed_in_full(lines, seed: 1) == """
+    expect printed(lines) == """
       a (p): LOST, as heat had to start 10 to 30 minutes after mix
            0  loaded at m
            0  on hold 18-60
@@ -749,7 +736,7 @@ test "a hold that's in the way of a later step is named with that step" with sce
   with_tool(() => {
     lines = "{mix_and_heat};wait 0 to 5;step wash 5;instrument s can heat;instrument w can wash;"
       + "sample a p;hold a at 38 until 90;break o at 17"
-    expect printed_in_full(lines, seed: 1) == """
+    expect printed(lines) == """
       a (p): LOST, as heat had to start 10 to 30 minutes after mix
            0  loaded at m
            0  on hold 38-90
@@ -772,7 +759,7 @@ test "a rescue that sets out on its old route drops its request, though its own 
       + "instrument m can mix heat wash;"
       + "recipe p;step mix 5;wait 10 to 30;step heat 1;wait 0 to 0;step wash 5;sample a p at 10;"
       + "break w at 25;network delays 180 to 180 seconds"
-    expect printed_in_full(lines, seed: 1) == """
+    expect printed(lines) == """
       a (p): LOST, as wash had to start 0 to 0 minutes after heat
           10  loaded at m
           16  booked mix on m 18-23, heat on o 33-34, wash on w 34-39
@@ -793,7 +780,7 @@ test "a rescue that sets out on its old route drops its request, though its own 
 test "a sample that's moved off a broken rack keeps its route" with scenarios {
   with_tool(() => {
     lines = "{mix_and_heat};sample a p;break m at 8"
-    expect printed_in_full(lines, seed: 1) == """
+    expect printed(lines) == """
       a (p): finished at minute 37
            0  loaded at m
            0  booked mix on m 2-7, heat on o 17-37
@@ -810,7 +797,7 @@ test "a sample that's moved off a broken rack keeps its route" with scenarios {
 test "a stable sample gives its slots back to book around a silent instrument" with scenarios {
   with_tool(() => {
     lines = "{mix_and_heat};instrument s can heat;sample a p;hold a at 0 until 30;break o at 25"
-    expect printed_in_full(lines, seed: 1) == """
+    expect printed(lines) == """
       a (p): finished at minute 65
            0  loaded at m
            0  on hold 0-30
@@ -831,7 +818,7 @@ test "a booking starts again if an instrument goes silent during it" with scenar
   with_tool(() => {
     lines = "{mix_and_heat};instrument s can heat;sample a p at 10;break o at 10;"
       + "network delays 180 to 180 seconds"
-    expect printed_in_full(lines, seed: 1) == """
+    expect printed(lines) == """
       a (p): finished at minute 58
           10  loaded at m
           15  couldn't book: o went silent during the booking
@@ -848,7 +835,7 @@ test "a booking starts again if an instrument goes silent during it" with scenar
 test "a run ends after a day if its only sample is cut off" with scenarios {
   with_tool(() => {
     lines = "{mix_and_heat};sample a p;cut m at 0"
-    expect printed_in_full(lines, seed: 1) == """
+    expect printed(lines) == """
       a (p): WAITING at a stable point, as mix wasn't booked
            0  loaded at m
            2  couldn't book: no instrument that can heat is answering
@@ -863,7 +850,7 @@ test "a run waits out a hold even if its sample can't be booked anyway" with sce
   with_tool(() => {
     lines = "instrument m can mix;recipe p;step mix 5;sample a p;hold a at 100 until 2000;"
       + "break m at 0"
-    expect printed_in_full(lines, seed: 1) == """
+    expect printed(lines) == """
       a (p): WAITING at a stable point, as mix wasn't booked
            0  loaded at m
            0  on hold 100-2000
@@ -880,7 +867,7 @@ test "a long limit that was met still puts off the end of a run that leaves a sa
     lines = "instrument m can mix;instrument k can bake;"
       + "recipe p;step mix 2000;wait 0 to 10000;step mix 5;recipe q;step bake 5;"
       + "sample a p;sample b q;break k at 0"
-    expect printed_in_full(lines, seed: 1) == """
+    expect printed(lines) == """
       a (p): finished at minute 2007
            0  loaded at m
            0  booked mix on m 2-2002, mix on m 2002-2007

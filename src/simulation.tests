@@ -1,26 +1,15 @@
 import ./card { State }
-import ./fixtures { mixer, oven, slot, spare_oven }
+import ./fixtures { bench, lab_file, mixer, oven, slot, spare_oven }
 import ./lab { parse }
 import ./recipe { Slot }
 import ./report
 import ./sample { Setback }
 
-const bench = """
-  instrument mixer can mix
-  instrument oven can heat
-  instrument spare can heat
-  recipe paste
-    step mix 5
-    wait 10 to 30
-    step heat 20
-    stable
-    step mix 5
-  """
+fn run_lab(lines: Str, seed: Int = 1) -> Simulation { run(parse(lab_file(lines)), seed) }
 
-// Runs the lab above with these lines added, which have `;` between them.
-fn run_bench(lines: Str, seed: Int = 1) -> Simulation {
-  run(parse(bench + "\n" + lines.replace(";", "\n")), seed)
-}
+fn run_bench(lines: Str, seed: Int = 1) -> Simulation { run_lab("{bench()};{lines}", seed) }
+
+fn states(ended: Simulation) -> List<State> { ended.samples().map(sample => sample.card.state) }
 
 test "a sample goes through its recipe, and its next chain is booked while a step runs" {
   ended = run_bench("sample a paste")
@@ -62,7 +51,7 @@ test "a run outlasts a long slot that can't be given back, so the next sample ge
   recipe = "recipe long;step mix 5;wait 10 to 30;step heat 5;wait 0 to 5;step bake 2880"
   next = "instrument kiln can bake;recipe short;step bake 5;sample b short at 20"
   ended = run_bench("{recipe};sample a long;{next};cut mixer at 1;break oven at 10")
-  expect ended.samples().map(sample => sample.card.state) == [:spoiled, :finished]
+  expect states(ended) == [:spoiled, :finished]
 }
 
 test "samples that compete over a bad network all finish" (seed: u32) {
@@ -192,16 +181,11 @@ test "a repaired instrument doesn't call the others busy before it has heard fro
   expect setbacks_at(ended, 20).is_empty() and ended.samples()[0].card.state == :finished
 }
 
-// Runs a lab that's given in full, with `;` between its lines, and returns how its samples end.
-fn endings(lines: Str, seed: Int = 1) -> List<State> {
-  run(parse(lines.replace(";", "\n")), seed).samples().map(sample => sample.card.state)
-}
-
 test "two samples that each need the other's instrument both finish" {
   lines = "instrument mixer can mix;instrument oven can heat;"
     + "recipe p;step mix 30;wait 0 to 0;step heat 30;wait 0 to 0;step mix 30;"
     + "recipe q;step heat 45;wait 0 to 0;step mix 20;sample a p;sample b q"
-  expect endings(lines, each(0..20)) == [:finished, :finished]
+  expect states(run_lab(lines, each(0..20))) == [:finished, :finished]
 }
 
 test "when two rescues each need the other's instrument and there's room for one, one is saved" {
@@ -211,8 +195,8 @@ test "when two rescues each need the other's instrument and there's room for one
     + "step mix 60;wait 0 to 0;step heat 5;wait 0 to 0;step mix 100;"
     + "recipe q;step warm 5;wait 9 to 29;step heat 120;wait 0 to 0;step mix 5;"
     + "sample a p;sample b q at 1;break big at 4;break small at 4"
-  states = endings(lines, each(0..20))
-  expect states.has(:finished) and states.has(:spoiled)
+  ends = states(run_lab(lines, each(0..20)))
+  expect ends.has(:finished) and ends.has(:spoiled)
 }
 
 // Both samples' ovens will break, and s1 will beat s2 to spare-1. A third sample uses spare-2.
@@ -227,7 +211,7 @@ test "a refused rescue asks again before the only free slot goes by, though its 
     + "recipe r1;step mix1 10;wait 2 to 30;step heat1 60;sample s1 r1;"
     + "recipe r2;step mix2 10;wait 2 to 30;step heat2 10;sample s2 r2;"
     + "recipe r3;step press 23;wait 0 to 0;step bake 60;sample s3 r3"
-  expect endings(lines, each(0..20)) == [:finished, :finished, :finished]
+  expect states(run_lab(lines, each(0..20))) == [:finished, :finished, :finished]
 }
 
 test "a refused rescue asks again before its sample sets out on a route that leads nowhere" {
@@ -236,7 +220,7 @@ test "a refused rescue asks again before its sample sets out on a route that lea
     + "recipe r1;step mix1 10;wait 2 to 30;step dry1 5;wait 0 to 0;step heat1 60;sample s1 r1;"
     + "recipe r2;step mix2 10;wait 2 to 30;step dry2 5;wait 0 to 0;step heat2 10;sample s2 r2;"
     + "recipe r3;step bake 22;sample s3 r3"
-  expect endings(lines, each(0..20)) == [:finished, :finished, :finished]
+  expect states(run_lab(lines, each(0..20))) == [:finished, :finished, :finished]
 }
 
 test "a crowd of rescues with a spare for each loses no sample" {
@@ -251,7 +235,9 @@ test "a crowd of rescues with a spare for each loses no sample" {
 
   any_heat = List.filled_by(size, at => "heat{at + 1}").join(" ")
   for id in 1..=size { lines.add(";instrument spare-{id} can {any_heat}") }
-  for seed in 1..=200 { expect endings(lines, seed).all(state => state == :finished) }
+  for seed in 1..=200 {
+    expect states(run_lab(lines, seed)).all(state => state == :finished)
+  }
 }
 
 // The sample's heating, from 17 to 37, is put in doubt at minute 20.
@@ -368,11 +354,11 @@ test "a run doesn't wait out the hold of a sample that has ended, though another
 
   lines = "sample a paste;{stuck};{faults}"
   ended = run_bench("{lines};hold a at 100 until 9000")
-  expect ended.samples().map(sample => sample.card.state) == [state, :resting]
+  expect states(ended) == [state, :resting]
   expect ended.now == run_bench(lines).now
 }
 
-test "nor does it for a sample that ends after waiting out an earlier hold" {
+test "a run doesn't wait out the later hold of a sample that ends after an earlier one" {
   ended = run_bench("sample a paste;{stuck};hold a at 0 until 3000;hold a at 4000 until 9000")
   expect ended.samples()[0].card.ready() == 3040 and ended.now == (3040 + 1440) * 60
 }
@@ -384,43 +370,48 @@ test "a run ends a day after a sample that was on hold does, whatever the minute
 }
 
 // The heating is missed at minute 33, and a round trip takes six minutes.
-fn slow_rescue(max_wait: Int, lines: Str) -> Slot? {
-  text = "instrument o can heat;recipe p;step mix 5;wait 10 to {max_wait};step heat 20;"
-    + "sample a p at 10;break o at 30;network delays 180 to 180 seconds;{lines}"
-  try run(parse(text.replace(";", "\n")), 1).samples()[0].card.begun.get(1)
+fn slow_rescue_lab(max_wait: Int) -> Text {
+  "instrument o can heat;recipe p;step mix 5;wait 10 to {max_wait};step heat 20;"
+    + "sample a p at 10;break o at 30;network delays 180 to 180 seconds"
 }
 
 test "a rescue that's moved too late to ask again uses its new rack's instrument" {
   lines = "instrument s can heat;instrument m can mix;instrument k can heat;"
     + "break m at 36;break s at 36 until 37"
-  expect slow_rescue(18, lines) == slot(InstrumentId(3), 41, 61)
+  card = run_lab("{slow_rescue_lab(max_wait: 18)};{lines}").samples()[0].card
+  expect card.begun.get(1) == slot(InstrumentId(3), 41, 61)
 }
 
 test "a rescue that asked too late uses its rack's instrument once that comes free" {
   // b has m from minute 38. It gives that back at 31, and m hears of it at 34.
   lines = "instrument s can heat;instrument m can mix heat bake;instrument x can stir;"
     + "recipe q;step stir 20;wait 0 to 0;step bake 60;sample b q at 10;break x at 31"
-  expect slow_rescue(14, lines) == slot(InstrumentId(2), 37, 57)
+  card = run_lab("{slow_rescue_lab(max_wait: 14)};{lines}").samples()[0].card
+  expect card.begun.get(1) == slot(InstrumentId(2), 37, 57)
 }
 
 test "a rescue whose answer was missed in a breakdown uses its rack's instrument after the repair" {
   lines =
     "instrument s can heat;instrument m can mix heat;break s at 37 until 41;break m at 37 until 40"
-  expect slow_rescue(18, lines) == slot(InstrumentId(2), 41, 61)
+  card = run_lab("{slow_rescue_lab(max_wait: 18)};{lines}").samples()[0].card
+  expect card.begun.get(1) == slot(InstrumentId(2), 41, 61)
 }
 
-// The instruments on which two samples heat, if o and m both can.
-fn heaters(lines: Str, seed: Int = 1) -> List<InstrumentId> {
-  text = "instrument o can heat;instrument m can mix heat;"
-    + "recipe p;step mix 1;wait 2 to 600;step heat 500;{lines}"
-  ended = run(parse(text.replace(";", "\n")), seed)
-  ended.samples().first_items(2).map(sample => sample.card.begun[1].instrument)
+const two_heaters = "instrument o can heat;instrument m can mix heat;"
+  + "recipe p;step mix 1;wait 2 to 600;step heat 500"
+
+// Whether the first two samples were heated on different instruments.
+fn heated_side_by_side(ended: Simulation) -> Bool {
+  samples = ended.samples()
+  samples[0].card.begun[1].instrument != samples[1].card.begun[1].instrument
 }
 
 test "two samples heat side by side, though an instrument's first news may be lost" {
   set_time_limit(120s)
   for seed in 1..=200 {
-    expect Set.of(heaters("sample a p;sample b p;network loses 5%", seed)).size == 2
+    expect heated_side_by_side(
+      run_lab("{two_heaters};sample a p;sample b p;network loses 5%", seed)
+    )
   }
 }
 
@@ -428,5 +419,6 @@ test "a repaired instrument waits for news of one that it found broken before it
   // c misses its slot on o at minute 5, and is rescued on m before that breaks down.
   earlier = "recipe q;step mix 1;wait 2 to 9;step heat 1;sample c q"
   faults = "break o at 5 until 20;break m at 15 until 30"
-  expect Set.of(heaters("sample a p at 30;sample b p at 30;{earlier};{faults}")).size == 2
+  ended = run_lab("{two_heaters};sample a p at 30;sample b p at 30;{earlier};{faults}")
+  expect heated_side_by_side(ended)
 }
