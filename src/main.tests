@@ -1,13 +1,14 @@
 // These tests run the real main on a simulated machine.
 import server/scenarios { CommandResult, run_command, write_file }
 import ./fixtures { bench, lab_file }
+import ./rules/helpers { mix_and_heat }
 
 const example: Str = embed "../examples/synthesis.lab"
 
-fn with_tool(scene: fn()) { scenarios.run(main, autostart: false, scene) }
+pub fn with_tool(scene: fn()) { scenarios.run(main, autostart: false, scene) }
 
 // Runs a lab, and returns its whole report but for the last newline.
-fn printed(lines: Str, seed: Int = 1) -> Text {
+pub fn printed(lines: Str, seed: Int = 1) -> Text {
   result = run_command("--seed {seed}", input: lab_file(lines))
   expect result.exit_code == 0 and result.stderr == ""
   result.stdout.strip_suffix("\n") else panic("a report ends with a newline")
@@ -423,33 +424,6 @@ test "rulings on one action are used in the order written, and a stable sample b
   })
 }
 
-test "a run waits for a late ruling on a last step, and a sample can be discarded" with scenarios {
-  with_tool(() => {
-    lines = "instrument bench can weigh;instrument scope-1 can look;instrument scope-2 can scan;"
-      + "recipe p;step look 10;recipe q;step scan 10;sample a p;sample b q;"
-      + "break scope-1 at 5;break scope-2 at 6;ruling a look happened after 2000;ruling b scan discard after 3"
-    expect printed(lines) == """
-      a (p): finished at minute 2005
-           0  loaded at scope-1
-           0  booked look on scope-1 2-12
-           2  ran look on scope-1 2-12
-           5  scope-1 broke down during look, so the sample is set aside for a chemist
-        2005  a chemist rules that look happened, and ended at 5
-
-      b (q): DISCARDED, as scan may have happened
-           0  loaded at scope-2
-           0  booked scan on scope-2 2-12
-           2  ran scan on scope-2 2-12
-           6  scope-2 broke down during scan, so the sample is set aside for a chemist
-           9  a chemist discards the sample
-
-      At minute 2005: 1 finished, 0 lost, 0 in doubt, 0 waiting, 1 discarded.
-      Rescues: 0. Messages: 16128 sent, 0 lost.
-      Rulings: 2 given, 0 unused.
-      """
-  })
-}
-
 test "a ruling on an action that the recipe lacks is bad input" with scenarios {
   with_tool(() => {
     expect run_command("", input: lab_file("{cooled_paste};ruling a dry redo after 4"))
@@ -573,22 +547,6 @@ test "a hold above its sample, or one that lasts no time, is bad input" with sce
   })
 }
 
-test "a run waits out a hold of more than a day" with scenarios {
-  with_tool(() => {
-    lines = "instrument oven can heat;recipe r;step heat 20;sample S r;hold S at 0 until 3000"
-    expect printed(lines) == """
-      S (r): finished at minute 3020
-           0  loaded at oven
-           0  on hold 0-3000
-        2994  booked heat on oven 3000-3020
-        3000  ran heat on oven 3000-3020
-
-      At minute 3020: 1 finished, 0 lost, 0 in doubt, 0 waiting.
-      Rescues: 0. Messages: 0 sent, 0 lost.
-      """
-  })
-}
-
 test "a rescue with no time for a round trip uses the instrument that has the sample"
     with scenarios {
   with_tool(() => {
@@ -684,9 +642,6 @@ test "a comma between an instrument's actions is bad input" with scenarios {
     }
   })
 }
-
-const mix_and_heat =
-  "instrument m can mix;instrument o can heat;" + "recipe p;step mix 5;wait 10 to 30;step heat 20"
 
 test "a hold is named when it's all that keeps a sample from being rescued" with scenarios {
   with_tool(() => {
@@ -828,59 +783,6 @@ test "a booking starts again if an instrument goes silent during it" with scenar
 
       At minute 58: 1 finished, 0 lost, 0 in doubt, 0 waiting.
       Rescues: 0. Messages: 1076 sent, 0 lost.
-      """
-  })
-}
-
-test "a run ends after a day if its only sample is cut off" with scenarios {
-  with_tool(() => {
-    lines = "{mix_and_heat};sample a p;cut m at 0"
-    expect printed(lines) == """
-      a (p): WAITING at a stable point, as mix wasn't booked
-           0  loaded at m
-           2  couldn't book: no instrument that can heat is answering
-
-      At minute 1440: 0 finished, 0 lost, 0 in doubt, 1 waiting.
-      Rescues: 0. Messages: 11520 sent, 11520 lost.
-      """
-  })
-}
-
-test "a run waits out a hold even if its sample can't be booked anyway" with scenarios {
-  with_tool(() => {
-    lines = "instrument m can mix;recipe p;step mix 5;sample a p;hold a at 100 until 2000;"
-      + "break m at 0"
-    expect printed(lines) == """
-      a (p): WAITING at a stable point, as mix wasn't booked
-           0  loaded at m
-           0  on hold 100-2000
-
-      At minute 3440: 0 finished, 0 lost, 0 in doubt, 1 waiting.
-      Rescues: 0. Messages: 0 sent, 0 lost.
-      """
-  })
-}
-
-test "a long limit that was met still puts off the end of a run that leaves a sample waiting"
-    with scenarios {
-  with_tool(() => {
-    lines = "instrument m can mix;instrument k can bake;"
-      + "recipe p;step mix 2000;wait 0 to 10000;step mix 5;recipe q;step bake 5;"
-      + "sample a p;sample b q;break k at 0"
-    expect printed(lines) == """
-      a (p): finished at minute 2007
-           0  loaded at m
-           0  booked mix on m 2-2002, mix on m 2002-2007
-           2  ran mix on m 2-2002
-        2002  ran mix on m 2002-2007, after 0 minutes (limit: 0 to 10000)
-
-      b (q): WAITING at a stable point, as bake wasn't booked
-           0  loaded at k
-           0  moved to m's rack, as k is broken
-           0  couldn't book: no instrument that can bake is answering
-
-      At minute 13442: 1 finished, 0 lost, 0 in doubt, 1 waiting.
-      Rescues: 0. Messages: 53768 sent, 0 lost.
       """
   })
 }

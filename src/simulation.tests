@@ -1,15 +1,9 @@
 import ./card { State }
-import ./fixtures { bench, lab_file, mixer, oven, slot, spare_oven }
-import ./lab { parse }
-import ./recipe { Slot }
+import ./fixtures { mixer, oven, slot, spare_oven }
+import ./recipe { InstrumentId, Minute }
 import ./report
 import ./sample { Setback }
-
-fn run_lab(lines: Str, seed: Int = 1) -> Simulation { run(parse(lab_file(lines)), seed) }
-
-fn run_bench(lines: Str, seed: Int = 1) -> Simulation { run_lab("{bench()};{lines}", seed) }
-
-fn states(ended: Simulation) -> List<State> { ended.samples().map(sample => sample.card.state) }
+import ./rules/helpers { doubted, run_bench, run_lab, states }
 
 test "a sample goes through its recipe, and its next chain is booked while a step runs" {
   ended = run_bench("sample a paste")
@@ -17,8 +11,6 @@ test "a sample goes through its recipe, and its next chain is booked while a ste
   expect card.state == :finished and ended.now == 42 * 60
   expect card.begun == [slot(mixer, 2, 7), slot(oven, 17, 37), slot(mixer, 37, 42)]
 }
-
-test "a lab with no samples is done at once" { expect run_bench("").now == 0 }
 
 test "a sample never starts if the network can't confirm its chain" {
   ended = run_bench("sample a paste;" + each("network loses 100%", "cut mixer at 0"))
@@ -35,23 +27,6 @@ test "a sample isn't booked by a grant that reaches its instrument during a cut"
 test "a confirmed chain needs no network" {
   ended = run_bench("sample a paste;cut mixer at 3;cut oven at 3;cut spare at 3")
   expect ended.samples()[0].card.begun == [slot(mixer, 2, 7), slot(oven, 17, 37)]
-}
-
-test "a run outlasts a long cut, a late arrival and a long rest" {
-  lines = each(
-    "sample a paste;cut mixer at 0 until 2000",
-    "sample a paste at 2000",
-    "recipe slow;step mix 1;stable at least 2000;step mix 1;sample a slow",
-  )
-
-  expect run_bench(lines).samples()[0].card.state == :finished
-}
-
-test "a run outlasts a long slot that can't be given back, so the next sample gets its turn" {
-  recipe = "recipe long;step mix 5;wait 10 to 30;step heat 5;wait 0 to 5;step bake 2880"
-  next = "instrument kiln can bake;recipe short;step bake 5;sample b short at 20"
-  ended = run_bench("{recipe};sample a long;{next};cut mixer at 1;break oven at 10")
-  expect states(ended) == [:spoiled, :finished]
 }
 
 test "samples that compete over a bad network all finish" (seed: u32) {
@@ -92,12 +67,6 @@ test "a sample resting on a broken instrument carries on, and books from another
 test "a sample still spoils on time while every instrument is broken" {
   ended = run_bench("sample a paste;break mixer at 8;break oven at 8;break spare at 8")
   expect ended.samples()[0].card.state == :spoiled and ended.now == 37 * 60
-}
-
-test "a run outlasts a maximum gap of more than a day" {
-  ended =
-    run_bench("recipe slow;step heat 1;wait 5 to 3000;step mix 1;sample a slow;break mixer at 4")
-  expect ended.samples()[0].card.state == :spoiled and ended.now == 3003 * 60
 }
 
 test "a breakdown too late for silence to show is found at the door, and the sample rescued" {
@@ -240,9 +209,6 @@ test "a crowd of rescues with a spare for each loses no sample" {
   }
 }
 
-// The sample's heating, from 17 to 37, is put in doubt at minute 20.
-const doubted = "sample a paste;break oven at 20"
-
 test "a redo can use the last minute of the limit, but no more" {
   // The limit is minute 37.
   after = each(16, 17, 18)
@@ -297,18 +263,6 @@ test "if nothing works, the chemist uses the first rack, and the robot takes it 
   expect sample.card.begun[1].instrument == spare_oven
 }
 
-test "a run gives a stable sample a day to book, however late its ruling comes" {
-  (outage, state, last) =
-    each(("at 4 until 5", State.finished, 5046), ("at 4", State.resting, 5004 + 1440))
-  ended = run_bench("sample a paste;break mixer {outage};ruling a mix redo after 5000")
-  expect ended.samples()[0].card.state == state and ended.now == last * 60
-}
-
-test "a run doesn't wait for a ruling that's unused" {
-  expect run_bench("sample a paste;ruling a heat redo after 1000000").now == 42 * 60
-  expect run_bench("{doubted};ruling a mix redo after 1000000").now == 20 * 60
-}
-
 test "a rescue waits for a hold to end, if its limit allows" {
   // The heating is missed at minute 17, and its limit is minute 37.
   until = each(37, 38)
@@ -323,50 +277,6 @@ test "a sample on hold is moved off a broken rack, and takes its holds along" {
   sample = ended.samples()[0]
   expect sample.journal[2].at == 5 and sample.journal[2].event == :moved(mixer, oven)
   expect sample.card.begun[0] == slot(mixer, 50, 55)
-}
-
-test "a run gives a sample a day to book once its last hold ends" {
-  hold = each("at 0 until 5000", "at 4000 until 5000")
-  ended = run_bench("sample a paste;break mixer at 0;hold a {hold};hold a at 10 until 20")
-  expect ended.samples()[0].card.state == :resting and ended.now == (5000 + 1440) * 60
-}
-
-test "a run waits out a hold that follows a late arrival or a late ruling" {
-  lines = each(
-    "sample a paste at 2000",
-    "sample a paste;break mixer at 4 until 5;ruling a mix redo after 2000",
-  )
-
-  ended = run_bench("{lines};hold a at 1000 until 9000")
-  expect ended.samples()[0].card.begun[0] == slot(mixer, 9000, 9005)
-}
-
-// This sample is left waiting, so the run ends a day after the last thing that was due.
-const stuck = "instrument kiln can bake;break kiln at 0;recipe brick;step bake 5;sample b brick"
-
-test "a run doesn't wait out the hold of a sample that has ended, though another is left waiting" {
-  (faults, state) = each(
-    ("", State.finished),
-    ("break oven at 17;break spare at 17", State.spoiled),
-    ("break oven at 20", State.in_doubt),
-    ("break oven at 20;ruling a heat discard after 2000", State.discarded),
-  )
-
-  lines = "sample a paste;{stuck};{faults}"
-  ended = run_bench("{lines};hold a at 100 until 9000")
-  expect states(ended) == [state, :resting]
-  expect ended.now == run_bench(lines).now
-}
-
-test "a run doesn't wait out the later hold of a sample that ends after an earlier one" {
-  ended = run_bench("sample a paste;{stuck};hold a at 0 until 3000;hold a at 4000 until 9000")
-  expect ended.samples()[0].card.ready() == 3040 and ended.now == (3040 + 1440) * 60
-}
-
-test "a run ends a day after a sample that was on hold does, whatever the minute at which its hold ends" {
-  until = each(1438, 1440, 2880, 3000)
-  recipe = "recipe slack;step mix 5;wait 0 to 5000;step heat 5;sample a slack"
-  expect run_bench("{recipe};{stuck};hold a at 0 until {until}").now == (until + 10 + 1440) * 60
 }
 
 // The heating is missed at minute 33, and a round trip takes six minutes.
