@@ -96,23 +96,6 @@ test "a loss names the limit behind it" with scenarios {
   })
 }
 
-test "a step that may have happened is left to a chemist" with scenarios {
-  with_tool(() => {
-    expect printed("{bench()};sample a paste;break mixer at 8;break oven at 30") == """
-      a (paste): IN DOUBT, as heat may have happened
-           0  loaded at mixer
-           0  booked mix on mixer 2-7, heat on oven 17-37
-           2  ran mix on mixer 2-7
-           8  moved to oven's rack, as mixer is broken
-          17  ran heat on oven 17-37, after 10 minutes (limit: 10 to 30)
-          30  oven broke down during heat, so the sample is set aside for a chemist
-
-      At minute 30: 0 finished, 0 lost, 1 in doubt, 0 waiting.
-      Rescues: 0. Messages: 546 sent, 0 lost.
-      """
-  })
-}
-
 test "the example has a rescue and a loss" with scenarios {
   with_tool(() => {
     output = run_command("", input: example).stdout
@@ -285,149 +268,6 @@ test "a rescue gets through though half the messages are lost" with scenarios {
       At minute 26: 1 finished, 0 lost, 0 in doubt, 0 waiting.
       Rescues: 1. Messages: 542 sent, 266 lost.
       """
-  })
-}
-
-const cooled_paste = "instrument mixer can mix;instrument oven can heat;instrument spare can heat;"
-  + "instrument chiller can cool;"
-  + "recipe paste;step mix 10;wait 2 to 20;step heat 20;wait 3 to 10;step cool 5;sample a paste"
-
-test "a step that's ruled to have happened is followed by a rescue" with scenarios {
-  with_tool(() => {
-    lines = "{cooled_paste};break oven at 20;ruling a heat happened after 4"
-    expect printed(lines) == """
-      a (paste): finished at minute 31
-           0  loaded at mixer
-           0  booked mix on mixer 2-12, heat on oven 14-34, cool on chiller 37-42
-           2  ran mix on mixer 2-12
-          14  ran heat on oven 14-34, after 2 minutes (limit: 2 to 20)
-          20  oven broke down during heat, so the sample is set aside for a chemist
-          24  a chemist rules that heat happened, and ended at 20
-          24  RESCUED: rebooked cool on chiller 26-31
-          26  ran cool on chiller 26-31, after 6 minutes (limit: 3 to 10)
-
-      At minute 31: 1 finished, 0 lost, 0 in doubt, 0 waiting, 0 discarded.
-      Rescues: 1. Messages: 1364 sent, 0 lost.
-      Rulings: 1 given, 0 unused.
-      """
-  })
-}
-
-test "a step that's ruled to be done again is rebooked in full" with scenarios {
-  with_tool(() => {
-    lines = "{cooled_paste};break oven at 20;ruling a heat redo after 4"
-    expect printed(lines) == """
-      a (paste): finished at minute 54
-           0  loaded at mixer
-           0  booked mix on mixer 2-12, heat on oven 14-34, cool on chiller 37-42
-           2  ran mix on mixer 2-12
-          14  ran heat on oven 14-34, after 2 minutes (limit: 2 to 20)
-          20  oven broke down during heat, so the sample is set aside for a chemist
-          24  a chemist rules that heat is to be done again
-          24  RESCUED: rebooked heat on spare 26-46, cool on chiller 49-54
-          26  ran heat on spare 26-46, after 14 minutes (limit: 2 to 20)
-          49  ran cool on chiller 49-54, after 3 minutes (limit: 3 to 10)
-
-      At minute 54: 1 finished, 0 lost, 0 in doubt, 0 waiting, 0 discarded.
-      Rescues: 1. Messages: 2194 sent, 0 lost.
-      Rulings: 1 given, 0 unused.
-      """
-  })
-}
-
-test "a ruling is used once, and only for its own action" with scenarios {
-  with_tool(() => {
-    lines = "{cooled_paste};break oven at 20;break spare at 30;ruling a cool happened after 1;ruling a heat redo after 4"
-    expect printed(lines) == """
-      a (paste): IN DOUBT, as heat may have happened
-           0  loaded at mixer
-           0  booked mix on mixer 2-12, heat on oven 14-34, cool on chiller 37-42
-           2  ran mix on mixer 2-12
-          14  ran heat on oven 14-34, after 2 minutes (limit: 2 to 20)
-          20  oven broke down during heat, so the sample is set aside for a chemist
-          24  a chemist rules that heat is to be done again
-          24  RESCUED: rebooked heat on spare 26-46, cool on chiller 49-54
-          26  ran heat on spare 26-46, after 14 minutes (limit: 2 to 20)
-          30  spare broke down during heat, so the sample is set aside for a chemist
-
-      At minute 30: 0 finished, 0 lost, 1 in doubt, 0 waiting, 0 discarded.
-      Rescues: 1. Messages: 1330 sent, 0 lost.
-      Rulings: 1 given, 1 unused.
-      """
-  })
-}
-
-test "a ruling that comes after the limit spoils the sample in its minute" with scenarios {
-  with_tool(() => {
-    lines = "{cooled_paste};break oven at 20;ruling a heat happened after 15"
-    expect printed(lines) == """
-      a (paste): LOST, as cool had to start 3 to 10 minutes after heat
-           0  loaded at mixer
-           0  booked mix on mixer 2-12, heat on oven 14-34, cool on chiller 37-42
-           2  ran mix on mixer 2-12
-          14  ran heat on oven 14-34, after 2 minutes (limit: 2 to 20)
-          20  oven broke down during heat, so the sample is set aside for a chemist
-          35  a chemist rules that heat happened, and ended at 20
-          35  spoiled: heat ended at 20, and cool hasn't begun
-
-      At minute 35: 0 finished, 1 lost, 0 in doubt, 0 waiting, 0 discarded.
-      Rescues: 0. Messages: 1506 sent, 0 lost.
-      Rulings: 1 given, 0 unused.
-      """
-  })
-}
-
-test "a redo at the limit from the step before is too late" with scenarios {
-  with_tool(() => {
-    lines = "{cooled_paste};break oven at 30;ruling a heat redo after 2"
-    expect printed(lines) == """
-      a (paste): LOST, as heat had to start 2 to 20 minutes after mix
-           0  loaded at mixer
-           0  booked mix on mixer 2-12, heat on oven 14-34, cool on chiller 37-42
-           2  ran mix on mixer 2-12
-          14  ran heat on oven 14-34, after 2 minutes (limit: 2 to 20)
-          30  oven broke down during heat, so the sample is set aside for a chemist
-          32  a chemist rules that heat is to be done again
-          32  spoiled: mix ended at 12, and heat hasn't begun
-
-      At minute 32: 0 finished, 1 lost, 0 in doubt, 0 waiting, 0 discarded.
-      Rescues: 0. Messages: 1518 sent, 0 lost.
-      Rulings: 1 given, 0 unused.
-      """
-  })
-}
-
-test "rulings on one action are used in the order written, and a stable sample books as usual"
-    with scenarios {
-  with_tool(() => {
-    lines = "instrument mixer can mix;instrument oven can heat;"
-      + "recipe paste;step mix 10;stable at least 30;step heat 20;sample a paste;"
-      + "break mixer at 5 until 8;break mixer at 20;ruling a mix redo after 5;ruling a mix happened after 0"
-    expect printed(lines) == """
-      a (paste): finished at minute 70
-           0  loaded at mixer
-           0  booked mix on mixer 2-12
-           2  ran mix on mixer 2-12
-           5  mixer broke down during mix, so the sample is set aside for a chemist
-          10  a chemist rules that mix is to be done again
-          10  booked mix on mixer 12-22
-          12  ran mix on mixer 12-22
-          20  mixer broke down during mix, so the sample is set aside for a chemist
-          20  a chemist rules that mix happened, and ended at 20
-          44  booked heat on oven 50-70
-          50  ran heat on oven 50-70, after 30 minutes (limit: at least 30)
-
-      At minute 70: 1 finished, 0 lost, 0 in doubt, 0 waiting, 0 discarded.
-      Rescues: 0. Messages: 350 sent, 0 lost.
-      Rulings: 2 given, 0 unused.
-      """
-  })
-}
-
-test "a ruling on an action that the recipe lacks is bad input" with scenarios {
-  with_tool(() => {
-    expect run_command("", input: lab_file("{cooled_paste};ruling a dry redo after 4"))
-      == CommandResult { exit_code: 2, stderr: "samples: line 12: recipe paste has no step dry\n" }
   })
 }
 

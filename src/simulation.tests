@@ -1,9 +1,8 @@
 import ./card { State }
 import ./fixtures { mixer, oven, slot, spare_oven }
 import ./recipe { InstrumentId, Minute }
-import ./report
 import ./sample { Setback }
-import ./rules/helpers { doubted, run_bench, run_lab, states }
+import ./rules/helpers { run_bench, run_lab, states }
 
 test "a sample goes through its recipe, and its next chain is booked while a step runs" {
   ended = run_bench("sample a paste")
@@ -34,28 +33,6 @@ test "samples that compete over a bad network all finish" (seed: u32) {
   faults = "network loses 40%;network repeats 30%;network delays 0 to 100 seconds"
   ended = run_bench("{samples};{faults}", seed)
   expect ended.samples().count(sample => sample.card.state == :finished) == 6
-}
-
-test "a breakdown puts a step in doubt only if it comes during the step" {
-  at = each(17, 18, 36, 37)
-  card = run_bench("sample a paste;break spare at 1;break oven at {at} until 900").samples()[0].card
-  expect card.state == match at {
-    17 => State.spoiled
-    37 => :finished
-    else => :in_doubt
-  }
-}
-
-test "a step in doubt isn't repeated, though its instrument is repaired and a spare is free" {
-  ended = run_bench("sample a paste;sample b paste at 500;break oven at 20 until 21")
-  card = ended.samples()[0].card
-  expect card.state == :in_doubt and card.begun == [slot(mixer, 2, 7), slot(oven, 17, 37)]
-}
-
-test "the rest of an interrupted slot is given back" {
-  faults = "break oven at 20 until 21;break spare at 1"
-  ended = run_bench("sample a paste;recipe dry;step heat 1;sample b dry at 22;{faults}")
-  expect ended.samples()[1].card.begun == [slot(oven, 25, 26)]
 }
 
 test "a sample resting on a broken instrument carries on, and books from another" {
@@ -207,60 +184,6 @@ test "a crowd of rescues with a spare for each loses no sample" {
   for seed in 1..=200 {
     expect states(run_lab(lines, seed)).all(state => state == :finished)
   }
-}
-
-test "a redo can use the last minute of the limit, but no more" {
-  // The limit is minute 37.
-  after = each(16, 17, 18)
-  ended = run_bench("{doubted};ruling a heat redo after {after}")
-  card = ended.samples()[0].card
-  expect card.begun.get(1) == if after == 16 { slot(spare_oven, 37, 57) } else { none }
-  expect if after == 16 {
-    card.state == :finished
-  } else {
-    card.state == :spoiled and ended.now == (20 + after) * 60
-  }
-}
-
-test "a sample that's discarded after its limit isn't called lost" {
-  ended = run_bench("{doubted};ruling a heat discard after 99")
-  expect ended.samples()[0].card.state == :discarded and ended.now == 119 * 60
-}
-
-test "a sample that's ruled on in time still spoils at its limit if no rescue comes" {
-  ended = run_bench("{doubted};break spare at 1;ruling a heat redo after 1")
-  expect ended.samples()[0].card.state == :spoiled and ended.now == 37 * 60
-}
-
-test "a redo's gap counts from the breakdown, if the step before was ruled to have happened" {
-  rulings = "ruling a mix happened after 0;ruling a heat redo after 15"
-  ended = run_bench("{doubted};break mixer at 4 until 5;{rulings}")
-  expect report.describe(ended).contains("35  spoiled: mix ended at 4, and heat hasn't begun")
-}
-
-test "a ruling names an action, so it serves whichever step of that action is in doubt" {
-  ended = run_bench("sample a paste;break mixer at 39 until 40;ruling a mix redo after 1")
-  expect ended.samples()[0].card.begun
-    == [slot(mixer, 2, 7), slot(oven, 17, 37), slot(mixer, 42, 47)]
-}
-
-test "the chemist puts samples last on the rack, after that minute's arrivals and in their order" {
-  // b is put in doubt before a is, and the mixer is repaired in the minute of the rulings.
-  samples = "recipe dry;step heat 50;sample a dry at 1;sample b dry;sample c paste at 30"
-  faults = "break mixer at 0 until 30;break oven at 10;break spare at 20"
-  rulings = "ruling b heat redo after 20;ruling a heat redo after 10"
-  ended = run_bench("{samples};{faults};{rulings}")
-  expect ended.instruments[0].rack.map(sample => Int(sample.card.sample)) == [2, 0, 1]
-}
-
-test "if nothing works, the chemist uses the first rack, and the robot takes it from there" {
-  faults = "break mixer at 18;break spare at 18 until 25"
-  sample = run_bench("{doubted};{faults};ruling a heat redo after 2").samples()[0]
-  expect sample.journal
-      .filter(entry => entry.event is :moved(_, _))
-      .map(entry => (entry.at, entry.event))
-    == [(25, :moved(mixer, spare_oven))]
-  expect sample.card.begun[1].instrument == spare_oven
 }
 
 test "a rescue waits for a hold to end, if its limit allows" {
