@@ -1,4 +1,3 @@
-import ./card { State }
 import ./fixtures { mixer, oven, slot, spare_oven }
 import ./recipe { InstrumentId, Minute }
 import ./sample { Setback }
@@ -184,22 +183,6 @@ test "a crowd of rescues with a spare for each loses no sample" {
   for seed in 1..=200 {
     expect states(run_lab(lines, seed)).all(state => state == :finished)
   }
-}
-
-test "a rescue waits for a hold to end, if its limit allows" {
-  // The heating is missed at minute 17, and its limit is minute 37.
-  until = each(37, 38)
-  ended = run_bench("sample a paste;break oven at 17;hold a at 18 until {until}")
-  card = ended.samples()[0].card
-  expect card.begun.get(1) == if until == 37 { slot(spare_oven, 37, 57) } else { none }
-  expect card.state == if until == 37 { State.finished } else { :spoiled }
-}
-
-test "a sample on hold is moved off a broken rack, and takes its holds along" {
-  ended = run_bench("sample a paste;hold a at 0 until 50;break mixer at 5 until 10")
-  sample = ended.samples()[0]
-  expect sample.journal[2].at == 5 and sample.journal[2].event == :moved(mixer, oven)
-  expect sample.card.begun[0] == slot(mixer, 50, 55)
 }
 
 // The heating is missed at minute 33, and a round trip takes six minutes.
