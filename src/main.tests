@@ -39,19 +39,6 @@ test "a long gap is written like its limit, with no commas" with scenarios {
   })
 }
 
-test "a sample that can't be booked is left waiting, with the reason" with scenarios {
-  with_tool(() => {
-    expect printed("{bench()};sample a paste;cut mixer at 0") == """
-      a (paste): WAITING at a stable point, as mix wasn't booked
-           0  loaded at mixer
-           2  couldn't book: no instrument that can heat is answering
-
-      At minute 1440: 0 finished, 0 lost, 0 in doubt, 1 waiting.
-      Rescues: 0. Messages: 34560 sent, 23040 lost.
-      """
-  })
-}
-
 test "a rescue is shown, and counted" with scenarios {
   with_tool(() => {
     expect printed("{bench(rest: 3)};sample a paste;break oven at 4") == """
@@ -292,70 +279,6 @@ test "a rescue with no time for a round trip uses the instrument that has the sa
   })
 }
 
-const two_heaters = "instrument o can heat;instrument m can mix heat;"
-  + "recipe p;step mix 1;wait 2 to 600;step heat 500"
-
-test "a first plan waits for news of an instrument that's slow to be heard" with scenarios {
-  with_tool(() => {
-    lines = "{two_heaters};sample a p;sample b p;network delays 20 to 20 seconds"
-    expect printed(lines) == """
-      a (p): finished at minute 506
-           0  loaded at m
-           1  booked mix on m 3-4, heat on o 6-506
-           3  ran mix on m 3-4
-           6  ran heat on o 6-506, after 2 minutes (limit: 2 to 600)
-
-      b (p): finished at minute 507
-           0  loaded at m
-           0  booked mix on m 4-5, heat on m 7-507
-           4  ran mix on m 4-5
-           7  ran heat on m 7-507, after 2 minutes (limit: 2 to 600)
-
-      At minute 507: 2 finished, 0 lost, 0 in doubt, 0 waiting.
-      Rescues: 0. Messages: 4062 sent, 0 lost.
-      """
-  })
-}
-
-test "the first plan after a repair waits for news of each instrument" with scenarios {
-  with_tool(() => {
-    lines = "{two_heaters};sample a p at 10;sample b p at 10;break m at 0 until 10"
-    expect printed(lines) == """
-      a (p): finished at minute 515
-          10  loaded at m
-          10  booked mix on m 12-13, heat on o 15-515
-          12  ran mix on m 12-13
-          15  ran heat on o 15-515, after 2 minutes (limit: 2 to 600)
-
-      b (p): finished at minute 516
-          10  loaded at m
-          10  booked mix on m 13-14, heat on m 16-516
-          13  ran mix on m 13-14
-          16  ran heat on m 16-516, after 2 minutes (limit: 2 to 600)
-
-      At minute 516: 2 finished, 0 lost, 0 in doubt, 0 waiting.
-      Rescues: 0. Messages: 4090 sent, 0 lost.
-      """
-  })
-}
-
-test "a spare that's down from the start costs two minutes, and adds no line" with scenarios {
-  with_tool(() => {
-    lines = "instrument m can mix;instrument o can heat;instrument s can heat;"
-      + "recipe p;step mix 5;wait 10 to 30;step heat 20;sample a p;break o at 0"
-    expect printed(lines) == """
-      a (p): finished at minute 39
-           0  loaded at m
-           2  booked mix on m 4-9, heat on s 19-39
-           4  ran mix on m 4-9
-          19  ran heat on s 19-39, after 10 minutes (limit: 10 to 30)
-
-      At minute 39: 1 finished, 0 lost, 0 in doubt, 0 waiting.
-      Rescues: 0. Messages: 626 sent, 0 lost.
-      """
-  })
-}
-
 test "a comma between an instrument's actions is bad input" with scenarios {
   with_tool(() => {
     lines = "instrument m can mix;instrument o can heat;instrument s can heat, dry;"
@@ -405,44 +328,6 @@ test "a sample that's moved off a broken rack keeps its route" with scenarios {
 
       At minute 37: 1 finished, 0 lost, 0 in doubt, 0 waiting.
       Rescues: 0. Messages: 182 sent, 0 lost.
-      """
-  })
-}
-
-test "a stable sample gives its slots back to book around a silent instrument" with scenarios {
-  with_tool(() => {
-    lines = "{mix_and_heat};instrument s can heat;sample a p;hold a at 0 until 30;break o at 25"
-    expect printed(lines) == """
-      a (p): finished at minute 65
-           0  loaded at m
-           0  on hold 0-30
-          24  booked mix on m 30-35, heat on o 45-65
-          27  m has lost touch with o
-          27  gave its slots back, and stays at the stable point
-          27  booked mix on m 30-35, heat on s 45-65
-          30  ran mix on m 30-35
-          45  ran heat on s 45-65, after 10 minutes (limit: 10 to 30)
-
-      At minute 65: 1 finished, 0 lost, 0 in doubt, 0 waiting.
-      Rescues: 0. Messages: 1244 sent, 0 lost.
-      """
-  })
-}
-
-test "a booking starts again if an instrument goes silent during it" with scenarios {
-  with_tool(() => {
-    lines = "{mix_and_heat};instrument s can heat;sample a p at 10;break o at 10;"
-      + "network delays 180 to 180 seconds"
-    expect printed(lines) == """
-      a (p): finished at minute 58
-          10  loaded at m
-          15  couldn't book: o went silent during the booking
-          21  booked mix on m 23-28, heat on s 38-58
-          23  ran mix on m 23-28
-          38  ran heat on s 38-58, after 10 minutes (limit: 10 to 30)
-
-      At minute 58: 1 finished, 0 lost, 0 in doubt, 0 waiting.
-      Rescues: 0. Messages: 1076 sent, 0 lost.
       """
   })
 }

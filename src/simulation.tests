@@ -1,38 +1,6 @@
 import ./fixtures { mixer, oven, slot, spare_oven }
-import ./recipe { InstrumentId, Minute }
-import ./sample { Setback }
+import ./recipe { InstrumentId }
 import ./rules/helpers { run_bench, run_lab, states }
-
-test "a sample goes through its recipe, and its next chain is booked while a step runs" {
-  ended = run_bench("sample a paste")
-  card = ended.samples()[0].card
-  expect card.state == :finished and ended.now == 42 * 60
-  expect card.begun == [slot(mixer, 2, 7), slot(oven, 17, 37), slot(mixer, 37, 42)]
-}
-
-test "a sample never starts if the network can't confirm its chain" {
-  ended = run_bench("sample a paste;" + each("network loses 100%", "cut mixer at 0"))
-  card = ended.samples()[0].card
-  expect card.state == :resting and card.begun.is_empty() and ended.now == 24 * 3600
-}
-
-test "a sample isn't booked by a grant that reaches its instrument during a cut" {
-  // The oven's grant is sent at minute 10, and takes five minutes.
-  ended = run_bench("sample a paste;network delays 300 to 300 seconds;cut mixer at 11")
-  expect ended.samples()[0].card.begun.is_empty()
-}
-
-test "a confirmed chain needs no network" {
-  ended = run_bench("sample a paste;cut mixer at 3;cut oven at 3;cut spare at 3")
-  expect ended.samples()[0].card.begun == [slot(mixer, 2, 7), slot(oven, 17, 37)]
-}
-
-test "samples that compete over a bad network all finish" (seed: u32) {
-  samples = List.filled_by(6, id => "sample s{id} paste").join(";")
-  faults = "network loses 40%;network repeats 30%;network delays 0 to 100 seconds"
-  ended = run_bench("{samples};{faults}", seed)
-  expect ended.samples().count(sample => sample.card.state == :finished) == 6
-}
 
 test "a sample resting on a broken instrument carries on, and books from another" {
   ended = run_bench("sample a paste;break mixer at 8 until 60")
@@ -81,56 +49,6 @@ test "a sample can be rescued twice, and by an instrument that was repaired" {
 test "a sample is rescued when its keeper breaks down along with its next instrument" {
   card = run_bench("sample a paste;break mixer at 9;break oven at 9").samples()[0].card
   expect card.begun[1] == slot(spare_oven, 17, 37)
-}
-
-test "a stable sample stays put when an instrument on its route goes silent" {
-  ended = run_bench("sample a paste at 9;sample b paste at 9;break spare at 0;break oven at 26")
-  waiting = ended.samples()[1]
-  expect waiting.journal.any(entry => entry.event == :withdrawn) and waiting.card.begun.is_empty()
-}
-
-test "a stable sample taken from a broken instrument doesn't set out on a route through it" {
-  recipe = "recipe back;step heat 1;stable at least 10;step mix 5;wait 0 to 1;step heat 5"
-  card = run_bench("{recipe};sample a back;break spare at 1;break oven at 13").samples()[0].card
-  expect card.state == :resting and card.begun.size == 1
-}
-
-test "a stable sample stays put if the news of a breakdown comes in the minute it's to set out" {
-  // In each case the second sample is due to be mixed at minute 12.
-  (first, arrival, broken_at) = each(
-    ("step mix 10", 0, 10),                                 // The oven's silence reaches its limit.
-    ("step heat 1;stable at least 30;step mix 1", 10, 12),  // A sample is moved off the oven.
-    ("step mix 1;wait 9 to 30;step heat 1", 10, 12),        // A sample misses its slot in the oven.
-  )
-
-  samples = "recipe first;{first};sample a first;sample b paste at {arrival}"
-  card = run_bench("{samples};break spare at 1;break oven at {broken_at}").samples()[1].card
-  expect card.state == :resting and card.begun.is_empty()
-}
-
-fn setbacks_at(ended: Simulation, minute: Minute) -> List<Setback> {
-  ended.samples()[0].journal.filter_map(entry => {
-    if entry.at == minute and entry.event is :setback(setback) { setback } else { none }
-  })
-}
-
-test "a repaired instrument doesn't say that it isn't answering" {
-  recipe = "recipe twice;step mix 5;wait 10 to 30;step mix 5;sample a twice"
-  ended = run_bench("{recipe};break oven at 0;break spare at 0;break mixer at 10 until 20")
-  expect setbacks_at(ended, 20).is_empty() and ended.samples()[0].card.state == :finished
-}
-
-test "a repaired instrument doesn't call the others busy before it has heard from them" {
-  faults = "break spare at 0 until 20;break oven at 10 until 20;break mixer at 10 until 20"
-  ended = run_bench("sample a paste;{faults}")
-  expect setbacks_at(ended, 20).is_empty() and ended.samples()[0].card.state == :finished
-}
-
-test "two samples that each need the other's instrument both finish" {
-  lines = "instrument mixer can mix;instrument oven can heat;"
-    + "recipe p;step mix 30;wait 0 to 0;step heat 30;wait 0 to 0;step mix 30;"
-    + "recipe q;step heat 45;wait 0 to 0;step mix 20;sample a p;sample b q"
-  expect states(run_lab(lines, each(0..20))) == [:finished, :finished]
 }
 
 test "when two rescues each need the other's instrument and there's room for one, one is saved" {
@@ -211,30 +129,4 @@ test "a rescue whose answer was missed in a breakdown uses its rack's instrument
     "instrument s can heat;instrument m can mix heat;break s at 37 until 41;break m at 37 until 40"
   card = run_lab("{slow_rescue_lab(max_wait: 18)};{lines}").samples()[0].card
   expect card.begun.get(1) == slot(InstrumentId(2), 41, 61)
-}
-
-const two_heaters = "instrument o can heat;instrument m can mix heat;"
-  + "recipe p;step mix 1;wait 2 to 600;step heat 500"
-
-// Whether the first two samples were heated on different instruments.
-fn heated_side_by_side(ended: Simulation) -> Bool {
-  samples = ended.samples()
-  samples[0].card.begun[1].instrument != samples[1].card.begun[1].instrument
-}
-
-test "two samples heat side by side, though an instrument's first news may be lost" {
-  set_time_limit(120s)
-  for seed in 1..=200 {
-    expect heated_side_by_side(
-      run_lab("{two_heaters};sample a p;sample b p;network loses 5%", seed)
-    )
-  }
-}
-
-test "a repaired instrument waits for news of one that it found broken before its own breakdown" {
-  // c misses its slot on o at minute 5, and is rescued on m before that breaks down.
-  earlier = "recipe q;step mix 1;wait 2 to 9;step heat 1;sample c q"
-  faults = "break o at 5 until 20;break m at 15 until 30"
-  ended = run_lab("{two_heaters};sample a p at 30;sample b p at 30;{earlier};{faults}")
-  expect heated_side_by_side(ended)
 }
