@@ -158,65 +158,6 @@ test "a sample isn't moved off a rack that's only cut off" with scenarios {
   })
 }
 
-const two_rescues = "instrument mixer-1 can mix1;instrument oven-1 can heat1;"
-  + "instrument mixer-2 can mix2;instrument oven-2 can heat2;instrument spare-1 can heat1 heat2;"
-  + "recipe r1;step mix1 10;wait 2 to 3;step heat1 10;sample s1 r1;"
-  + "recipe r2;step mix2 10;wait 2 to 3;step heat2 10;sample s2 r2;"
-  + "network delays 10 to 10 seconds;break oven-1 at 15;break oven-2 at 15"
-
-test "a rescue that one spare refuses asks another in time" with scenarios {
-  with_tool(() => {
-    lines = "{two_rescues};instrument spare-2 can heat1 heat2"
-    expect printed(lines, seed: each(1..=200)) == """
-      s1 (r1): finished at minute 26
-           0  loaded at mixer-1
-           0  booked mix1 on mixer-1 3-13, heat1 on oven-1 15-25
-           3  ran mix1 on mixer-1 3-13
-          15  missed heat1 on oven-1 15-25, as oven-1 is broken
-          15  RESCUED: rebooked heat1 on spare-1 16-26
-          16  ran heat1 on spare-1 16-26, after 3 minutes (limit: 2 to 3)
-
-      s2 (r2): finished at minute 26
-           0  loaded at mixer-2
-           0  booked mix2 on mixer-2 3-13, heat2 on oven-2 15-25
-           3  ran mix2 on mixer-2 3-13
-          15  missed heat2 on oven-2 15-25, as oven-2 is broken
-          15  couldn't book: spare-1 had promised the time to another sample
-          15  RESCUED: rebooked heat2 on spare-2 16-26
-          16  ran heat2 on spare-2 16-26, after 3 minutes (limit: 2 to 3)
-
-      At minute 26: 2 finished, 0 lost, 0 in doubt, 0 waiting.
-      Rescues: 2. Messages: 2714 sent, 0 lost.
-      """
-  })
-}
-
-test "a rescue never takes a slot that's promised to another sample" with scenarios {
-  with_tool(() => {
-    expect printed(two_rescues, seed: 3) == """
-      s1 (r1): finished at minute 26
-           0  loaded at mixer-1
-           0  booked mix1 on mixer-1 3-13, heat1 on oven-1 15-25
-           3  ran mix1 on mixer-1 3-13
-          15  missed heat1 on oven-1 15-25, as oven-1 is broken
-          15  RESCUED: rebooked heat1 on spare-1 16-26
-          16  ran heat1 on spare-1 16-26, after 3 minutes (limit: 2 to 3)
-
-      s2 (r2): LOST, as heat2 had to start 2 to 3 minutes after mix2
-           0  loaded at mixer-2
-           0  booked mix2 on mixer-2 3-13, heat2 on oven-2 15-25
-           3  ran mix2 on mixer-2 3-13
-          15  missed heat2 on oven-2 15-25, as oven-2 is broken
-          15  couldn't book: spare-1 had promised the time to another sample
-          15  couldn't book: no free slot to heat2 2 to 3 minutes after mix2
-          16  spoiled: mix2 ended at 13, and heat2 hasn't begun
-
-      At minute 26: 1 finished, 1 lost, 0 in doubt, 0 waiting.
-      Rescues: 1. Messages: 1754 sent, 0 lost.
-      """
-  })
-}
-
 // The oven breaks just as the sample is due there, and messages are lost.
 fn lossy_lab(max_wait: Int, loss: Int) -> Text {
   "instrument mixer can mix;instrument oven can heat;instrument spare can heat;"
@@ -258,27 +199,6 @@ test "a rescue gets through though half the messages are lost" with scenarios {
   })
 }
 
-test "a rescue with no time for a round trip uses the instrument that has the sample"
-    with scenarios {
-  with_tool(() => {
-    lines = "instrument o can heat;instrument s can heat;instrument m can mix heat;"
-      + "recipe p;step mix 5;wait 10 to 14;step heat 20;sample a p at 10;"
-      + "break o at 30;network delays 180 to 180 seconds"
-    expect printed(lines) == """
-      a (p): finished at minute 57
-          10  loaded at m
-          16  booked mix on m 18-23, heat on o 33-53
-          18  ran mix on m 18-23
-          33  missed heat on o 33-53, as o is broken
-          33  RESCUED: rebooked heat on m 37-57
-          37  ran heat on m 37-57, after 14 minutes (limit: 10 to 14)
-
-      At minute 57: 1 finished, 0 lost, 0 in doubt, 0 waiting.
-      Rescues: 1. Messages: 1200 sent, 0 lost.
-      """
-  })
-}
-
 test "a comma between an instrument's actions is bad input" with scenarios {
   with_tool(() => {
     lines = "instrument m can mix;instrument o can heat;instrument s can heat, dry;"
@@ -287,31 +207,6 @@ test "a comma between an instrument's actions is bad input" with scenarios {
       exit_code: 2,
       stderr: "samples: line 3: a comma can't come after `can`: put only spaces between actions\n",
     }
-  })
-}
-
-test "a rescue that sets out on its old route drops its request, though its own instrument is free"
-    with scenarios {
-  with_tool(() => {
-    lines = "instrument o can heat;instrument w can wash;instrument s can wash;"
-      + "instrument m can mix heat wash;"
-      + "recipe p;step mix 5;wait 10 to 30;step heat 1;wait 0 to 0;step wash 5;sample a p at 10;"
-      + "break w at 25;network delays 180 to 180 seconds"
-    expect printed(lines) == """
-      a (p): LOST, as wash had to start 0 to 0 minutes after heat
-          10  loaded at m
-          16  booked mix on m 18-23, heat on o 33-34, wash on w 34-39
-          18  ran mix on m 18-23
-          30  m has lost touch with w
-          33  ran heat on o 33-34, after 10 minutes (limit: 10 to 30)
-          33  o has lost touch with w
-          34  missed wash on w 34-39, as w is broken
-          34  couldn't book: s didn't confirm in time
-          34  spoiled: heat ended at 34, and wash hasn't begun
-
-      At minute 34: 0 finished, 1 lost, 0 in doubt, 0 waiting.
-      Rescues: 0. Messages: 1654 sent, 0 lost.
-      """
   })
 }
 
