@@ -1,28 +1,70 @@
 # Samples That Cannot Wait
 
-Simulates a synthesis lab whose instruments book time with each other over an unreliable network. A
-sample starts a chain of steps only when all of the chain's time limits can be met, and the rest is
-rebooked, where it can be, if an instrument breaks down. The output shows each sample's route, its
-rescues, and the limit behind any loss.
+This program simulates an automated synthesis lab, in which a sample spoils if it waits too long
+between two steps. You describe your instruments, recipes and samples, and any breakdowns that you
+want to try. It tells you each sample's route, its rescues, and the limit behind any loss.
+
+The instruments book time with each other over an unreliable network. A recipe may have stable
+points, where a sample keeps for any time, and the steps between two of them are a *chain*. A sample
+starts a chain only when all of the chain's time limits can be met. If an instrument then breaks down,
+the rest of the chain is booked again where it can be, which is called a *rescue*.
+
+## Running a lab
+This lab is in examples/rescue.lab. It has two samples, and both of its ovens break down.
+
+    instrument mixer can mix
+    instrument oven can heat
+    instrument spare can heat
+
+    recipe paste
+      step mix 5
+      wait 10 to 30    # It has to rest for ten minutes, and spoils after thirty.
+      step heat 20
+
+    sample A paste
+    sample B paste at 40
+
+    break oven at 4
+    break spare at 50
+
+From the top of the project, build the program and run the lab:
 
     stet build
-    tmp/main examples/synthesis.lab
-    tmp/main examples/synthesis.lab --seed 7    # the same lab, with other messages lost
+    tmp/main examples/rescue.lab
 
-The first run begins like this, and goes on to a loss:
+It prints this report, in which each event begins with its minute:
 
-    E1 (ester): finished at minute 65
-         0  loaded at dispenser
-         0  booked dose on dispenser 3-8, react on reactor-1 18-38, quench on reactor-2 38-42
-         3  ran dose on dispenser 3-8
-        10  dispenser has lost touch with reactor-1
-        10  RESCUED: rebooked react on reactor-2 18-38, quench on reactor-2 38-42
-        18  ran react on reactor-2 18-38, after 10 minutes (limit: 10 to 30)
+    A (paste): finished at minute 37
+         0  loaded at mixer
+         0  booked mix on mixer 2-7, heat on oven 17-37
+         2  ran mix on mixer 2-7
+         6  mixer has lost touch with oven
+         6  RESCUED: rebooked heat on spare 17-37
+        17  ran heat on spare 17-37, after 10 minutes (limit: 10 to 30)
+
+    B (paste): LOST, as heat had to start 10 to 30 minutes after mix
+        40  loaded at mixer
+        40  booked mix on mixer 42-47, heat on spare 57-77
+        42  ran mix on mixer 42-47
+        50  mixer has lost touch with spare
+        50  couldn't book: no instrument that can heat is answering
+        57  missed heat on spare 57-77, as spare is broken
+        77  spoiled: mix ended at 47, and heat hasn't begun
+
+    At minute 77: 1 finished, 1 lost, 0 in doubt, 0 waiting.
+    Rescues: 1. Messages: 1054 sent, 0 lost.
+
+Sample A is rescued on the spare oven. When that breaks too, nothing is left to heat B, and it spoils
+30 minutes after its mixing. Between steps, a sample waits on an instrument's *rack*.
 
 A sample ends as finished, LOST (it spoiled), IN DOUBT (an instrument broke down during its step, and
 no chemist ruled on it), DISCARDED (by a chemist) or WAITING (it's safe at a stable point, but
-couldn't be booked). With no file, the lab is read from standard input. The exit code is 0 for any
-completed run, 2 for bad input and 3 if output was lost.
+couldn't be booked).
+
+There's a larger lab, with a poor network, in examples/synthesis.lab. A lab gives the same report
+each time, and an option such as `--seed 7` runs it with other messages lost. With no file, the lab is
+read from standard input. The exit code is 0 for any completed run, 2 for bad input and 3 if output
+was lost.
 
 ## A lab file
 Times are whole minutes from 0 to 1,000,000, and `#` starts a comment.
@@ -75,7 +117,7 @@ any `ruling` line, the totals also count the samples discarded, and the rulings 
 ## How the instruments agree
 They all follow the same rules (src/instrument.stet), and none is in charge.
 
-1. Every 15 seconds, each sends the others a copy of its calendar.
+1. Every 15 seconds, which is one *beat*, each sends the others a copy of its calendar.
 2. A sample has a card that travels with it. The instrument that has the sample plans slots through
    to the next stable point, and asks for them until it's answered. After the start or a repair, a
    stable sample first waits to hear from each instrument that it could use. So a spare that's down

@@ -2,7 +2,9 @@
 import server/scenarios { CommandResult, run_command, write_file }
 import ./fixtures { bench, lab_file }
 
-const example: Str = embed "../examples/synthesis.lab"
+const readme: Str = embed "../README.md"
+const readme_lab: Str = embed "../examples/rescue.lab"
+const synthesis_lab: Str = embed "../examples/synthesis.lab"
 
 pub fn with_tool(scene: fn()) { scenarios.run(main, autostart: false, scene) }
 
@@ -38,9 +40,22 @@ test "a long gap is written like its limit, with no commas" with scenarios {
   })
 }
 
-test "the example has a rescue and a loss" with scenarios {
+// The text as a whole block of README.md.
+fn as_block(text: Str) -> Text {
+  lines = text.trim_end().lines().map(line => if line.is_empty() { "" } else { "    {line}" })
+  "\n\n{lines.join("\n")}\n\n"
+}
+
+test "README.md shows its lab in full, and the whole report that it prints" with scenarios {
   with_tool(() => {
-    output = run_command("", input: example).stdout
+    expect readme.contains(as_block(readme_lab))
+    expect readme.contains(as_block(printed(readme_lab)))
+  })
+}
+
+test "the synthesis example has a rescue and a loss" with scenarios {
+  with_tool(() => {
+    output = run_command("", input: synthesis_lab).stdout
     expect output.contains("RESCUED: rebooked react on reactor-2 18-38, quench on reactor-2 38-42")
     expect output.contains("S2 (salt): LOST, as measure had to start 5 to 8 minutes after wash")
     expect output.contains("3 finished, 1 lost, 0 in doubt, 0 waiting")
