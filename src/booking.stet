@@ -104,7 +104,8 @@ pub fn propose_for_rack(
   if not may_depart { return }
   round.update_cache(edit cache)
   for edit sample in rack {
-    if job_for(sample, keeper, peers, now) == :departure {
+    // The first test saves searching the routes of those that are under way again.
+    if sample.card.is_stable() and job_for(sample, keeper, peers, now) == :departure {
       round.propose_departure(edit sample, edit cache)
     }
   }
