@@ -134,88 +134,108 @@ They all follow the same rules (src/instrument.stet), and none is in charge.
    instrument that has the sample does the rest of the chain by itself, if it can in time.
 
 ## What's proved and what's tested
-The proofs are about the samples' cards and the instruments' calendars. A card is the record of a
-sample's recipe, holds, slots and steps so far. No one proof covers the whole lab, so the rules below
-rely on these parts, which are only tested:
-- Reading the lab file, and writing the report.
-- Giving each sample just one card, with the right recipe and arrival time.
-- Running each instrument on every 15-second beat, and passing its messages to and from the network.
-- That nothing but a breakdown interrupts a step.
+It's proved that your sample starts a chain only with confirmed slots all the way to the next stable
+point, and that no step begins outside your limits or during a hold. It's also proved that no
+instrument is promised to two samples at once, and that a step that may have happened is done again
+only after your `redo`. These rely on a few checks that the program makes as it runs, and on some
+parts that are only tested, such as reading your file and writing the report.
 
 The proofs mostly say what never happens, and a lab that booked nothing would meet them all. That
-samples do get booked and rescued is only tested.
+samples do get booked and rescued is only tested, in labs written by hand and in random ones. The
+rest of this section gives the details.
 
-Checked on every call, so that a mistake would stop the run:
+### What the proofs rely on
+The proofs are about the samples' cards and the instruments' calendars. A card is the record of a
+sample's recipe, holds, slots and steps so far. No one proof covers the whole lab, so four things are
+only tested:
+- The lab file is read correctly, and the report is written correctly.
+- Each sample gets just one card, with the right recipe and arrival time.
+- Each instrument runs on every beat, and its messages are passed to and from the network.
+- Nothing but a breakdown interrupts a step.
+
+Three more are checked on every call, so that a mistake would stop the run:
 - Each plan uses capable instruments, has every gap within its limits, starts no step during a hold
   and reaches a stable point. It's proved that this check is right, and that no plan gets around it.
 - An instrument begins a step only if it's working, is idle and has the slot in its calendar.
 - A ruling is followed only if it names a sample that's in doubt, and the action that was interrupted.
 
-Proved, given those checks:
-- A step begins only in a confirmed slot, on its instrument and at its time, with confirmed slots
-  through to the next stable point.
-- Every step begins within its gap, and no ruling stretches that. After `happened`, the next gap
-  counts from the breakdown. A `redo` doesn't restart the step's gap.
-- No step begins while its sample is on hold, and none is booked to. This covers all the holds that
-  the lab gives the sample.
-- A calendar never promises the same time to two samples, and an instrument runs one step at a time.
-  One sample's old and new slots may overlap during a rescue, and only one of them is used.
-- A sample's steps begin in the recipe's order. One begins again only after a `redo`, and once for
-  each. A sample that's marked lost or discarded never begins another, and nor does one in doubt until
-  there's a ruling.
-- Each ruling that's followed is one of the lab's lines, and no line is used twice. A run doesn't end
-  while one is on its way. That a doubt gets the right line, at the right time, is only tested.
-- An instrument is broken in just the minutes that the lab gives. A breakdown puts the sample that it
-  was working on in doubt, and no other. No step runs on a broken instrument.
-- A sample that's under way keeps a route to the next stable point, unless its step is interrupted or
-  an instrument is broken when its slot comes. It can spoil only after one of those. So as long as
-  only a breakdown interrupts a step, the network and holds alone spoil nothing.
-- An instrument asks only for the slots on its samples' cards. Its answer to a request is what its
-  calendar decided, and a grant is credited only to its own instrument, sample and request.
-  The network never makes up or changes a message.
-- On every beat, a working instrument asks again for each slot that its samples are waiting to be
-  granted, whatever has been lost, unless it counts the other instrument as silent. Judging silence is
-  only tested.
+### Proved, given those
+**Steps.** A step begins only in a confirmed slot, on its instrument and at its time, with confirmed
+slots through to the next stable point. Every step begins within its gap. No step begins while its
+sample is on hold, and none is booked to. That covers all the holds that the lab gives the sample.
 
-Proved of a model (src/agreement.stet), which joins one real card to one real calendar:
-- An instrument keeps each confirmed slot until that slot ends, however messages are lost, repeated
-  or reordered.
-- Once it has granted the latest change to a sample's slots, it holds no future time that the sample
-  has given up, and no late request brings any back.
+**Instruments.** A calendar never promises the same time to two samples, and an instrument runs one
+step at a time. One sample's old and new slots may overlap during a rescue, and only one of them is
+used.
 
-Only tested:
-- The planner finds slots whenever there are any. It's compared with a search of every start time.
-  Keeping a plan from one beat to the next gives the same bookings as planning afresh.
-- A run waits out a hold, but not for a sample that has ended. A sample on hold doesn't keep those
-  behind it waiting.
-- The rest is checked in random labs (src/audit.tests). They have 1 to 13 instruments, and some
-  have breakdowns and cuts that never end. Those that lose messages have delays of at most 200 seconds.
-  - With no faults or lost messages, samples that compete for the same instruments all finish, with
-    delays of up to an hour. Chance decides which goes first, so there's no fixed limit on how long
-    that takes.
-  - A stable sample chooses its slots only once each capable instrument has had its chance to be heard.
-  - A stable sample never sets out on a route through an instrument that has gone silent, or has
-    just been found broken from the sample's rack.
-  - A loss comes exactly at its limit, or at the ruling if that's later. Every line of the report
-    agrees with the lab and the run, including the limit that's named for a loss.
-  - Each doubt gets the next ruling that's written for it, on time, and the sample goes on the right
-    rack. Adding a ruling at the lab's end changes no message or event before it's given.
-  - A sample that's alone in a lab with no faults finishes as soon as its holds allow.
-  - Each alarm, and each reason for not booking, agrees with what the instrument had been told. "No
-    free slot" is never given for a step that only a hold keeps from being booked.
-  - In those labs, if at most half the messages are lost, a sample is left waiting only when a step of
-    its next chain has no working instrument within reach of its rack. A far slower network can leave
-    one waiting all the same (see Limits).
-  - However many messages are lost, a sample in danger asks for slots as soon as the instrument that
-    has it knows of any. It may wait after colliding with another sample's request, but never
-    through its last chance to ask. It repeats each request on every beat until it's answered.
-  - If no message is lost, it's rescued within two round trips whenever working instruments that its
-    rack can reach stay free for the whole rest of its chain. That time doesn't count during such a
-    collision or wait, or while a fault is too new to have been noticed.
-  - It never waits on a request that went out less than a round trip before its first slot, while
-    the instrument that has it is free to finish its chain.
-  - A slot that's no longer wanted is always on its way to being freed. If no message is lost, it's
-    freed as soon as news can get to its instrument.
+**Breakdowns.** An instrument is broken in just the minutes that the lab gives, and no step runs on
+it then. A breakdown puts the sample that it was working on in doubt, and no other.
+
+**Repeats.** A sample's steps begin in the recipe's order. One begins again only after a `redo`, and
+once for each. A sample that's marked lost or discarded never begins another, and nor does one in
+doubt until there's a ruling.
+
+**Rulings.** No ruling stretches a gap. After `happened`, the next gap counts from the breakdown, and
+a `redo` doesn't restart the step's gap. Each ruling that's followed is one of the lab's lines, and no
+line is used twice. A run doesn't end while one is on its way. That a doubt gets the right line, at
+the right time, is only tested.
+
+**Losses.** A sample that's under way keeps a route to the next stable point, unless its step is
+interrupted or an instrument is broken when its slot comes. It can spoil only after one of those. So
+as long as only a breakdown interrupts a step, the network and holds alone spoil nothing.
+
+**Messages.** An instrument asks only for the slots on its samples' cards. Its answer to a request is
+what its calendar decided, and a grant is credited only to its own instrument, sample and request.
+The network never makes up or changes a message. On every beat, a working instrument asks again for
+each slot that its samples are waiting to be granted, whatever has been lost, unless it counts the
+other instrument as silent. Judging silence is only tested.
+
+### Proved of a model
+The model in src/agreement.stet joins one real card to one real calendar. In it, an instrument keeps
+each confirmed slot until that slot ends, however messages are lost, repeated or reordered. Once it
+has granted the latest change to a sample's slots, it keeps no future time that the sample has given
+up, and no late request brings any back.
+
+### Only tested
+The planner finds slots whenever there are any, which is tested against a search of every start time.
+Keeping a plan from one beat to the next gives the same bookings as planning afresh. A run waits out a
+hold, but not for a sample that has ended. A sample on hold doesn't keep those behind it waiting.
+
+The rest is tested in random labs (src/audit.tests). They have 1 to 13 instruments, and some have
+breakdowns and cuts that never end. Those that lose messages have delays of at most 200 seconds.
+
+**Finishing.** With no faults or lost messages, samples that compete for the same instruments all
+finish, with delays of up to an hour. Chance decides which goes first, so there's no fixed limit on
+how long that takes. A sample that's alone in a lab with no faults finishes as soon as its holds
+allow. If at most half the messages are lost, a sample in these labs is left waiting only when a step
+of its next chain has no working instrument within reach of its rack. A far slower network can leave
+one waiting all the same (see Limits).
+
+**Setting out.** A stable sample chooses its slots only once each capable instrument has had its
+chance to be heard. It never sets out on a route through an instrument that has gone silent, or has
+just been found broken from the sample's rack.
+
+**Asking for a rescue.** However many messages are lost, a sample in danger asks for slots as soon as
+the instrument that has it knows of any. It may wait after colliding with another sample's request,
+but never through its last chance to ask. It repeats each request on every beat until it's answered.
+It never waits on a request that went out less than a round trip before its first slot, while the
+instrument that has it is free to finish its chain.
+
+**Getting a rescue.** If no message is lost, a sample in danger is rescued within two round trips
+whenever working instruments that its rack can reach stay free for the whole rest of its chain. That
+time doesn't count during a collision or the wait after one, or while a fault is too new to have been
+noticed.
+
+**Giving slots back.** A slot that's no longer wanted is always on its way to being freed. If no
+message is lost, it's freed as soon as news can get to its instrument.
+
+**Rulings.** Each doubt gets the next ruling that's written for it, on time, and the sample goes on
+the right rack. Adding a ruling at the lab's end changes no message or event before it's given.
+
+**The report.** A loss comes exactly at its limit, or at the ruling if that's later. Every line of the
+report agrees with the lab and the run, including the limit that's named for a loss. Each "lost
+touch", and each reason for not booking, agrees with what the instrument had been told. "No free
+slot" is never given for a step that only a hold keeps from being booked.
 
 ## Limits
 A sample can be lost though there was a way to save it:
@@ -247,15 +267,17 @@ And there are two oddities:
   `instrument`, the run may report no samples and exit with 0.
 
 ### Speed
-A backlog of 1,000 samples on 12 instruments takes five to ten seconds to simulate, even if each has
-its own recipe or holds. The time grows with the square of the backlog. Idle time is simulated too, at
-a cost that grows with the square of the instruments: a second for two weeks on 12, and ten seconds
-for a day on 100. That includes the wait for a ruling or a hold, so one of 1,000,000 minutes takes
-half a minute on 12.
+These times were measured on one machine, and yours may differ. A backlog of 1,000 samples on 12
+instruments takes about three seconds to simulate, or up to eight if each has its own recipe or holds.
+The time grows with the square of the backlog. Idle time is simulated too, at a cost that grows with
+the square of the instruments: a second for two weeks on 12, and ten seconds for a day on 100. That
+includes the wait for a ruling or a hold, so one of 1,000,000 minutes takes about a minute on 12.
 
-These take far longer, on 12 instruments:
-- Many `cut` lines, even if they touch no sample. A nightly cut of each instrument for 90 days takes
-  three minutes, against ten seconds with none.
-- Many resting samples that can't be rebooked after a breakdown. If 1,000 rest for two weeks and a
-  third of them lose their instrument, the run takes about five minutes, against 15 seconds.
-- A backlog that waits for a repair. 1,000 samples that wait for 90 days take over a minute.
+Three kinds of lab take far longer, on 12 instruments:
+- Many `cut` lines are slow, even if they touch no sample. A nightly cut of each instrument for 90
+  days takes three minutes, against ten seconds with none.
+- So are many resting samples that can't be rebooked after a breakdown. If 1,000 rest for two weeks
+  and a third of them lose their instrument, the run takes a little over three minutes, against 10 to
+  15 seconds with no breakdown.
+- So is a backlog that waits for a repair. If 1,000 samples wait for 90 days, the run takes about a
+  minute and a half.
