@@ -176,7 +176,7 @@ test "a run doesn't wait out the later hold of a sample that ends after an earli
   expect ended.samples()[0].card.ready() == 3040 and ended.now == (3040 + 1440) * 60
 }
 
-test "a run ends a day after a sample that was on hold does, whatever the minute at which its hold ends" {
+test "a run ends a day after a sample finishes, whatever the minute at which its hold ended" {
   until = each(1438, 1440, 2880, 3000)
   recipe = "recipe slack;step mix 5;wait 0 to 5000;step heat 5;sample a slack"
   expect run_bench("{recipe};{stuck};hold a at 0 until {until}").now == (until + 10 + 1440) * 60

@@ -15,4 +15,4 @@ pub fn states(ended: Simulation) -> List<State> { ended.samples().map(sample => 
 pub const doubted = "sample a paste;break oven at 20"
 
 pub const mix_and_heat =
-  "instrument m can mix;instrument o can heat;" + "recipe p;step mix 5;wait 10 to 30;step heat 20"
+  "instrument m can mix;instrument o can heat;recipe p;step mix 5;wait 10 to 30;step heat 20"
